@@ -126,3 +126,74 @@ pub proof fn more_answers_change_nothing(rules: [Rule], was: Answers, now: Answe
     more_answers_change_nothing(rules[..rules.size - 1], was, now)
   }
 }
+
+// A better proverb for a dilemma that got the advice of rule `parent`, and the question that's
+// offered as the difference.
+pub data Lesson { dilemma: Dilemma, parent: Size, question: Text, proverb: Proverb }
+
+// What came of a lesson. The two that stop it name a case that was approved for the parent.
+pub type Outcome = learned | shared_with(case: Size) | unanswered_for(case: Size)
+
+// Whether the question has an answer for both dilemmas, and the answers are opposite.
+spec fn separates(question: Text, one: Dilemma, other: Dilemma) -> Bool {
+  one.answers.get(question) is some(answer) and other.answers.get(question) == (not answer)
+}
+
+// Learns the lesson as an exception, and approves its dilemma, unless an approved case is in the
+// way. A case with no answer to the question is in the way too, since the answer might be the same.
+pub fn Book.teach(edit self, lesson: Lesson) -> Outcome {
+  proved require leads_to(@rules, lesson.dilemma.answers, lesson.parent)
+  require lesson.dilemma.answers.has(lesson.question)
+
+  claim (result is :learned) == every case in old @cases {
+    if case.rule == lesson.parent { separates(lesson.question, lesson.dilemma, case.dilemma) }
+  }
+
+  claim match result {
+    :learned => {
+      in_mind = (old @cases)[(old @rules)[lesson.parent].in_mind]
+      separates(lesson.question, lesson.dilemma, in_mind.dilemma)
+        and @cases.size == (old @cases).size + 1
+        and @cases.last() is some(case)
+        and case.dilemma == lesson.dilemma
+        and @rules[case.rule].proverb == lesson.proverb
+    }
+    :shared_with(at) => identical(self, old self)
+      and at < @cases.size
+      and @cases[at].rule == lesson.parent
+      and @cases[at].dilemma.answers.get(lesson.question)
+        == lesson.dilemma.answers.get(lesson.question)
+    :unanswered_for(at) => identical(self, old self)
+      and at < @cases.size
+      and @cases[at].rule == lesson.parent
+      and not @cases[at].dilemma.answers.has(lesson.question)
+  }
+
+  Lesson { dilemma, parent, question, proverb } = lesson
+  answer = dilemma.answers.get(question) else panic("the dilemma has answered the question")
+
+  // A known clash comes first, so that nobody answers questions for a lesson that can't be learned.
+  clash =
+    @cases.find_where(case => case.rule == parent and case.dilemma.answers.get(question) == answer)
+  if clash is some(at) { return :shared_with(at) }
+
+  gap = @cases.find_where(case => case.rule == parent and not case.dilemma.answers.has(question))
+  if gap is some(at) { return :unanswered_for(at) }
+
+  rule = @rules.size
+  exception = Exception { parent, question, answer }
+  @rules.push(Rule { exception, proverb, in_mind: @cases.size })
+  @cases.push(Case { dilemma, rule })
+  :learned
+}
+
+// Adds an answer to an approved case. An answer that it has already is never replaced.
+pub fn Book.add_answer(edit self, case: Size, question: Str, answer: Bool) {
+  proved require case < @cases.size and not @cases[case].dilemma.answers.has(question)
+  claim @cases[case].dilemma.answers.get(question) == answer
+  claim @rules == old @rules
+
+  spec was = @cases[case].dilemma.answers
+  @cases[case].dilemma.answers[question] = answer
+  proof more_answers_change_nothing(@rules, was, @cases[case].dilemma.answers)
+}

@@ -33,3 +33,47 @@ test "an approved case is kept" {
   book.approve(Case { dilemma: Dilemma { story: "another" }, rule: 0 })
   expect book.cases.map(case => case.dilemma.story) == ["a choice", "another"]
 }
+
+fn lesson(parent: Size, question: Str, answers: [(Text, Bool)]) -> Lesson {
+  dilemma = Dilemma { story: "about {question}", answers: Map.of(answers, pair => pair) }
+  Lesson { dilemma, parent, question, proverb: proverb(question) }
+}
+
+test "either answer can be the difference" {
+  answer = each(true, false)
+  var book = Book(proverb("first"), "a choice")
+  quarrel = lesson(0, "quarrel?", [("quarrel?", answer)])
+  expect book.teach(quarrel) == :unanswered_for(0)
+
+  book.add_answer(0, "quarrel?", not answer)
+  expect book.teach(quarrel) == :learned
+  expect next_step(book.rules, quarrel.dilemma.answers) == :advise(1)
+  expect next_step(book.rules, book.cases[0].dilemma.answers) == :advise(0)
+}
+
+test "a difference that the case in mind shares is refused" {
+  var book = Book(proverb("first"), "a choice")
+  book.add_answer(0, "hard?", true)
+  expect book.teach(lesson(0, "hard?", [("hard?", true)])) == :shared_with(0)
+  expect book.rules.size == 1 and book.cases.size == 1
+}
+
+test "a difference that a later approved case shares is refused, with no more questions" {
+  var book = Book(proverb("first"), "a choice")
+  book.approve(Case { dilemma: Dilemma { story: "another" }, rule: 0 })
+  book.add_answer(1, "hard?", true)
+  expect book.teach(lesson(0, "hard?", [("hard?", true)])) == :shared_with(1)
+}
+
+test "cases that were approved for other rules needn't be asked about" {
+  var book = Book(proverb("first"), "a choice")
+  book.add_answer(0, "quarrel?", false)
+  expect book.teach(lesson(0, "quarrel?", [("quarrel?", true)])) == :learned
+
+  sorry = lesson(1, "sorry?", [("quarrel?", true), ("sorry?", true)])
+  expect book.teach(sorry) == :unanswered_for(1)
+  book.add_answer(1, "sorry?", false)
+  expect book.teach(sorry) == :learned
+  expect book.cases.map(case => next_step(book.rules, case.dilemma.answers))
+    == [:advise(0), :advise(1), :advise(2)]
+}
