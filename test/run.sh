@@ -2,5 +2,5 @@
 # Tries the built program, $PROGRAM, in an empty folder.
 set -eu
 
-"$PROGRAM" | grep -qF 'One head does not hold a council.'
+"$PROGRAM" --book | grep -qF 'One head does not hold a council.'
 "$PROGRAM" --help | grep -q usage

@@ -1,0 +1,63 @@
+// Reads the user's replies, and obeys the commands that work at every prompt.
+import io
+import ./book { Book }
+import ./pages { print }
+import ./wording
+
+// The user has left this dilemma, or the program. The end of the input counts as `quit`.
+pub type Leaving = skip | quit
+
+pub type Listener { input: io.Reader }
+
+pub fn Listener.new() -> Listener { Listener { input: io.stdin() } }
+
+pub fn print_help() {
+  print("At any time, you may type:")
+  Console.print("  book   to read the book of proverbs")
+  Console.print("  skip   to drop the dilemma that we're on")
+  Console.print("  help   to see this list")
+  Console.print("  quit   to go")
+}
+
+// Returns the next line that has something in it and isn't a command.
+fn Listener.reply(edit self, book: Book) -> Text {
+  loop {
+    line = @input.read_line() else fail Leaving.quit
+    text = wording.tidy(line) else {
+      print("That line has something in it that isn't text. Please type it again.")
+      continue
+    }
+
+    match wording.key(text) {
+      "quit" => fail Leaving.quit
+      "skip" => fail Leaving.skip
+      "book" => {
+        pages.print_book(book)
+        print("")
+      }
+      "help" => print_help()
+      "" => {}
+      else => return text
+    }
+
+    print("Go on, I am listening.")
+  }
+}
+
+pub fn Listener.yes_or_no(edit self, book: Book, question: Str) -> Bool {
+  print("{question} (yes/no)")
+  loop {
+    if wording.answer_in(@reply(book)) is some(answer) { return answer }
+    print("Please say yes or no, whichever is nearer the truth.")
+  }
+}
+
+// A stray yes or no is turned away, so that it doesn't end up in the book.
+pub fn Listener.words(edit self, book: Book, prompt: Str) -> Text {
+  print(prompt)
+  loop {
+    text = @reply(book)
+    if wording.answer_in(text) is none { return text }
+    print("I need more than a yes or a no here. Tell me in your own words.")
+  }
+}
