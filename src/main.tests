@@ -74,3 +74,72 @@ test "a skipped dilemma is forgotten, and a stray yes isn't a dilemma" with scen
     expect said.contains("10 sayings, 11 cases") and said.contains("\nFor: Two jobs\n")
   })
 }
+
+// Turns down the first proverb for a dilemma, and offers another. The difference comes next.
+const disagree = "My goat is lost;n;n;n;n;Ask the way.;Someone has seen it."
+
+test "a lesson is learned, and then used for the next dilemma" with scenarios {
+  with_tool(() => {
+    said = talk("{disagree};Is something lost;y;n;My hat is gone;n;n;n;y")
+    expect said.contains("""
+      Does that fit? (yes/no)
+      Then teach me. What saying would be better?
+      And what does it mean, in a few words?
+      When I gave my advice, this is the case that I had in mind:
+          Ama can't decide which of two good schools to go to.
+      How is yours different?
+      Give me a question that is yes for one and no for the other.
+      First, your own case:
+      Is something lost? (yes/no)
+      Now, the case that I had in mind:
+          Ama can't decide which of two good schools to go to.
+      Is something lost? (yes/no)
+      Medaase, I thank you. Into the pot it goes:
+
+          "Ask the way."
+          Someone has seen it.
+
+      I have kept your case, and the book now has 11 sayings.
+      """)
+    expect said.contains("lost? (yes/no)\nThen hear what the elders say:\n\n    \"Ask the way.\"")
+  })
+}
+
+test "a difference that isn't one is refused, and isn't asked about again" with scenarios {
+  with_tool(() => {
+    said = talk("{disagree};Is it hard?;y;y;is it  HARD;Is it about school?;n;y;book")
+    expect said.count("So that is no difference at all.") == 2
+    expect said.count("Is it hard? (yes/no)") == 2 and not said.contains("HARD")
+    expect said.contains("Except: Is it about school? No.\n|   \"Ask the way.\"")
+  })
+}
+
+test "one of Anansi's own questions on the path is refused without being asked" with scenarios {
+  with_tool(() => {
+    said = talk("{disagree};is there a long or heavy task ahead of you")
+    expect said.count("ahead of you? (yes/no)") == 1
+    expect said.contains("the answer is no both for your case and for this one:\n    Ama")
+  })
+}
+
+test "a lesson that would take an approved case's advice is refused" with scenarios {
+  with_tool(() => {
+    said = talk("I lost my way;n;n;n;y;{disagree};Is something lost?;y;n;y;An animal?;y;n;n;book")
+    expect said.contains("this one:\n    I lost my way\nYou approved my advice for it")
+    expect said.contains("to go to.\nFor: I lost my way\n")
+    expect said.contains("Except: An animal? Yes.") and not said.contains("Except: Is something")
+  })
+}
+
+test "the saying that was offered can't be the better one" with scenarios {
+  with_tool(() => {
+    expect talk("Two jobs;n;n;n;n;one head does not hold a council").contains("the very one")
+  })
+}
+
+test "a lesson that's dropped adds no saying and no case" with scenarios {
+  with_tool(() => {
+    so_far = each("", ";Is something lost?", ";Is something lost?;y")
+    expect talk("{disagree}{so_far};skip;book").contains("10 sayings, 10 cases")
+  })
+}

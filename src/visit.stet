@@ -1,5 +1,7 @@
 // The conversation with Anansi.
-import ./book { Book, Case, Dilemma, Proverb, keeps_answers, leads_to, next_step }
+import ./book {
+  Book, Case, Dilemma, Lesson, Proverb, leads_to, more_answers_change_nothing, next_step,
+}
 import ./listener { Leaving, Listener }
 import ./pages { print }
 import ./wording
@@ -46,7 +48,7 @@ fn Visit.hear_dilemma(edit self) {
     @book.approve(case)
     print("Good. I have kept your case, and nothing that I learn will change its advice.")
   } else {
-    print("Then I still have much to gather.")
+    @learn_from(case)
   }
 }
 
@@ -59,6 +61,116 @@ fn Visit.consult(edit self, take dilemma: Dilemma) -> Case {
       :ask(question) => dilemma.answers[question] = @ask_about(dilemma, question)
       :advise(rule) => return Case { dilemma, rule }
     }
+  }
+}
+
+// Learns a better proverb for a case whose advice the user has turned down.
+fn Visit.learn_from(edit self, take case: Case) {
+  proved require leads_to(@book.rules, case.dilemma.answers, case.rule)
+
+  rule = copy @book.rules[case.rule]
+  proverb = @hear_proverb(rule.proverb)
+  print("When I gave my advice, this is the case that I had in mind:")
+  print(@book.cases[rule.in_mind].dilemma.story, inset)
+  print("How is yours different?")
+
+  var lesson = Lesson { dilemma: case.dilemma, parent: case.rule, question: "", proverb }
+  loop {
+    invariant leads_to(@book.rules, lesson.dilemma.answers, lesson.parent)
+
+    typed = @listener.words(@book, "Give me a question that is yes for one and no for the other.")
+    lesson.question = @known_wording(typed, lesson.dilemma) else wording.as_question(typed)
+    if not lesson.dilemma.answers.has(lesson.question) {
+      print("First, your own case:")
+      spec was = lesson.dilemma.answers
+      lesson.dilemma.answers[lesson.question] = @ask_about(lesson.dilemma, lesson.question)
+      proof more_answers_change_nothing(@book.rules, was, lesson.dilemma.answers)
+    }
+
+    if @try_lesson(lesson) { break }
+  }
+
+  print("Medaase, I thank you. Into the pot it goes:")
+  print_proverb(lesson.proverb)
+  print("I have kept your case, and the book now has {@saying_count()}.")
+}
+
+fn Visit.hear_proverb(edit self, offered: Proverb) -> Proverb {
+  var saying = @listener.words(@book, "Then teach me. What saying would be better?")
+  while wording.key(saying) == wording.key(offered.saying) {
+    saying = @listener.words(@book, "That is the very one that I offered. What other saying fits?")
+  }
+
+  explanation = @listener.words(@book, "And what does it mean, in a few words?")
+  Proverb { saying: wording.unquoted(saying), explanation }
+}
+
+// Answers are kept by a question's wording, so a question that's typed again in a slightly
+// different way has to take the wording that it had first.
+fn Visit.known_wording(self, typed: Str, dilemma: Dilemma) -> Text? {
+  var questions = Set.of(dilemma.answers.keys())
+  for case in @book.cases { questions.extend(case.dilemma.answers.keys()) }
+
+  key = wording.key(typed)
+  for question in questions {
+    if wording.key(question) == key { return question }
+  }
+
+  none
+}
+
+// Asks the lesson's question about the approved cases that it could disturb. Returns whether the
+// lesson was learned.
+fn Visit.try_lesson(edit self, lesson: Lesson) -> Bool {
+  proved require leads_to(@book.rules, lesson.dilemma.answers, lesson.parent)
+  require lesson.dilemma.answers.has(lesson.question)
+  claim if succeeds and not result { @book.rules == old @book.rules }
+
+  loop {
+    invariant @book.rules == old @book.rules
+
+    match @book.teach(lesson) {
+      :learned => return true
+      :unanswered_for(case) => @ask_about_approved(case, lesson.question)
+      :shared_with(case) => {
+        @explain_refusal(lesson, case)
+        return false
+      }
+    }
+  }
+}
+
+fn Visit.ask_about_approved(edit self, case: Size, question: Str) {
+  proved require case < @book.cases.size and not @book.cases[case].dilemma.answers.has(question)
+  claim @book.rules == old @book.rules
+
+  dilemma = copy @book.cases[case].dilemma
+  if @is_in_mind(case) {
+    print("Now, the case that I had in mind:")
+  } else {
+    print("You approved my old saying for this case too, so I must be sure of it:")
+  }
+
+  print(dilemma.story, inset)
+  answer = @ask_about(dilemma, question)
+  @book.add_answer(case, question, answer)
+}
+
+fn Visit.is_in_mind(self, case: Size) -> Bool {
+  @book.rules[@book.cases[case].rule].in_mind == case
+}
+
+fn Visit.explain_refusal(self, lesson: Lesson, case: Size) {
+  answer = lesson.dilemma.answers.get(lesson.question) else panic("both cases have an answer")
+  print(
+    "Ah, but the answer is {if answer { "yes" } else { "no" }} both for your case and for this one:"
+  )
+  print(@book.cases[case].dilemma.story, inset)
+  if @is_in_mind(case) {
+    print("So that is no difference at all. Look for another, or say skip.")
+  } else {
+    print("You approved my advice for it, and I will not take that back.")
+    print("Look for a narrower difference, or say skip.")
   }
 }
 

@@ -15,6 +15,19 @@ pub fn key(text: Str) -> Text {
   unicode.name_key(unicode.words(bare).join(" ").replace("’", "'"))
 }
 
+// Adds a question mark, unless the text ends with a stop of its own.
+pub fn as_question(text: Str) -> Text {
+  bare = unquoted(text)
+  (_, stops) = unicode.split_suffix_where(bare, is_stop)
+  if stops.is_empty() { "{bare}?" } else { bare }
+}
+
+// Drops double quotes that are around the whole text.
+pub fn unquoted(text: Str) -> Str {
+  inner = text.strip_prefix("\"")?.strip_suffix("\"") else text.strip_prefix("“")?.strip_suffix("”")
+  if inner is some(words) and not words.chars.any(c => c is '"' | '“' | '”') { words } else { text }
+}
+
 fn is_quote(c: Char) -> Bool { c is '"' | '\'' | '“' | '”' | '‘' | '’' }
 
 fn is_stop(c: Char) -> Bool {
@@ -38,3 +51,6 @@ expect key("Is it > 5?") != key("Is it < 5?")
 expect answer_in(each("Y", "yes.", "Aane")) == true
 expect answer_in(each("n", "NO!", "daabi")) == false
 expect answer_in(each("", "maybe", "yes and no")) is none
+expect as_question(each("Is it far", "Is it far?", "“Is it far?”")) == "Is it far?"
+expect unquoted(`"Go slowly."`) == "Go slowly."
+expect unquoted(`"Soon" is not "now"`) == `"Soon" is not "now"`
