@@ -3,6 +3,7 @@
 // Rule 0 fits any dilemma. Every other rule is an exception to an earlier one. A rule's exceptions
 // are tried from the oldest to the newest, and the first that fits takes over. Since an exception
 // always comes after its parent, one pass down the list follows the whole path.
+import json { Json }
 
 pub data Proverb { saying: Text, explanation: Text }
 
@@ -19,6 +20,9 @@ pub data Rule { exception: Exception?, proverb: Proverb, in_mind: Size }
 
 // A dilemma, and the rule whose proverb was approved for it.
 pub data Case { dilemma: Dilemma, rule: Size }
+
+pub Rule is Json
+pub Case is Json
 
 pub type Step = ask(question: Text) | advise(rule: Size)
 
@@ -76,6 +80,32 @@ pub fn Book.new(take proverb: Proverb, take story: Text) -> Book {
     rules: [Rule { exception: none, proverb, in_mind: 0 }],
     cases: [Case { dilemma: Dilemma { story }, rule: 0 }],
   }
+}
+
+spec fn fit_together(rules: [Rule], cases: [Case]) -> Bool {
+  is_tree(rules)
+    and (every case in cases { leads_to(rules, case.dilemma.answers, case.rule) })
+    and (every at, rule in rules { cases.get(rule.in_mind)?.rule == at })
+}
+
+// Makes a book from saved parts, or returns none if they break its rules.
+pub fn Book.restore(take rules: List<Rule>, take cases: List<Case>) -> Book? {
+  claim if result is some(book) { book.rules == old rules and book.cases == old cases }
+  claim (result is not none) == fit_together(old rules, old cases)
+
+  is_sound = rules.size > 0
+    and every at, rule in rules {
+      (if rule.exception is some(exception) { exception.parent < at } else { at == 0 })
+        and cases.get(rule.in_mind)?.rule == at
+    }
+    and cases.all(case => next_step(rules, case.dilemma.answers) == :advise(case.rule))
+
+  if is_sound { Book { rules, cases } } else { none }
+}
+
+// Saving can't lock a family out: every book passes the check that it's given when it's read.
+pub proof fn every_book_can_be_restored(book: Book) {
+  claim Book.restore(book.rules, book.cases) is not none
 }
 
 // Returns the next question to ask, or the advice once there's no need to ask more.

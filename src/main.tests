@@ -1,5 +1,8 @@
 // These tests run the real main on a simulated machine.
-import server/scenarios { run_command }
+import server/scenarios {
+  CommandResult, becomes_true, check_all_or_nothing, read_file, run_command, set_disk_fault,
+  start_command, write_file,
+}
 
 fn with_tool(scene: fn()) { scenarios.run(main, autostart: false, scene) }
 
@@ -141,5 +144,80 @@ test "a lesson that's dropped adds no saying and no case" with scenarios {
   with_tool(() => {
     so_far = each("", ";Is something lost?", ";Is something lost?;y")
     expect talk("{disagree}{so_far};skip;book").contains("10 sayings, 10 cases")
+  })
+}
+
+const book_file = "wisdom-pot/book.json"
+
+test "lessons and approvals are there at the next visit, in their own folder" with scenarios {
+  with_tool(() => {
+    _ = talk("{disagree};Is something lost?;y;n")
+    expect talk("My hat is gone;n;n;n;y;y").contains("Ask the way.")
+    expect run_command("--book").stdout.contains("For: My goat is lost\n|   For: My hat is gone\n")
+    expect run_command("--book neighbors").stdout.contains("10 sayings, 10 cases")
+  })
+}
+
+test "an answer from a refused lesson isn't asked for at the next visit" with scenarios {
+  with_tool(() => {
+    _ = talk("{disagree};Is it hard?;y;y")
+    said = talk("My roof leaks;n;n;n;n;Mend it dry.;Act early.;is it hard;n")
+    expect said.count("Is it hard? (yes/no)") == 1 and said.contains("Into the pot it goes")
+  })
+}
+
+test "a damaged book is reported and left alone" with scenarios {
+  with_tool(() => {
+    _ = talk("Two jobs;n;n;n;y")
+    good = read_file(book_file) else panic("the case was saved")
+    damaged = each(
+      "",
+      good.first_bytes(200),
+      `{"rules":[],"cases":[]}`,
+      good.replace(`"rule": 9`, `"rule": 99`),
+      good.replace(`"parent": 0`, `"parent": 9`),
+      good.replace(`"in_mind": 9`, `"in_mind": 99`),
+      good.replace(`"answer": true`, `"answer": false`),
+      good.replace(`"rules"`, `"from_a_later_version": 1, "rules"`),
+    )
+    write_file(book_file, damaged)
+    result = run_command(each("", "--book"), input: "Three jobs\nn\nn\nn\ny\n")
+    expect result.exit_code == 1 and result.stdout == ""
+    expect result.stderr.starts_with("anansi: book.json is damaged, and I have left it alone: ")
+    expect read_file(book_file) == damaged
+  })
+}
+
+test "a second visit is turned away until the first ends, but may read the book" with scenarios {
+  with_tool(() => {
+    first = start_command("")
+    first.type_text("Two jobs\nn\nn\nn\n")
+    expect becomes_true(1s, () => first.stdout().contains("Does that fit?"))
+    expect run_command("", input: "Two houses\nn\nn\nn\ny\n")
+      == CommandResult { exit_code: 1, stderr: "anansi: someone else is using this book\n" }
+    expect run_command("--book").exit_code == 0
+
+    first.type_text("y\nquit\n")
+    expect first.wait_for_exit(1s) == 0
+    expect talk("Two houses;n;n;n;y;book").contains("For: Two jobs\nFor: Two houses\n")
+  })
+}
+
+test "Anansi doesn't say that he kept what he couldn't save" with scenarios {
+  with_tool(() => {
+    _ = talk("{disagree};Is something lost?;y;n;My roof leaks;n;n;n;n;n;Mend it.;Now.;Wet?;n;n")
+    before = read_file(book_file)
+    set_disk_fault(:full)
+    lines = each("Two jobs;n;n;n;n;y", "My bed is wet;n;n;n;n;n;Dry it.;Now.;Wet?;y")
+    result = run_command("", input: lines.replace(";", "\n"))
+    expect result.exit_code == 1 and result.stderr.contains("book.json")
+    expect not result.stdout.contains("I have kept") and read_file(book_file) == before
+  })
+}
+
+test "whatever fails, an approval is saved whole or not at all" with scenarios {
+  with_tool(() => {
+    _ = talk("{disagree};Is something lost?;y;n")
+    check_all_or_nothing("", input: "Two jobs\nn\nn\nn\nn\ny\n", reads: ["--book"])
   })
 }

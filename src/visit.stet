@@ -4,15 +4,16 @@ import ./book {
 }
 import ./listener { Leaving, Listener }
 import ./pages { print }
+import ./shelf { Shelf }
 import ./wording
 
 const inset = "    "
 
-type Visit { book: Book, listener: Listener }
+type Visit { book: Book, shelf: Shelf, listener: Listener }
 
 // Hears one dilemma after another, until the user goes.
-pub fn run(take book: Book) {
-  var visit = Visit { book, listener: Listener() }
+pub fn run(take book: Book, take shelf: Shelf) {
+  var visit = Visit { book, shelf, listener: Listener() }
   print(
     "Akwaaba! I am Anansi. Once I had all the world's wisdom in one pot, and I dropped it. "
       + "Now I am gathering it again, and so far I have {visit.saying_count()}."
@@ -46,6 +47,7 @@ fn Visit.hear_dilemma(edit self) {
   print_proverb(@book.rules[case.rule].proverb)
   if @listener.yes_or_no(@book, "Does that fit?") {
     @book.approve(case)
+    @shelf.save(@book)
     print("Good. I have kept your case, and nothing that I learn will change its advice.")
   } else {
     @learn_from(case)
@@ -90,6 +92,7 @@ fn Visit.learn_from(edit self, take case: Case) {
     if @try_lesson(lesson) { break }
   }
 
+  @shelf.save(@book)
   print("Medaase, I thank you. Into the pot it goes:")
   print_proverb(lesson.proverb)
   print("I have kept your case, and the book now has {@saying_count()}.")
@@ -154,6 +157,9 @@ fn Visit.ask_about_approved(edit self, case: Size, question: Str) {
   print(dilemma.story, inset)
   answer = @ask_about(dilemma, question)
   @book.add_answer(case, question, answer)
+
+  // Even if the lesson is refused or dropped, a later visit mustn't ask this again.
+  @shelf.save(@book)
 }
 
 fn Visit.is_in_mind(self, case: Size) -> Bool {
