@@ -1,0 +1,55 @@
+#!/usr/bin/env python3
+# Runs the built program on a book far larger and deeper than a family would make.
+import json
+import os
+import subprocess
+
+DEPTH = 500
+SIDE_BY_SIDE = 300
+EXTRA_CASES = 5000
+
+rules, cases = [], []
+
+
+def add(exception, answers):
+    number = len(rules)
+    proverb = {"saying": f"Saying {number}", "explanation": "It means something."}
+    rules.append({"exception": exception, "proverb": proverb, "in_mind": len(cases)})
+    cases.append({"dilemma": {"story": f"Case {number}", "answers": answers}, "rule": number})
+
+
+def run(arguments, lines):
+    command = [os.environ["PROGRAM"], *arguments]
+    done = subprocess.run(command, input="\n".join(lines), capture_output=True, text=True, check=True)
+    return done.stdout
+
+
+def deep(count):
+    return {f"Deep {level}?": level < count for level in range(min(count + 1, DEPTH))}
+
+
+def wide(chosen, count):
+    return deep(0) | {f"Wide {side}?": side == chosen for side in range(count)}
+
+
+add(None, wide(None, SIDE_BY_SIDE))
+for level in range(DEPTH):
+    add({"parent": level, "question": f"Deep {level}?", "answer": True}, deep(level + 1))
+for side in range(SIDE_BY_SIDE):
+    add({"parent": 0, "question": f"Wide {side}?", "answer": True}, wide(side, side + 1))
+for number in range(EXTRA_CASES):
+    cases.append({"dilemma": {"story": f"Extra {number}", "answers": deep(5)}, "rule": 5})
+
+os.mkdir("wisdom-pot")
+with open("wisdom-pot/book.json", "w") as file:
+    json.dump({"rules": rules, "cases": cases}, file)
+
+long_story = "It goes on " * 100_000
+lesson = ["no", "The deepest saying", "It means more.", "Deeper still?", "yes", "no"]
+said = run([], [long_story] + ["yes"] * DEPTH + lesson)
+assert f'"Saying {DEPTH}"' in said and f"now has {len(rules) + 1} sayings" in said
+
+book = run(["--book"], [])
+assert f"Except (level {DEPTH + 1}): Deeper still? Yes." in book
+assert book.count("For: ") == len(cases) + 1
+assert max(len(line) for line in book.splitlines()) <= 78
