@@ -17,3 +17,23 @@
 4. Once he has learned a saying for a case, that's the saying that the case gets.
 5. What he says he has kept is still there next time, and a book that he can't read is never
    written over.
+
+## Other rules
+- The tales that come with the first ten proverbs count as approved cases, and so does the case that
+  a lesson was learned from.
+- A saying's exceptions are tried from the oldest to the newest, and the first that fits wins.
+- The difference may be a yes or a no for your case.
+- Anansi compares words and not meanings. He ignores case, spacing, the style of an apostrophe, and
+  quotes and stops at either end. A question in other words is another question.
+- An approved dilemma that's told again in the same words gets its advice with no questions.
+- An answer about an approved case is kept for good, even if the lesson is refused or dropped. To
+  get past a mistaken one, put the question in other words.
+- The better saying can't be the one that he just offered.
+- `y`, `n`, and the Twi `aane` and `daabi` are answers too. A bare yes or no, a command, or a line
+  with control characters is never taken as a dilemma, a saying, an explanation or a question.
+- The end of the input is the same as `quit`.
+- The book is book.json in its folder. It's saved at each approval, each lesson, and each answer
+  about an approved case. A folder with no book has the first ten proverbs, even for `--book`.
+- Only one visit can use a book at a time, though `--book` can always read it.
+- The program exits with 1 if the book is in use, damaged, or can't be read or saved, and with 2 for
+  a wrong command line.
