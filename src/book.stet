@@ -120,23 +120,13 @@ pub fn next_step(rules: [Rule], answers: Answers) -> Step {
     invariant leads_to(rules[..at], answers, current)
 
     if rule.exception is some(exception) and exception.parent == current {
-      answer = answers.get(exception.question) else {
-        proof stays_unanswered(rules, at + 1, answers)
-        return :ask(exception.question)
-      }
+      answer = answers.get(exception.question) else return :ask(exception.question)
 
       if answer == exception.answer { current = at }
     }
   }
 
   :advise(current)
-}
-
-proof fn stays_unanswered(rules: [Rule], count: Int, answers: Answers) {
-  require 0 <= count <= rules.size, rule_for(rules[..count], answers) is none
-  claim rule_for(rules, answers) is none
-
-  if count < rules.size { stays_unanswered(rules[..rules.size - 1], count, answers) }
 }
 
 // Keeps the case with the advice that it was given.

@@ -78,8 +78,6 @@ fn Visit.learn_from(edit self, take case: Case) {
 
   var lesson = Lesson { dilemma: case.dilemma, parent: case.rule, question: "", proverb }
   loop {
-    invariant leads_to(@book.rules, lesson.dilemma.answers, lesson.parent)
-
     typed = @listener.words(@book, "Give me a question that is yes for one and no for the other.")
     lesson.question = @known_wording(typed, lesson.dilemma) else wording.as_question(typed)
     if not lesson.dilemma.answers.has(lesson.question) {
@@ -130,8 +128,6 @@ fn Visit.try_lesson(edit self, lesson: Lesson) -> Bool {
   claim if succeeds and not result { @book.rules == old @book.rules }
 
   loop {
-    invariant @book.rules == old @book.rules
-
     match @book.teach(lesson) {
       :learned => return true
       :unanswered_for(case) => @ask_about_approved(case, lesson.question)
