@@ -40,6 +40,9 @@ pub type Book { pub readonly rules: List<Rule>, pub readonly cases: List<Case> }
   // No change loses an approved case or one of its answers, or gives it another proverb.
   claim every method { keeps_approvals(old self, self) }
 
+  // No change edits, moves or removes a rule. A new one can only go at the end.
+  claim every method { @rules.starts_with(old @rules) }
+
 spec fn is_tree(rules: [Rule]) -> Bool {
   rules.size > 0 and every at, rule in rules {
     if rule.exception is some(exception) { exception.parent < at } else { at == 0 }
@@ -173,10 +176,6 @@ pub fn Book.teach(edit self, lesson: Lesson) -> Outcome {
     :learned => {
       in_mind = (old @cases)[(old @rules)[lesson.parent].in_mind]
       separates(lesson.question, lesson.dilemma, in_mind.dilemma)
-        and @cases.size == (old @cases).size + 1
-        and @cases.last() is some(case)
-        and case.dilemma == lesson.dilemma
-        and @rules[case.rule].proverb == lesson.proverb
     }
     :shared_with(at) => identical(self, old self)
       and at < @cases.size
@@ -187,6 +186,27 @@ pub fn Book.teach(edit self, lesson: Lesson) -> Outcome {
       and at < @cases.size
       and @cases[at].rule == lesson.parent
       and not @cases[at].dilemma.answers.has(lesson.question)
+  }
+
+  // The book gains one case: the lesson's dilemma, approved for the new rule.
+  claim if result is :learned {
+    @cases.size == (old @cases).size + 1
+      and identical(@cases[..(old @cases).size], (old @cases)[..])
+      and @cases.last() is some(case)
+      and identical(case.dilemma, lesson.dilemma)
+      and case.rule == (old @rules).size
+  }
+
+  // It gains one rule, which is just what was taught.
+  claim if result is :learned {
+    @rules.size == (old @rules).size + 1
+      and @rules.last() is some(rule)
+      and rule.proverb == lesson.proverb
+      and rule.in_mind == (old @cases).size
+      and rule.exception is some(exception)
+      and exception.parent == lesson.parent
+      and exception.question == lesson.question
+      and lesson.dilemma.answers.get(lesson.question) == exception.answer
   }
 
   Lesson { dilemma, parent, question, proverb } = lesson
@@ -211,7 +231,16 @@ pub fn Book.teach(edit self, lesson: Lesson) -> Outcome {
 pub fn Book.add_answer(edit self, case: Size, question: Str, answer: Bool) {
   proved require case < @cases.size and not @cases[case].dilemma.answers.has(question)
   claim @cases[case].dilemma.answers.get(question) == answer
-  claim @rules == old @rules
+  claim @rules == old @rules and @cases.size == (old @cases).size
+
+  // Nothing else is added, to this case or to another.
+  claim every other: Text {
+    other == question
+      or @cases[case].dilemma.answers.get(other) == (old @cases)[case].dilemma.answers.get(other)
+  }
+
+  claim @cases[case].rule == (old @cases)[case].rule
+  claim every at, was in old @cases { at == case or identical(@cases[at], was) }
 
   spec was = @cases[case].dilemma.answers
   @cases[case].dilemma.answers[question] = answer
