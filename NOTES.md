@@ -17,6 +17,7 @@
 4. Once he has learned a saying for a case, that's the saying that the case gets.
 5. What he says he has kept is still there next time, and a book that he can't read is never
    written over.
+6. A book holds each dilemma once, so no dilemma has two sayings.
 
 ## Other rules
 - The tales that come with the first ten proverbs count as approved cases, and so does the case that

@@ -4,6 +4,7 @@
 // are tried from the oldest to the newest, and the first that fits takes over. Since an exception
 // always comes after its parent, one pass down the list follows the whole path.
 import json { Json }
+import ./wording
 
 pub data Proverb { saying: Text, explanation: Text }
 
@@ -37,6 +38,9 @@ pub type Book { pub readonly rules: List<Rule>, pub readonly cases: List<Case> }
     rule.in_mind < @cases.size and @cases[rule.in_mind].rule == at
   }
 
+  // No dilemma is approved twice, so none can have two sayings.
+  claim tells_each_once(@cases)
+
   // No change loses an approved case or one of its answers, or gives it another proverb.
   claim every method { keeps_approvals(old self, self) }
 
@@ -46,6 +50,20 @@ pub type Book { pub readonly rules: List<Rule>, pub readonly cases: List<Case> }
 spec fn is_tree(rules: [Rule]) -> Bool {
   rules.size > 0 and every at, rule in rules {
     if rule.exception is some(exception) { exception.parent < at } else { at == 0 }
+  }
+}
+
+pub spec fn same_words(one: Str, other: Str) -> Bool { wording.key(one) == wording.key(other) }
+
+pub spec fn is_new_story(cases: [Case], story: Str) -> Bool {
+  every case in cases { not same_words(case.dilemma.story, story) }
+}
+
+spec fn tells_each_once(cases: [Case]) -> Bool {
+  every at, case in cases {
+    every earlier in 0..at {
+      not same_words(cases[earlier].dilemma.story, case.dilemma.story)
+    }
   }
 }
 
@@ -89,12 +107,16 @@ spec fn fit_together(rules: [Rule], cases: [Case]) -> Bool {
   is_tree(rules)
     and (every case in cases { leads_to(rules, case.dilemma.answers, case.rule) })
     and (every at, rule in rules { cases.get(rule.in_mind)?.rule == at })
+    and tells_each_once(cases)
 }
 
-// Makes a book from saved parts, or returns none if they break its rules.
-pub fn Book.restore(take rules: List<Rule>, take cases: List<Case>) -> Book? {
-  claim if result is some(book) { book.rules == old rules and book.cases == old cases }
-  claim (result is not none) == fit_together(old rules, old cases)
+// Why saved parts don't make a book.
+pub type Flaw = disagreement | told_twice(story: Text)
+
+// Makes a book from saved parts, or fails if they break its rules.
+pub fn Book.restore(take rules: List<Rule>, take cases: List<Case>) -> Book {
+  claim if succeeds { result.rules == old rules and result.cases == old cases }
+  claim succeeds == fit_together(old rules, old cases)
 
   is_sound = rules.size > 0
     and every at, rule in rules {
@@ -103,12 +125,46 @@ pub fn Book.restore(take rules: List<Rule>, take cases: List<Case>) -> Book? {
     }
     and cases.all(case => next_step(rules, case.dilemma.answers) == :advise(case.rule))
 
-  if is_sound { Book { rules, cases } } else { none }
+  if not is_sound { fail Flaw.disagreement }
+  if repeated_story(cases) is some(story) { fail Flaw.told_twice(story) }
+  Book { rules, cases }
+}
+
+fn repeated_story(cases: [Case]) -> Text? {
+  claim (result is none) == tells_each_once(cases)
+
+  var told = Map<Text, Size>()
+  for at, case in cases {
+    invariant every earlier in 0..at {
+      told.get(wording.key(cases[earlier].dilemma.story)) == earlier
+    }
+
+    invariant every key, earlier in told {
+      earlier < at and wording.key(cases[earlier].dilemma.story) == key
+    }
+
+    key = wording.key(case.dilemma.story)
+    if told.has(key) { return case.dilemma.story }
+    told[key] = at
+  }
+
+  none
 }
 
 // Saving can't lock a family out: every book passes the check that it's given when it's read.
 pub proof fn every_book_can_be_restored(book: Book) {
-  claim Book.restore(book.rules, book.cases) is not none
+  claim not (Book.restore(book.rules, book.cases) fails _)
+}
+
+// Finds the approved case that was told in these words.
+pub fn Book.recall(self, story: Str) -> Size? {
+  claim match result {
+    some(at) => at < @cases.size and same_words(@cases[at].dilemma.story, story)
+    none => is_new_story(@cases, story)
+  }
+
+  key = wording.key(story)
+  @cases.find_where(case => wording.key(case.dilemma.story) == key)
 }
 
 // Returns the next question to ask, or the advice once there's no need to ask more.
@@ -135,6 +191,7 @@ pub fn next_step(rules: [Rule], answers: Answers) -> Step {
 // Keeps the case with the advice that it was given.
 pub fn Book.approve(edit self, case: Case) {
   proved require leads_to(@rules, case.dilemma.answers, case.rule)
+  proved require is_new_story(@cases, case.dilemma.story)
   claim @cases == old @cases + [case] and @rules == old @rules
 
   @cases.push(case)
@@ -166,6 +223,7 @@ spec fn separates(question: Text, one: Dilemma, other: Dilemma) -> Bool {
 // way. A case with no answer to the question is in the way too, since the answer might be the same.
 pub fn Book.teach(edit self, lesson: Lesson) -> Outcome {
   proved require leads_to(@rules, lesson.dilemma.answers, lesson.parent)
+  proved require is_new_story(@cases, lesson.dilemma.story)
   require lesson.dilemma.answers.has(lesson.question)
 
   claim (result is :learned) == every case in old @cases {
@@ -240,6 +298,7 @@ pub fn Book.add_answer(edit self, case: Size, question: Str, answer: Bool) {
   }
 
   claim @cases[case].rule == (old @cases)[case].rule
+  claim @cases[case].dilemma.story == (old @cases)[case].dilemma.story
   claim every at, was in old @cases { at == case or identical(@cases[at], was) }
 
   spec was = @cases[case].dilemma.answers

@@ -166,6 +166,16 @@ test "an answer from a refused lesson isn't asked for at the next visit" with sc
   })
 }
 
+// Expects that both a visit and `--book` refuse the file, and leave it alone. Returns the reason.
+fn refusal_of(damaged: Str) -> Text {
+  write_file(book_file, damaged)
+  result = run_command(each("", "--book"), input: "Three jobs\nn\nn\nn\ny\n")
+  expect result.exit_code == 1 and result.stdout == ""
+  expect read_file(book_file) == damaged
+  reason = result.stderr.strip_prefix("anansi: book.json is damaged, and I have left it alone: ")
+  reason else panic("the message says that the book is damaged")
+}
+
 test "a damaged book is reported and left alone" with scenarios {
   with_tool(() => {
     _ = talk("Two jobs;n;n;n;y")
@@ -180,11 +190,16 @@ test "a damaged book is reported and left alone" with scenarios {
       good.replace(`"answer": true`, `"answer": false`),
       good.replace(`"rules"`, `"from_a_later_version": 1, "rules"`),
     )
-    write_file(book_file, damaged)
-    result = run_command(each("", "--book"), input: "Three jobs\nn\nn\nn\ny\n")
-    expect result.exit_code == 1 and result.stdout == ""
-    expect result.stderr.starts_with("anansi: book.json is damaged, and I have left it alone: ")
-    expect read_file(book_file) == damaged
+    expect not refusal_of(damaged).is_blank()
+  })
+}
+
+test "a book that has a dilemma twice is refused, with two sayings or with one" with scenarios {
+  with_tool(() => {
+    _ = talk("Two jobs;n;n;n;y;Two houses;{each("y;y;n", "n;n;n")};y")
+    good = read_file(book_file) else panic("the cases were saved")
+    again = each("Two jobs", "TWO  JOBS!")
+    expect refusal_of(good.replace("Two houses", again)) == "it has this case twice: {again}\n"
   })
 }
 

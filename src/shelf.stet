@@ -1,7 +1,7 @@
 // Keeps the book in a folder between visits.
 import io
 import json { Json }
-import ./book { Book, Case, Rule }
+import ./book { Book, Case, Flaw, Rule }
 import ./tales
 
 data SavedBook { rules: List<Rule>, cases: List<Case> }
@@ -35,5 +35,12 @@ pub fn load(folder: Path) -> Book {
   }
 
   saved = json.decode_saved<SavedBook>(bytes) catch e { fail Problem.damaged("{e}") }
-  Book.restore(saved.rules, saved.cases) else fail Problem.damaged("its rules and cases disagree")
+  Book.restore(saved.rules, saved.cases) catch flaw { fail Problem.damaged(describe(flaw)) }
+}
+
+fn describe(flaw: Flaw) -> Text {
+  match flaw {
+    :disagreement => "its rules and cases disagree"
+    :told_twice(story) => "it has this case twice: {story}"
+  }
 }

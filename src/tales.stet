@@ -95,6 +95,7 @@ pub fn first_book() -> Book {
 }
 
 fn teach_tale(edit book: Book, tale: Tale) {
+  if book.recall(tale.story) is not none { panic("each tale has its own story") }
   var dilemma = Dilemma { story: tale.story }
   dilemma.answers[tale.difference] = true
   proverb = Proverb { saying: tale.saying, explanation: tale.explanation }

@@ -1,6 +1,7 @@
 // The conversation with Anansi.
 import ./book {
-  Book, Case, Dilemma, Lesson, Proverb, leads_to, more_answers_change_nothing, next_step,
+  Book, Case, Dilemma, Lesson, Proverb, is_new_story, leads_to, more_answers_change_nothing,
+  next_step,
 }
 import ./listener { Leaving, Listener }
 import ./pages { print }
@@ -35,10 +36,9 @@ fn Visit.saying_count(self) -> Text { @book.rules.size.with_noun("saying", "sayi
 fn Visit.hear_dilemma(edit self) {
   print("")
   story = @listener.words(@book, "What is troubling you? Tell me in one line.")
-  key = wording.key(story)
-  if @book.cases.first_where(case => wording.key(case.dilemma.story) == key) is some(known) {
+  if @book.recall(story) is some(known) {
     print("I remember that one, and my advice stands:")
-    print_proverb(@book.rules[known.rule].proverb)
+    print_proverb(@book.rules[@book.cases[known].rule].proverb)
     return print("If this time is different, tell it to me in other words.")
   }
 
@@ -57,6 +57,7 @@ fn Visit.hear_dilemma(edit self) {
 // Asks about the dilemma until its answers lead to a rule.
 fn Visit.consult(edit self, take dilemma: Dilemma) -> Case {
   claim if succeeds { leads_to(@book.rules, result.dilemma.answers, result.rule) }
+  claim if succeeds { result.dilemma.story == old dilemma.story }
 
   loop {
     match next_step(@book.rules, dilemma.answers) {
@@ -69,6 +70,7 @@ fn Visit.consult(edit self, take dilemma: Dilemma) -> Case {
 // Learns a better proverb for a case whose advice the user has turned down.
 fn Visit.learn_from(edit self, take case: Case) {
   proved require leads_to(@book.rules, case.dilemma.answers, case.rule)
+  proved require is_new_story(@book.cases, case.dilemma.story)
 
   rule = copy @book.rules[case.rule]
   proverb = @hear_proverb(rule.proverb)
@@ -78,6 +80,8 @@ fn Visit.learn_from(edit self, take case: Case) {
 
   var lesson = Lesson { dilemma: case.dilemma, parent: case.rule, question: "", proverb }
   loop {
+    invariant is_new_story(@book.cases, lesson.dilemma.story)
+
     typed = @listener.words(@book, "Give me a question that is yes for one and no for the other.")
     lesson.question = @known_wording(typed, lesson.dilemma) else wording.as_question(typed)
     if not lesson.dilemma.answers.has(lesson.question) {
@@ -124,8 +128,10 @@ fn Visit.known_wording(self, typed: Str, dilemma: Dilemma) -> Text? {
 // lesson was learned.
 fn Visit.try_lesson(edit self, lesson: Lesson) -> Bool {
   proved require leads_to(@book.rules, lesson.dilemma.answers, lesson.parent)
+  proved require is_new_story(@book.cases, lesson.dilemma.story)
   require lesson.dilemma.answers.has(lesson.question)
   claim if succeeds and not result { @book.rules == old @book.rules }
+  claim if succeeds and not result { is_new_story(@book.cases, lesson.dilemma.story) }
 
   loop {
     match @book.teach(lesson) {
