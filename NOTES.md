@@ -18,6 +18,7 @@
 5. What he says he has kept is still there next time, and a book that he can't read is never
    written over.
 6. A book holds each dilemma once, so no dilemma has two sayings.
+7. A book holds each question in one wording, which is the first that it kept an answer to.
 
 ## Other rules
 - The tales that come with the first ten proverbs count as approved cases, and so does the case that

@@ -41,6 +41,14 @@ pub type Book { pub readonly rules: List<Rule>, pub readonly cases: List<Case> }
   // No dilemma is approved twice, so none can have two sayings.
   claim tells_each_once(@cases)
 
+  // Answers are looked up by exact wording, so a second wording would be asked as a new question.
+  claim words_each_once(@cases)
+
+  // A rule's question is in that wording too, since the case in mind has answered it.
+  claim every rule in @rules {
+    if rule.exception is some(exception) { is_known_question(@cases, exception.question) }
+  }
+
   // No change loses an approved case or one of its answers, or gives it another proverb.
   claim every method { keeps_approvals(old self, self) }
 
@@ -64,6 +72,24 @@ spec fn tells_each_once(cases: [Case]) -> Bool {
     every earlier in 0..at {
       not same_words(cases[earlier].dilemma.story, case.dilemma.story)
     }
+  }
+}
+
+// Whether an approved case has answered the question, in exactly this wording.
+pub spec fn is_known_question(cases: [Case], question: Str) -> Bool {
+  any case in cases { case.dilemma.answers.has(question) }
+}
+
+// Whether the cases have no other wording of this question.
+pub spec fn is_only_wording(cases: [Case], question: Str) -> Bool {
+  every other: Text {
+    if is_known_question(cases, other) and same_words(other, question) { other == question }
+  }
+}
+
+spec fn words_each_once(cases: [Case]) -> Bool {
+  every question: Text {
+    if is_known_question(cases, question) { is_only_wording(cases, question) }
   }
 }
 
@@ -108,10 +134,11 @@ spec fn fit_together(rules: [Rule], cases: [Case]) -> Bool {
     and (every case in cases { leads_to(rules, case.dilemma.answers, case.rule) })
     and (every at, rule in rules { cases.get(rule.in_mind)?.rule == at })
     and tells_each_once(cases)
+    and words_each_once(cases)
 }
 
 // Why saved parts don't make a book.
-pub type Flaw = disagreement | told_twice(story: Text)
+pub type Flaw = disagreement | told_twice(story: Text) | worded_twice(one: Text, other: Text)
 
 // Makes a book from saved parts, or fails if they break its rules.
 pub fn Book.restore(take rules: List<Rule>, take cases: List<Case>) -> Book {
@@ -127,7 +154,66 @@ pub fn Book.restore(take rules: List<Rule>, take cases: List<Case>) -> Book {
 
   if not is_sound { fail Flaw.disagreement }
   if repeated_story(cases) is some(story) { fail Flaw.told_twice(story) }
+  if two_wordings(questions_in(cases)) is some((one, other)) { fail Flaw.worded_twice(one, other) }
+  proof questions_are_known(rules, cases)
   Book { rules, cases }
+}
+
+// A case can only reach a rule by answering its question.
+proof fn answered_on_the_way(rules: [Rule], answers: Answers, at: Size) {
+  require is_tree(rules) and leads_to(rules, answers, at)
+  claim if rules[at].exception is some(exception) { answers.has(exception.question) }
+
+  if at < rules.size - 1 { answered_on_the_way(rules[..rules.size - 1], answers, at) }
+}
+
+proof fn questions_are_known(rules: [Rule], cases: [Case]) {
+  require fit_together(rules, cases)
+  claim every at, rule in rules {
+    if rule.exception is some(exception) { is_known_question(cases, exception.question) }
+  } by {
+    answered_on_the_way(rules, cases[rule.in_mind].dilemma.answers, at)
+  }
+}
+
+fn questions_in(cases: [Case]) -> Set<Text> {
+  claim every question: Text { result.has(question) == is_known_question(cases, question) }
+
+  var questions = Set<Text>()
+  for at, case in cases {
+    invariant every question: Text {
+      questions.has(question) == is_known_question(cases[..at], question)
+    }
+
+    questions.extend(case.dilemma.answers.keys())
+  }
+
+  questions
+}
+
+fn two_wordings(questions: Set<Text>) -> (Text, Text)? {
+  claim match result {
+    some((one, other)) =>
+      questions.has(one) and questions.has(other) and one != other and same_words(one, other)
+    none => every one in questions, other in questions {
+      if same_words(one, other) { one == other }
+    }
+  }
+
+  var by_key = Map<Text, Text>()
+  for question in questions {
+    invariant every key, seen in by_key {
+      questions.has(seen) and not _rest.has(seen) and wording.key(seen) == key
+    }
+
+    invariant every seen in questions { _rest.has(seen) or by_key.get(wording.key(seen)) == seen }
+
+    key = wording.key(question)
+    if by_key.get(key) is some(first) { return (first, question) }
+    by_key[key] = question
+  }
+
+  none
 }
 
 fn repeated_story(cases: [Case]) -> Text? {
@@ -167,10 +253,21 @@ pub fn Book.recall(self, story: Str) -> Size? {
   @cases.find_where(case => wording.key(case.dilemma.story) == key)
 }
 
+// Returns the book's wording of a question, or the one that's given if the question is new.
+pub fn Book.wording_of(self, question: Str) -> Text {
+  claim same_words(result, question) and is_only_wording(@cases, result)
+  claim is_known_question(@cases, result) or result == question
+
+  key = wording.key(question)
+  questions_in(@cases).keys().first_where(known => wording.key(known) == key) else question
+}
+
 // Returns the next question to ask, or the advice once there's no need to ask more.
 pub fn next_step(rules: [Rule], answers: Answers) -> Step {
   claim match result {
-    :ask(question) => not answers.has(question) and rule_for(rules, answers) is none
+    :ask(question) => not answers.has(question)
+      and rule_for(rules, answers) is none
+      and any rule in rules { rule.exception?.question == question }
     :advise(rule) => leads_to(rules, answers, rule)
   }
 
@@ -192,6 +289,7 @@ pub fn next_step(rules: [Rule], answers: Answers) -> Step {
 pub fn Book.approve(edit self, case: Case) {
   proved require leads_to(@rules, case.dilemma.answers, case.rule)
   proved require is_new_story(@cases, case.dilemma.story)
+  proved require every question, _ in case.dilemma.answers { is_known_question(@cases, question) }
   claim @cases == old @cases + [case] and @rules == old @rules
 
   @cases.push(case)
@@ -224,6 +322,10 @@ spec fn separates(question: Text, one: Dilemma, other: Dilemma) -> Bool {
 pub fn Book.teach(edit self, lesson: Lesson) -> Outcome {
   proved require leads_to(@rules, lesson.dilemma.answers, lesson.parent)
   proved require is_new_story(@cases, lesson.dilemma.story)
+  proved require every question, _ in lesson.dilemma.answers {
+    question == lesson.question or is_known_question(@cases, question)
+  }
+
   require lesson.dilemma.answers.has(lesson.question)
 
   claim (result is :learned) == every case in old @cases {
@@ -278,16 +380,25 @@ pub fn Book.teach(edit self, lesson: Lesson) -> Outcome {
   gap = @cases.find_where(case => case.rule == parent and not case.dilemma.answers.has(question))
   if gap is some(at) { return :unanswered_for(at) }
 
+  // The case in mind has answered the lesson's question, so the new case brings no new wording.
+  prove @cases[@rules[parent].in_mind].dilemma.answers.has(question)
+  prove every asked, _ in dilemma.answers { is_known_question(@cases, asked) }
+
   rule = @rules.size
   exception = Exception { parent, question, answer }
   @rules.push(Rule { exception, proverb, in_mind: @cases.size })
   @cases.push(Case { dilemma, rule })
+  prove every asked: Text {
+    is_known_question(@cases, asked) == is_known_question(old @cases, asked)
+  }
+
   :learned
 }
 
 // Adds an answer to an approved case. An answer that it has already is never replaced.
 pub fn Book.add_answer(edit self, case: Size, question: Str, answer: Bool) {
   proved require case < @cases.size and not @cases[case].dilemma.answers.has(question)
+  proved require is_only_wording(@cases, question)
   claim @cases[case].dilemma.answers.get(question) == answer
   claim @rules == old @rules and @cases.size == (old @cases).size
 
@@ -300,6 +411,9 @@ pub fn Book.add_answer(edit self, case: Size, question: Str, answer: Bool) {
   claim @cases[case].rule == (old @cases)[case].rule
   claim @cases[case].dilemma.story == (old @cases)[case].dilemma.story
   claim every at, was in old @cases { at == case or identical(@cases[at], was) }
+  claim every other: Text {
+    is_known_question(@cases, other) == (other == question or is_known_question(old @cases, other))
+  }
 
   spec was = @cases[case].dilemma.answers
   @cases[case].dilemma.answers[question] = answer

@@ -203,6 +203,20 @@ test "a book that has a dilemma twice is refused, with two sayings or with one" 
   })
 }
 
+test "a book that has a question in two wordings is refused" with scenarios {
+  with_tool(() => {
+    _ = talk("{disagree};Is something lost?;y;n;My roof leaks;n;n;n;n;n;Mend it.;Now.;Wet?;y;y")
+    good = read_file(book_file) else panic("the lesson was saved")
+
+    // The first is a rule's question. The second was refused, so it's only in a case's answers.
+    question = each("Is something lost?", "Wet?")
+    first = "Is there a long or heavy task ahead of you?"
+    second = each(first.upper_ascii(), first.replace("?", ""), first.replace(" or ", "  or "))
+    expect refusal_of(good.replace(question, second))
+      == "it has one question in two wordings: {first} / {second}\n"
+  })
+}
+
 test "a second visit is turned away until the first ends, but may read the book" with scenarios {
   with_tool(() => {
     first = start_command("")

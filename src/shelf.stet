@@ -42,5 +42,6 @@ fn describe(flaw: Flaw) -> Text {
   match flaw {
     :disagreement => "its rules and cases disagree"
     :told_twice(story) => "it has this case twice: {story}"
+    :worded_twice(one, other) => "it has one question in two wordings: {one} / {other}"
   }
 }

@@ -97,20 +97,16 @@ pub fn first_book() -> Book {
 fn teach_tale(edit book: Book, tale: Tale) {
   if book.recall(tale.story) is not none { panic("each tale has its own story") }
   var dilemma = Dilemma { story: tale.story }
-  dilemma.answers[tale.difference] = true
+  difference = book.wording_of(tale.difference)
+  dilemma.answers[difference] = true
   proverb = Proverb { saying: tale.saying, explanation: tale.explanation }
   loop {
     match next_step(book.rules, dilemma.answers) {
       :ask(question) => dilemma.answers[question] = tale.yes.has(question)
       :advise(parent) => {
-        match book.teach(Lesson {
-          dilemma: copy dilemma,
-          parent,
-          question: tale.difference,
-          proverb,
-        }) {
+        match book.teach(Lesson { dilemma: copy dilemma, parent, question: difference, proverb }) {
           :learned => return
-          :unanswered_for(case) => book.add_answer(case, tale.difference, false)
+          :unanswered_for(case) => book.add_answer(case, difference, false)
           :shared_with(_) => panic("each tale brings a difference that no earlier one has")
         }
       }

@@ -1,7 +1,7 @@
 // The conversation with Anansi.
 import ./book {
-  Book, Case, Dilemma, Lesson, Proverb, is_new_story, leads_to, more_answers_change_nothing,
-  next_step,
+  Book, Case, Dilemma, Lesson, Proverb, is_known_question, is_new_story, is_only_wording, leads_to,
+  more_answers_change_nothing, next_step, same_words,
 }
 import ./listener { Leaving, Listener }
 import ./pages { print }
@@ -11,6 +11,18 @@ import ./wording
 const inset = "    "
 
 type Visit { book: Book, shelf: Shelf, listener: Listener }
+
+// Whether the dilemma has only been asked the book's questions, in the book's wording.
+spec fn follows_wording(book: Book, dilemma: Dilemma) -> Bool {
+  every question, _ in dilemma.answers { is_known_question(book.cases, question) }
+}
+
+// The same of a lesson, except that its own question may be a new one.
+spec fn lesson_follows_wording(book: Book, lesson: Lesson) -> Bool {
+  is_only_wording(book.cases, lesson.question) and every question, _ in lesson.dilemma.answers {
+    question == lesson.question or is_known_question(book.cases, question)
+  }
+}
 
 // Hears one dilemma after another, until the user goes.
 pub fn run(take book: Book, take shelf: Shelf) {
@@ -42,7 +54,7 @@ fn Visit.hear_dilemma(edit self) {
     return print("If this time is different, tell it to me in other words.")
   }
 
-  case = @consult(Dilemma { story })
+  case = @consult(story)
   print("Then hear what the elders say:")
   print_proverb(@book.rules[case.rule].proverb)
   if @listener.yes_or_no(@book, "Does that fit?") {
@@ -55,11 +67,16 @@ fn Visit.hear_dilemma(edit self) {
 }
 
 // Asks about the dilemma until its answers lead to a rule.
-fn Visit.consult(edit self, take dilemma: Dilemma) -> Case {
+fn Visit.consult(edit self, story: Str) -> Case {
   claim if succeeds { leads_to(@book.rules, result.dilemma.answers, result.rule) }
-  claim if succeeds { result.dilemma.story == old dilemma.story }
+  claim if succeeds {
+    result.dilemma.story == story and follows_wording(@book, result.dilemma)
+  }
 
+  var dilemma = Dilemma { story }
   loop {
+    invariant follows_wording(@book, dilemma)
+
     match next_step(@book.rules, dilemma.answers) {
       :ask(question) => dilemma.answers[question] = @ask_about(dilemma, question)
       :advise(rule) => return Case { dilemma, rule }
@@ -71,6 +88,7 @@ fn Visit.consult(edit self, take dilemma: Dilemma) -> Case {
 fn Visit.learn_from(edit self, take case: Case) {
   proved require leads_to(@book.rules, case.dilemma.answers, case.rule)
   proved require is_new_story(@book.cases, case.dilemma.story)
+    and follows_wording(@book, case.dilemma)
 
   rule = copy @book.rules[case.rule]
   proverb = @hear_proverb(rule.proverb)
@@ -81,9 +99,10 @@ fn Visit.learn_from(edit self, take case: Case) {
   var lesson = Lesson { dilemma: case.dilemma, parent: case.rule, question: "", proverb }
   loop {
     invariant is_new_story(@book.cases, lesson.dilemma.story)
+    invariant follows_wording(@book, lesson.dilemma)
 
     typed = @listener.words(@book, "Give me a question that is yes for one and no for the other.")
-    lesson.question = @known_wording(typed, lesson.dilemma) else wording.as_question(typed)
+    lesson.question = @book.wording_of(wording.as_question(typed))
     if not lesson.dilemma.answers.has(lesson.question) {
       print("First, your own case:")
       spec was = lesson.dilemma.answers
@@ -110,30 +129,20 @@ fn Visit.hear_proverb(edit self, offered: Proverb) -> Proverb {
   Proverb { saying: wording.unquoted(saying), explanation }
 }
 
-// Answers are kept by a question's wording, so a question that's typed again in a slightly
-// different way has to take the wording that it had first.
-fn Visit.known_wording(self, typed: Str, dilemma: Dilemma) -> Text? {
-  var questions = Set.of(dilemma.answers.keys())
-  for case in @book.cases { questions.extend(case.dilemma.answers.keys()) }
-
-  key = wording.key(typed)
-  for question in questions {
-    if wording.key(question) == key { return question }
-  }
-
-  none
-}
-
 // Asks the lesson's question about the approved cases that it could disturb. Returns whether the
 // lesson was learned.
 fn Visit.try_lesson(edit self, lesson: Lesson) -> Bool {
   proved require leads_to(@book.rules, lesson.dilemma.answers, lesson.parent)
   proved require is_new_story(@book.cases, lesson.dilemma.story)
+  proved require lesson_follows_wording(@book, lesson)
   require lesson.dilemma.answers.has(lesson.question)
   claim if succeeds and not result { @book.rules == old @book.rules }
   claim if succeeds and not result { is_new_story(@book.cases, lesson.dilemma.story) }
+  claim if succeeds and not result { follows_wording(@book, lesson.dilemma) }
 
   loop {
+    invariant lesson_follows_wording(@book, lesson)
+
     match @book.teach(lesson) {
       :learned => return true
       :unanswered_for(case) => @ask_about_approved(case, lesson.question)
@@ -147,6 +156,7 @@ fn Visit.try_lesson(edit self, lesson: Lesson) -> Bool {
 
 fn Visit.ask_about_approved(edit self, case: Size, question: Str) {
   proved require case < @book.cases.size and not @book.cases[case].dilemma.answers.has(question)
+  proved require is_only_wording(@book.cases, question)
   claim @book.rules == old @book.rules
 
   dilemma = copy @book.cases[case].dilemma
@@ -184,7 +194,7 @@ fn Visit.explain_refusal(self, lesson: Lesson, case: Size) {
 
 // Every question about a dilemma, new or approved, is asked here.
 fn Visit.ask_about(edit self, dilemma: Dilemma, question: Str) -> Bool {
-  proved require not dilemma.answers.has(question)
+  proved require every asked, _ in dilemma.answers { not same_words(asked, question) }
 
   @listener.yes_or_no(@book, question)
 }
