@@ -112,7 +112,7 @@ pub spec fn keeps_answers(was: Answers, now: Answers) -> Bool {
   every question, answer in was { now.get(question) == answer }
 }
 
-spec fn keeps_approvals(was: Book, now: Book) -> Bool {
+pub spec fn keeps_approvals(was: Book, now: Book) -> Bool {
   was.cases.size <= now.cases.size and every at, case in was.cases {
     kept = now.cases[at]
     kept.dilemma.story == case.dilemma.story

@@ -1,7 +1,7 @@
 // The conversation with Anansi.
 import ./book {
-  Book, Case, Dilemma, Lesson, Proverb, is_known_question, is_new_story, is_only_wording, leads_to,
-  more_answers_change_nothing, next_step, same_words,
+  Book, Case, Dilemma, Lesson, Proverb, is_known_question, is_new_story, is_only_wording,
+  keeps_answers, keeps_approvals, leads_to, more_answers_change_nothing, next_step, same_words,
 }
 import ./listener { Leaving, Listener }
 import ./pages { print }
@@ -11,6 +11,8 @@ import ./wording
 const inset = "    "
 
 type Visit { book: Book, shelf: Shelf, listener: Listener }
+  // However the conversation goes, and wherever it's left, approved cases keep their advice.
+  claim every method { keeps_approvals(old @book, @book) }
 
 // Whether the dilemma has only been asked the book's questions, in the book's wording.
 spec fn follows_wording(book: Book, dilemma: Dilemma) -> Bool {
@@ -46,6 +48,20 @@ pub fn run(take book: Book, take shelf: Shelf) {
 fn Visit.saying_count(self) -> Text { @book.rules.size.with_noun("saying", "sayings") }
 
 fn Visit.hear_dilemma(edit self) {
+  claim never uses Listener.yes_or_no except [Visit.ask_about, Visit.offer]
+
+  // The proverb that's offered is the one that the user's answers led to.
+  claim before Visit.offer(visit, proverb) {
+    last Visit.consult returned case and proverb == visit.book.rules[case.rule].proverb
+  }
+
+  // That case is approved only on the user's yes.
+  claim before Book.approve(_, approved) {
+    last Visit.consult returned case
+      and identical(approved, case)
+      and last Visit.offer returned true
+  }
+
   print("")
   story = @listener.words(@book, "What is troubling you? Tell me in one line.")
   if @book.recall(story) is some(known) {
@@ -55,9 +71,7 @@ fn Visit.hear_dilemma(edit self) {
   }
 
   case = @consult(story)
-  print("Then hear what the elders say:")
-  print_proverb(@book.rules[case.rule].proverb)
-  if @listener.yes_or_no(@book, "Does that fit?") {
+  if @offer(@book.rules[case.rule].proverb) {
     @book.approve(case)
     @shelf.save(@book)
     print("Good. I have kept your case, and nothing that I learn will change its advice.")
@@ -73,6 +87,21 @@ fn Visit.consult(edit self, story: Str) -> Case {
     result.dilemma.story == story and follows_wording(@book, result.dilemma)
   }
 
+  // No question is put to the user twice, and each answer is recorded as it was given.
+  claim before Listener.yes_or_no(_, _, question) {
+    every Listener.yes_or_no(_, _, earlier) returned _ { not same_words(earlier, question) }
+  }
+
+  claim if succeeds {
+    every Listener.yes_or_no(_, _, question) returned answer {
+      result.dilemma.answers.get(question) == answer
+    }
+  }
+
+  claim if succeeds {
+    every question, _ in result.dilemma.answers { Listener.yes_or_no(question: question) called }
+  }
+
   var dilemma = Dilemma { story }
   loop {
     invariant follows_wording(@book, dilemma)
@@ -84,11 +113,30 @@ fn Visit.consult(edit self, story: Str) -> Case {
   }
 }
 
+// Returns whether the user approves.
+fn Visit.offer(edit self, proverb: Proverb) -> Bool {
+  print("Then hear what the elders say:")
+  print_proverb(proverb)
+  @listener.yes_or_no(@book, "Does that fit?")
+}
+
 // Learns a better proverb for a case whose advice the user has turned down.
 fn Visit.learn_from(edit self, take case: Case) {
   proved require leads_to(@book.rules, case.dilemma.answers, case.rule)
   proved require is_new_story(@book.cases, case.dilemma.story)
     and follows_wording(@book, case.dilemma)
+
+  // The lesson is about this case, with the proverb and the answers that the user gave.
+  claim before Book.teach(_, lesson) {
+    lesson.parent == old case.rule
+      and lesson.dilemma.story == old case.dilemma.story
+      and keeps_answers(old case.dilemma.answers, lesson.dilemma.answers)
+      and last Visit.hear_proverb returned proverb
+      and lesson.proverb == proverb
+      and every Visit.ask_about(_, dilemma, question) returned answer {
+        dilemma.story != lesson.dilemma.story or lesson.dilemma.answers.get(question) == answer
+      }
+  }
 
   rule = copy @book.rules[case.rule]
   proverb = @hear_proverb(rule.proverb)
@@ -158,6 +206,19 @@ fn Visit.ask_about_approved(edit self, case: Size, question: Str) {
   proved require case < @book.cases.size and not @book.cases[case].dilemma.answers.has(question)
   proved require is_only_wording(@book.cases, question)
   claim @book.rules == old @book.rules
+  claim if succeeds {
+    every other: Text {
+      is_known_question(@book.cases, other)
+        == (other == question or is_known_question(old @book.cases, other))
+    }
+  }
+
+  // The answer is recorded as it was given.
+  claim if succeeds {
+    any Listener.yes_or_no(_, _, asked) returned answer {
+      asked == question and @book.cases[case].dilemma.answers.get(question) == answer
+    }
+  }
 
   dilemma = copy @book.cases[case].dilemma
   if @is_in_mind(case) {
