@@ -14,11 +14,23 @@ data Options {
 
 Options is cli.Cli { folder as "FOLDER" }
 
+// Only the shelf writes. It does so under the lock, and never over a book that it couldn't read.
+claim never uses files except [files.read, Shelf.open, Shelf.save]
+claim before Shelf.save(_, _) { shelf.load returned _ and shelf.load never failed }
+
 fn run(options: Options) {
+  claim if options.book { Shelf.open never called and Shelf.save never called }
+
+  // A visit starts from the book as it was read under the lock, in the folder that it's saved to.
+  claim before shelf.load(from) {
+    options.book or (last Shelf.open(locked) returned _ and identical(locked, from))
+  }
+
+  claim before visit.run(book, _) { last shelf.load returned loaded and identical(book, loaded) }
+
   folder: Path = if options.folder is some(named) { named.path() } else { "wisdom-pot" }
   if options.book { return pages.print_book(shelf.load(folder)) }
 
-  // The lock comes first, so that the book can't change after it has been read.
   opened = Shelf.open(folder)
   visit.run(shelf.load(folder), opened)
 }

@@ -26,6 +26,14 @@ spec fn lesson_follows_wording(book: Book, lesson: Lesson) -> Bool {
   }
 }
 
+spec fn is_unasked(dilemma: Dilemma, question: Str) -> Bool {
+  every asked, _ in dilemma.answers { not same_words(asked, question) }
+}
+
+spec fn is_saved(book: Book) -> Bool {
+  last Shelf.save(_, saved) returned _ and identical(saved, book)
+}
+
 // Hears one dilemma after another, until the user goes.
 pub fn run(take book: Book, take shelf: Shelf) {
   var visit = Visit { book, shelf, listener: Listener() }
@@ -50,6 +58,11 @@ fn Visit.saying_count(self) -> Text { @book.rules.size.with_noun("saying", "sayi
 fn Visit.hear_dilemma(edit self) {
   claim never uses Listener.yes_or_no except [Visit.ask_about, Visit.offer]
 
+  // The book only changes in functions that save it before they return.
+  claim never uses Book.approve except [Visit.approve]
+  claim never uses Book.teach except [Visit.try_lesson]
+  claim never uses Book.add_answer except [Visit.ask_about_approved]
+
   // The proverb that's offered is the one that the user's answers led to.
   claim before Visit.offer(visit, proverb) {
     last Visit.consult returned case and proverb == visit.book.rules[case.rule].proverb
@@ -72,8 +85,7 @@ fn Visit.hear_dilemma(edit self) {
 
   case = @consult(story)
   if @offer(@book.rules[case.rule].proverb) {
-    @book.approve(case)
-    @shelf.save(@book)
+    @approve(case)
     print("Good. I have kept your case, and nothing that I learn will change its advice.")
   } else {
     @learn_from(case)
@@ -107,10 +119,27 @@ fn Visit.consult(edit self, story: Str) -> Case {
     invariant follows_wording(@book, dilemma)
 
     match next_step(@book.rules, dilemma.answers) {
-      :ask(question) => dilemma.answers[question] = @ask_about(dilemma, question)
+      :ask(question) => @ask_about_own(edit dilemma, question)
       :advise(rule) => return Case { dilemma, rule }
     }
   }
+}
+
+fn Visit.ask_about_own(edit self, edit dilemma: Dilemma, question: Str) {
+  proved require is_unasked(dilemma, question)
+
+  // The answer is recorded as it was given.
+  claim if succeeds {
+    any Listener.yes_or_no(_, _, asked) returned answer {
+      asked == question and dilemma.answers.get(question) == answer
+    }
+  }
+
+  claim every other: Text {
+    other == question or dilemma.answers.get(other) == (old dilemma).answers.get(other)
+  }
+
+  dilemma.answers[question] = @ask_about(dilemma, question)
 }
 
 // Returns whether the user approves.
@@ -118,6 +147,16 @@ fn Visit.offer(edit self, proverb: Proverb) -> Bool {
   print("Then hear what the elders say:")
   print_proverb(proverb)
   @listener.yes_or_no(@book, "Does that fit?")
+}
+
+fn Visit.approve(edit self, case: Case) {
+  proved require leads_to(@book.rules, case.dilemma.answers, case.rule)
+  proved require is_new_story(@book.cases, case.dilemma.story)
+  proved require follows_wording(@book, case.dilemma)
+  claim if succeeds { is_saved(@book) and @book.cases.last() == case }
+
+  @book.approve(case)
+  @shelf.save(@book)
 }
 
 // Learns a better proverb for a case whose advice the user has turned down.
@@ -133,9 +172,6 @@ fn Visit.learn_from(edit self, take case: Case) {
       and keeps_answers(old case.dilemma.answers, lesson.dilemma.answers)
       and last Visit.hear_proverb returned proverb
       and lesson.proverb == proverb
-      and every Visit.ask_about(_, dilemma, question) returned answer {
-        dilemma.story != lesson.dilemma.story or lesson.dilemma.answers.get(question) == answer
-      }
   }
 
   rule = copy @book.rules[case.rule]
@@ -154,14 +190,14 @@ fn Visit.learn_from(edit self, take case: Case) {
     if not lesson.dilemma.answers.has(lesson.question) {
       print("First, your own case:")
       spec was = lesson.dilemma.answers
-      lesson.dilemma.answers[lesson.question] = @ask_about(lesson.dilemma, lesson.question)
+      @ask_about_own(edit lesson.dilemma, lesson.question)
       proof more_answers_change_nothing(@book.rules, was, lesson.dilemma.answers)
     }
 
+    prove lesson_follows_wording(@book, lesson)
     if @try_lesson(lesson) { break }
   }
 
-  @shelf.save(@book)
   print("Medaase, I thank you. Into the pot it goes:")
   print_proverb(lesson.proverb)
   print("I have kept your case, and the book now has {@saying_count()}.")
@@ -184,15 +220,23 @@ fn Visit.try_lesson(edit self, lesson: Lesson) -> Bool {
   proved require is_new_story(@book.cases, lesson.dilemma.story)
   proved require lesson_follows_wording(@book, lesson)
   require lesson.dilemma.answers.has(lesson.question)
+  claim if succeeds and result {
+    is_saved(@book) and @book.cases.last()?.dilemma == lesson.dilemma
+  }
+
   claim if succeeds and not result { @book.rules == old @book.rules }
   claim if succeeds and not result { is_new_story(@book.cases, lesson.dilemma.story) }
   claim if succeeds and not result { follows_wording(@book, lesson.dilemma) }
 
   loop {
     invariant lesson_follows_wording(@book, lesson)
+    invariant keeps_approvals(old @book, @book)
 
     match @book.teach(lesson) {
-      :learned => return true
+      :learned => {
+        @shelf.save(@book)
+        return true
+      }
       :unanswered_for(case) => @ask_about_approved(case, lesson.question)
       :shared_with(case) => {
         @explain_refusal(lesson, case)
@@ -205,6 +249,7 @@ fn Visit.try_lesson(edit self, lesson: Lesson) -> Bool {
 fn Visit.ask_about_approved(edit self, case: Size, question: Str) {
   proved require case < @book.cases.size and not @book.cases[case].dilemma.answers.has(question)
   proved require is_only_wording(@book.cases, question)
+  claim if succeeds { is_saved(@book) }
   claim @book.rules == old @book.rules
   claim if succeeds {
     every other: Text {
@@ -255,7 +300,7 @@ fn Visit.explain_refusal(self, lesson: Lesson, case: Size) {
 
 // Every question about a dilemma, new or approved, is asked here.
 fn Visit.ask_about(edit self, dilemma: Dilemma, question: Str) -> Bool {
-  proved require every asked, _ in dilemma.answers { not same_words(asked, question) }
+  proved require is_unasked(dilemma, question)
 
   @listener.yes_or_no(@book, question)
 }
