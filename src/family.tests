@@ -1,29 +1,61 @@
 // A made-up family talks with the real program. It knows the truth about each of its dilemmas,
 // answers whatever it's asked, and holds Anansi to the spec by what he prints.
+import random
 import server/scenarios { HostProcess, becomes_true, start_command }
 import ./main
+import ./memory { Approval, Memory, Question, Truth, tales }
 
-// There are few facts, so that dilemmas often share them.
+// A dilemma is like one of the tales, with a few more answers of yes. With no `differences` to
+// offer, the family approves the advice.
+data Trouble {
+  like: Tale,
+  also: HisQuestion?,
+  facts: [Bool; 3],
+  differences: Differences,
+  is_new_visit: Bool,
+}
+
+type Tale = Int where 0 <= it < 10
+type HisQuestion = Int where 0 <= it < 9
 type Fact = Int where 0 <= it < 3
-
-// Of Anansi's own questions, only the one about bad feeling ever gets a yes.
-data Truth { is_quarrel: Bool, facts: [Bool; 3] }
-
-// With no `differences` to offer, the family approves the advice.
-data Trouble { truth: Truth, differences: Differences, is_new_visit: Bool }
-type Differences = List<Fact> where it.size <= 3
+type Difference = fact(Fact) | his(HisQuestion)
+type Differences = List<Difference> where it.size <= 3
 type Troubles = List<Trouble> where it.size <= 12
+
+fn Difference.question(self) -> Question {
+  match self {
+    :his(at) => Question.all[at]
+    :fact(at) => Question.all[9 + at]
+  }
+}
+
+fn Trouble.truth(self) -> Truth {
+  var truth = copy tales[@like].truth
+  if @also is some(at) { truth.push(Difference.his(at).question()) }
+  for at in 0..3 {
+    if @facts[at] { truth.push(Difference.fact(at).question()) }
+  }
+
+  truth
+}
+
+// What has come up, so that a test can show that it tried everything.
+type Event =
+  | said_yes(Question)
+  | learned(is_his_question: Bool, answer: Bool)
+  | refused(is_his_question: Bool)
+  | asked_about_second_case
 
 type Family {
   anansi: HostProcess,
   heard: Text = "",
-  truths: Map<Text, Truth> = Map(),
-  asked: Set<(Text, Text)> = Set(),
-  approved: List<(Text, Text)> = [],  // Each is a story and its saying.
+  lines_typed: Size = 0,
+  memory: Memory = Memory(),
+  asked: Set<(Text, Question)> = Set(),  // Each is a story, and a question that it has answered.
+  events: List<Event> = [],
 }
 
 const prompt_endings = ["(yes/no)\n", "one line.\n", "better?\n", "words?\n", "the other.\n"]
-const tale_truth = Truth { is_quarrel: false, facts: [false, false, false] }
 
 fn start_visit() -> HostProcess {
   anansi = start_command("")
@@ -37,85 +69,145 @@ fn Family.say(edit self, line: Str) {
   @anansi.type_text("{line}\n")
   expect becomes_true(5s, () => prompt_endings.any(end => @anansi.stdout()[from..].ends_with(end)))
   @heard = @anansi.stdout()[from..]
+  @lines_typed += 1
 }
 
-fn Family.last_line(self) -> Text { @heard.lines().last() else panic("there's always a prompt") }
+// Says the same words in a way that varies from one time to the next.
+fn Family.say_somehow(edit self, words: Str) {
+  @say(match @lines_typed % 5 {
+    0 => "{words}?"
+    1 => words.upper_ascii()
+    2 => " {words.lower_ascii().replace(" ", "  ")} "
+    3 => "“{words.replace("'", "’")}”"
+    else => "{words}!"
+  })
+}
 
 // The first line that's set in from the margin, which is a saying or another case's story.
 fn Family.quoted(self) -> Text? {
   (try @heard.lines().first_where(line => line.starts_with("    "))).trim()
 }
 
-fn Family.answer_about(edit self, story: Str) {
-  question = @last_line()
+fn Family.answer_about(edit self, story: Str, truth: Truth) {
+  said = @heard.replace("\n", " ").replace("’", "'").lower_ascii()
+  question = Question.all.first_where(known => said.contains(known.words.lower_ascii()))
+    else panic("Anansi only asks his own questions and the family's")
   expect not @asked.has((story, question))
   @asked.add((story, question))
 
-  truth = @truths.get(story) else tale_truth
-  is_yes = match question.strip_prefix("Fact ") {
-    some(rest) => truth.facts[rest[..1].to_int() else panic("a fact has a number")]
-    none => truth.is_quarrel and question.contains("bad feeling")
-  }
-
-  @say(if is_yes { "yes" } else { "no" })
+  if truth.has(question) { @events.push(:said_yes(question)) }
+  @say(if truth.has(question) { "yes" } else { "no" })
 }
 
 // Returns the saying that's offered.
 fn Family.consult(edit self, story: Str, truth: Truth) -> Text {
-  @truths[story] = truth
   @say(story)
-  while not @heard.contains("Does that fit?") { @answer_about(story) }
-  @quoted() else panic("advice has a saying")
+  while not @heard.contains("Does that fit?") { @answer_about(story, truth) }
+  (@quoted() else panic("advice has a saying")).trim_chars("\"")
 }
 
 // Returns whether Anansi accepted the difference.
-fn Family.offer(edit self, story: Str, fact: Fact) -> Bool {
-  @say(if @asked.size % 2 == 0 { "Fact {fact}?" } else { "Fact  {fact}" })
-  while @heard.ends_with("(yes/no)\n") { @answer_about(@quoted() else story) }
+fn Family.offer(edit self, story: Str, truth: Truth, question: Question) -> Bool {
+  @say_somehow(question.words)
+  while @heard.ends_with("(yes/no)\n") {
+    if @quoted() is some(start) {
+      other = copy (@memory.approved.first_where(case => case.story.starts_with(start))
+        else panic("he only asks about approved cases"))
+      expect other.saying == @memory.advice(truth)
+      if @heard.contains("this case too") { @events.push(:asked_about_second_case) }
+      @answer_about(other.story, other.truth)
+    } else {
+      @answer_about(story, truth)
+    }
+  }
+
   @heard.contains("Into the pot")
 }
 
 fn Family.bring(edit self, story: Str, trouble: Trouble) {
-  offered = @consult(story, trouble.truth)
+  truth = trouble.truth()
+  offered = @consult(story, truth)
+  expect offered == @memory.advice(truth)
   if trouble.differences.is_empty() {
     @say("yes")
-    return @approved.push((story, offered))
+    return @memory.approve(Approval { story, truth, saying: offered })
   }
 
-  var rivals = @approved
-    .filter(((_, saying)) => saying == offered)
-    .map(((other, _)) => { @truths.get(other) else panic("every story has its truth") })
-  if not offered.contains("Saying for") { rivals.push(tale_truth) }
+  saying = "Saying for {story}"
+  for line in ["no", saying[..], "It means something."] { @say(line) }
+  for difference in trouble.differences {
+    question = difference.question()
+    is_accepted = @offer(story, truth, question)
+    expect is_accepted == @memory.separates(truth, question)
 
-  for line in ["no", "Saying for {story}", "It means something."] { @say(line) }
-  for fact in trouble.differences {
-    is_accepted = @offer(story, fact)
-    expect is_accepted == rivals.all(rival => rival.facts[fact] != trouble.truth.facts[fact])
-    if is_accepted { return @approved.push((story, "\"Saying for {story}\"")) }
+    is_his_question = difference is :his(_)
+    if is_accepted {
+      @events.push(:learned(is_his_question, truth.has(question)))
+      return @memory.learn(Approval { story, truth, saying }, question)
+    }
+
+    @events.push(:refused(is_his_question))
   }
 
   @say("skip")
 }
 
+fn live_through(troubles: [Trouble]) -> List<Event> {
+  var family = Family { anansi: start_visit() }
+  for number, trouble in troubles {
+    if trouble.is_new_visit {
+      family.anansi.signal(:kill)
+      _ = family.anansi.wait_for_exit(5s)
+      family.anansi = start_visit()
+    }
+
+    family.bring("Case {number}.", trouble)
+  }
+
+  // Each is told in new words, so that Anansi has to work out the advice and can't recall it.
+  events = copy family.events
+  for case in copy family.memory.approved {
+    expect family.consult("Again: {case.story}", case.truth) == case.saying
+    family.say("skip")
+  }
+
+  events
+}
+
 test "Anansi keeps his three promises to any family" (troubles: Troubles) with scenarios {
   set_time_limit(120s)
+  scenarios.run(main.main, autostart: false, () => { _ = live_through(troubles) })
+}
+
+fn some_trouble(edit rng: random.Rng) -> Trouble {
+  var differences = List<Difference>()
+  for _ in 0..rng.below(4) {
+    differences.push(if rng.chance(0.5) { :fact(rng.below(3)) } else { :his(rng.below(9)) })
+  }
+
+  Trouble {
+    like: rng.below(10),
+    also: if rng.chance(0.7) { rng.below(9) } else { none },
+    facts: [rng.chance(0.5), rng.chance(0.5), rng.chance(0.5)],
+    differences,
+    is_new_visit: rng.chance(0.2),
+  }
+}
+
+// A generated family is short-lived, and may miss some turns of the conversation. This one doesn't.
+test "he keeps them to a long-lived family, which meets every turn of events" with scenarios {
+  set_time_limit(120s)
+  var rng = random.new(1), troubles = List<Trouble>()
+  for _ in 0..200 { troubles.push(some_trouble(edit rng)) }
+
   scenarios.run(main.main, autostart: false, () => {
-    var family = Family { anansi: start_visit() }
-    for number, trouble in troubles {
-      if trouble.is_new_visit {
-        family.anansi.signal(:kill)
-        _ = family.anansi.wait_for_exit(5s)
-        family.anansi = start_visit()
-      }
-
-      family.bring("Case {number}", trouble)
+    events = live_through(troubles)
+    for question in Question.all { expect events.has(:said_yes(question)) }
+    for is_his in [true, false] {
+      expect events.has(:learned(is_his, true)) and events.has(:learned(is_his, false))
+      expect events.has(:refused(is_his))
     }
 
-    // Each is told in new words, so that Anansi has to work out the advice and can't recall it.
-    for (story, saying) in copy family.approved {
-      truth = copy (family.truths.get(story) else panic("every story has its truth"))
-      expect family.consult("{story} again", truth) == saying
-      family.say("skip")
-    }
+    expect events.has(:asked_about_second_case)
   })
 }
