@@ -30,6 +30,7 @@
 - An approved dilemma that's told again in the same words gets its advice with no questions.
 - An answer about an approved case is kept for good, even if the lesson is refused or dropped. To
   get past a mistaken one, put the question in other words.
+- A question that's left with no answer may be put again, in a later lesson.
 - The better saying can't be the one that he just offered.
 - `y`, `n`, and the Twi `aane` and `daabi` are answers too. A bare yes or no, a command, or a line
   with control characters is never taken as a dilemma, a saying, an explanation or a question.

@@ -1,7 +1,7 @@
 // A made-up family talks with the real program. It knows the truth about each of its dilemmas,
 // answers whatever it's asked, and holds Anansi to the spec by what he prints.
 import random
-import server/scenarios { HostProcess, becomes_true, start_command }
+import server/scenarios { HostProcess, becomes_true, power_loss, run_command, start_command }
 import ./main
 import ./memory { Approval, Memory, Question, Truth, tales }
 
@@ -12,8 +12,14 @@ data Trouble {
   also: HisQuestion?,
   facts: [Bool; 3],
   differences: Differences,
-  is_new_visit: Bool,
+  patience: Patience?,      // How many of a lesson's questions the family will answer.
+  departure: Departure,     // How it leaves a lesson that isn't learned.
+  left_before: Departure?,  // How it leaves beforehand, if it does.
+  retells: Size?,           // Which approved dilemma it tells again first, counting back.
 }
+
+type Patience = Int where 0 <= it <= 3
+type Departure = skip | quit | end_of_input | kill | power_cut
 
 type Tale = Int where 0 <= it < 10
 type HisQuestion = Int where 0 <= it < 9
@@ -45,11 +51,17 @@ type Event =
   | learned(is_his_question: Bool, answer: Bool)
   | refused(is_his_question: Bool)
   | asked_about_second_case
+  | retold(is_tale: Bool)
+  | left_at_own_case
+  | left_at_approved_case(Departure)
+
+type Dropped {}
 
 type Family {
   anansi: HostProcess,
   heard: Text = "",
   lines_typed: Size = 0,
+  patience: Int? = none,
   memory: Memory = Memory(),
   asked: Set<(Text, Question)> = Set(),  // Each is a story, and a question that it has answered.
   events: List<Event> = [],
@@ -107,9 +119,22 @@ fn Family.consult(edit self, story: Str, truth: Truth) -> Text {
 }
 
 // Returns whether Anansi accepted the difference.
-fn Family.offer(edit self, story: Str, truth: Truth, question: Question) -> Bool {
+fn Family.offer(edit self, story: Str, trouble: Trouble, question: Question) -> Bool {
+  truth = trouble.truth()
   @say_somehow(question.words)
   while @heard.ends_with("(yes/no)\n") {
+    if @patience == 0 {
+      @events.push(
+        if @quoted() is none {
+          :left_at_own_case
+        } else {
+          :left_at_approved_case(trouble.departure)
+        }
+      )
+      fail Dropped {}
+    }
+
+    @patience = @patience.map(left => left - 1)
     if @quoted() is some(start) {
       other = copy (@memory.approved.first_where(case => case.story.starts_with(start))
         else panic("he only asks about approved cases"))
@@ -137,7 +162,7 @@ fn Family.bring(edit self, story: Str, trouble: Trouble) {
   for line in ["no", saying[..], "It means something."] { @say(line) }
   for difference in trouble.differences {
     question = difference.question()
-    is_accepted = @offer(story, truth, question)
+    is_accepted = @offer(story, trouble, question)
     expect is_accepted == @memory.separates(truth, question)
 
     is_his_question = difference is :his(_)
@@ -149,20 +174,50 @@ fn Family.bring(edit self, story: Str, trouble: Trouble) {
     @events.push(:refused(is_his_question))
   }
 
-  @say("skip")
+  fail Dropped {}
+}
+
+// Tells an approved dilemma in its own words. Its advice must come straight back.
+fn Family.retell(edit self, how_far_back: Size) {
+  at = @memory.approved.size - 1 - how_far_back % @memory.approved.size
+  case = copy @memory.approved[at]
+  @say_somehow(case.story)
+  expect @quoted() == "\"{case.saying}\"" and @heard.ends_with("one line.\n")
+  @events.push(:retold(at < tales.size))
+}
+
+fn Family.leave(edit self, how: Departure) {
+  match how {
+    :skip => return @say("skip")
+    :quit => @anansi.type_text("quit\n")
+    :end_of_input => @anansi.close_input()
+    :kill => @anansi.signal(:kill)
+    :power_cut => power_loss()
+  }
+
+  exit_code = @anansi.wait_for_exit(5s)
+  if how is :quit | :end_of_input { expect exit_code == 0 }
+  @anansi = start_visit()
 }
 
 fn live_through(troubles: [Trouble]) -> List<Event> {
   var family = Family { anansi: start_visit() }
-  for number, trouble in troubles {
-    if trouble.is_new_visit {
-      family.anansi.signal(:kill)
-      _ = family.anansi.wait_for_exit(5s)
-      family.anansi = start_visit()
-    }
+  for trouble in troubles {
+    if trouble.left_before is some(how) { family.leave(how) }
+    if trouble.retells is some(how_far_back) { family.retell(how_far_back) }
 
-    family.bring("Case {number}.", trouble)
+    // A story that's dropped is told again next time, and may then have other answers.
+    story = "Case {family.memory.approved.size}."
+    family.patience = trouble.patience
+    family.bring(story, trouble) catch Dropped(_) {
+      family.leave(trouble.departure)
+      family.asked.retain(((about, _)) => about != story)
+    }
   }
+
+  // The book has just the cases that were approved.
+  count = family.memory.approved.size
+  expect run_command("--book").stdout.contains(" sayings, {count} cases\n")
 
   // Each is told in new words, so that Anansi has to work out the advice and can't recall it.
   events = copy family.events
@@ -180,24 +235,50 @@ test "Anansi keeps his three promises to any family" (troubles: Troubles) with s
 }
 
 fn some_trouble(edit rng: random.Rng) -> Trouble {
+  // The extra yes is often offered, since it's the likeliest of his questions to be accepted.
+  extra: HisQuestion = rng.below(9)
   var differences = List<Difference>()
   for _ in 0..rng.below(4) {
-    differences.push(if rng.chance(0.5) { :fact(rng.below(3)) } else { :his(rng.below(9)) })
+    differences.push(match rng.below(4) {
+      0 => :his(extra)
+      1 => :his(rng.below(9))
+      else => :fact(rng.below(3))
+    })
   }
 
   Trouble {
     like: rng.below(10),
-    also: if rng.chance(0.7) { rng.below(9) } else { none },
+    also: if rng.chance(0.7) { extra } else { none },
     facts: [rng.chance(0.5), rng.chance(0.5), rng.chance(0.5)],
     differences,
-    is_new_visit: rng.chance(0.2),
+    patience: if rng.chance(0.4) { rng.below(4) } else { none },
+    departure: rng.choice(Departure.all) else panic("there are departures"),
+    left_before: if rng.chance(0.2) { rng.choice(Departure.all) } else { none },
+    retells: if rng.chance(0.3) { rng.below(100) } else { none },
   }
 }
 
 // A generated family is short-lived, and may miss some turns of the conversation. This one doesn't.
 test "he keeps them to a long-lived family, which meets every turn of events" with scenarios {
   set_time_limit(120s)
-  var rng = random.new(1), troubles = List<Trouble>()
+
+  // Chance seldom makes a difference of a no to one of his questions, so the first two do.
+  first = Trouble {
+    like: 0,
+    also: 1,
+    facts: [true, false, false],
+    differences: [:fact(0)],
+    patience: none,
+    departure: :skip,
+    left_before: none,
+    retells: none,
+  }
+
+  var troubles: List<Trouble> = [
+    copy first,
+    Trouble { ..first, also: none, differences: [:his(1)] },
+  ]
+  var rng = random.new(1)
   for _ in 0..200 { troubles.push(some_trouble(edit rng)) }
 
   scenarios.run(main.main, autostart: false, () => {
@@ -208,6 +289,8 @@ test "he keeps them to a long-lived family, which meets every turn of events" wi
       expect events.has(:refused(is_his))
     }
 
-    expect events.has(:asked_about_second_case)
+    expect events.has(:asked_about_second_case) and events.has(:left_at_own_case)
+    expect events.has(:retold(true)) and events.has(:retold(false))
+    for how in Departure.all { expect events.has(:left_at_approved_case(how)) }
   })
 }
