@@ -27,6 +27,7 @@
 - The difference may be a yes or a no for your case.
 - Anansi compares words and not meanings. He ignores case, spacing, the style of an apostrophe, and
   quotes and stops at either end. A question in other words is another question.
+- Invisible marks that come with pasted text, such as a zero-width space, are dropped from a line.
 - An approved dilemma that's told again in the same words gets its advice with no questions.
 - An answer about an approved case is kept for good, even if the lesson is refused or dropped. To
   get past a mistaken one, put the question in other words.

@@ -117,6 +117,14 @@ test "a difference that isn't one is refused, and isn't asked about again" with 
   })
 }
 
+test "an invisible character doesn't make another question or dilemma" with scenarios {
+  with_tool(() => {
+    unseen = each("\u{200b}", "\u{200e}", "\u{ad}", "\u{feff}")
+    said = talk("Two jobs;n;n;n;y;Two jobs{unseen};{disagree};Is it far;y;y;Is it {unseen}far")
+    expect said.contains("I remember that one") and said.count("no difference at all") == 2
+  })
+}
+
 test "one of Anansi's own questions on the path is refused without being asked" with scenarios {
   with_tool(() => {
     said = talk("{disagree};is there a long or heavy task ahead of you")

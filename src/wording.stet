@@ -1,15 +1,23 @@
 // Makes sense of the lines that people type.
 import unicode
 
-// Returns the line with one space between its words, or none if it isn't plain text, as when an
-// arrow key has left its code there.
+// Returns the line with one space between its words and no invisible marks, or none if it isn't
+// plain text, as when an arrow key has left its code there.
 pub fn tidy(line: [u8]) -> Text? {
-  text = unicode.words(try line.utf8()).join(" ")
+  var visible = ""
+  for c in (try line.utf8()).chars {
+    if not is_invisible(c) { visible.push_char(c) }
+  }
+
+  text = unicode.words(visible).join(" ")
   if text.chars.any(c => unicode.category(c).label == "Cc") { none } else { text }
 }
 
 // Two texts are the same words if they have the same key. It ignores case, spacing, the style of
 // an apostrophe, and the quotes and stops at either end.
+//
+// A saved book is refused if two of its stories or questions have the same key, so ignoring more
+// here could lock a family out of its book. Drop such things in `tidy` instead.
 pub fn key(text: Str) -> Text {
   bare = unicode.trim_where(text, c => c.is_space() or is_quote(c) or is_stop(c))
   unicode.name_key(unicode.words(bare).join(" ").replace("’", "'"))
@@ -26,6 +34,13 @@ pub fn as_question(text: Str) -> Text {
 pub fn unquoted(text: Str) -> Str {
   inner = text.strip_prefix("\"")?.strip_suffix("\"") else text.strip_prefix("“")?.strip_suffix("”")
   if inner is some(words) and not words.chars.any(c => c is '"' | '“' | '”') { words } else { text }
+}
+
+// Pasted text may bring these: a soft hyphen, spaces with no width, and marks of direction. The
+// joiners aren't among them, since they change how letters and emoji look.
+fn is_invisible(c: Char) -> Bool {
+  c is '\u{ad}' | '\u{200b}' | '\u{2060}' | '\u{feff}' | '\u{61c}' | '\u{200e}' | '\u{200f}'
+    | '\u{202a}'..='\u{202e}' | '\u{2066}'..='\u{2069}'
 }
 
 fn is_quote(c: Char) -> Bool { c is '"' | '\'' | '“' | '”' | '‘' | '’' }
@@ -46,11 +61,22 @@ pub fn answer_in(text: Str) -> Bool? {
 expect tidy("  my\tgoat  ran ") == "my goat ran"
 expect tidy(each("a\u{1b}[Db", "a\u{0}", "a\u{9b}")) is none
 expect tidy([0xff]) is none
+expect tidy("\u{202b}my \u{200b} go\u{ad}at\u{202c}") == "my goat"
+expect tidy("a\u{200c}b\u{200d}c") == "a\u{200c}b\u{200d}c"
 expect key(each("Isn’t it ƆDƆ?", " isn't  it ɔdɔ ?! ", "\"Isn't it ɔdɔ.\"")) == "isn't it ɔdɔ"
+
+expect key(each("¿Está?", "ESTÁ…", "‘esta\u{301}’,", "¡está!", "'está'。", "está？", "está؟"))
+  == "está"
+
 expect key("Is it > 5?") != key("Is it < 5?")
+expect key("Is it a part?") != key(each("Is it apart?", "Is it a pärt?", "Is it, a part?"))
 expect answer_in(each("Y", "yes.", "Aane")) == true
 expect answer_in(each("n", "NO!", "daabi")) == false
 expect answer_in(each("", "maybe", "yes and no")) is none
 expect as_question(each("Is it far", "Is it far?", "“Is it far?”")) == "Is it far?"
 expect unquoted(`"Go slowly."`) == "Go slowly."
 expect unquoted(`"Soon" is not "now"`) == `"Soon" is not "now"`
+
+test "making a question of some words doesn't change them" (text: Text) {
+  expect key(as_question(text)) == key(text)
+}
