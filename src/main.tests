@@ -1,7 +1,7 @@
 // These tests run the real main on a simulated machine.
 import server/scenarios {
-  CommandResult, becomes_true, check_all_or_nothing, read_file, run_command, set_disk_fault,
-  start_command, write_file,
+  CommandResult, becomes_true, check_all_or_nothing, check_concurrent, read_file, run_command,
+  set_disk_fault, start_command, write_file,
 }
 
 fn with_tool(scene: fn()) { scenarios.run(main, autostart: false, scene) }
@@ -256,5 +256,75 @@ test "whatever fails, an approval is saved whole or not at all" with scenarios {
   with_tool(() => {
     _ = talk("{disagree};Is something lost?;y;n")
     check_all_or_nothing("", input: "Two jobs\nn\nn\nn\nn\ny\n", reads: ["--book"])
+  })
+}
+
+test "whatever fails, a lesson is saved whole or not at all" with scenarios {
+  with_tool(() => {
+    if each(true, false) { _ = talk("Two jobs;n;n;n;y") }
+    lines = "{disagree};Is something lost?;y;n;n"
+    check_all_or_nothing("", input: lines.replace(";", "\n"), reads: ["--book"])
+  })
+}
+
+test "two visits that start together don't lose each other's cases" with scenarios {
+  with_tool(() => {
+    check_concurrent(
+      "",
+      "",
+      reads: ["--book"],
+      busy: ["someone else is using this book"],
+      first_input: "Two jobs\nn\nn\nn\ny\n",
+      second_input: "Two houses\nn\nn\nn\ny\n",
+    )
+  })
+}
+
+// The first version of the program wrote this. If a change makes it unreadable, families' books are
+// too, so don't write it again.
+const earlier_book: [u8] = embed "samples/first-release.json"
+
+test "a book from the first version is still read, with its cases and answers" with scenarios {
+  with_tool(() => {
+    write_file(book_file, earlier_book)
+    expect talk(`ɔdɔ: my "goat" \ is lost`).contains("stands:\n\n    \"Ask the way.\"")
+
+    said = talk("My roof leaks;n;n;n;n;n;Mend it.;Now.;isn't it hard;y")
+    expect said.count("Isn’t it hard? (yes/no)") == 1 and said.contains("no difference at all")
+  })
+}
+
+test "whatever is typed, what's kept can be read and recalled next time" (text: Text)
+    with scenarios {
+  with_tool(() => {
+    words = text.chars
+      .filter(c => c is not '\0'..='\u{1f}' | '\u{7f}'..='\u{9f}')
+      .map(c => "{c}")
+      .join("")
+    lines = [
+      "A {words} tale",
+      "n",
+      "n",
+      "n",
+      "n",
+      "A {words} saw",
+      "It {words} is",
+      "Is {words} so",
+      "y",
+      "n",
+      "book",
+    ]
+    first = run_command("", input: lines.join("\n"))
+    book = run_command("--book")
+    expect book.exit_code == 0 and book.stdout.contains("11 sayings, 11 cases")
+    expect first.stdout.contains(book.stdout)
+    expect run_command("", input: lines[0]).stdout.contains("I remember that one")
+  })
+}
+
+test "a wrong command line exits with 2, and saves nothing" with scenarios {
+  with_tool(() => {
+    expect run_command(each("--boook", "one two"), input: "Two jobs\nn\nn\nn\ny\n").exit_code == 2
+    expect read_file(book_file) is none
   })
 }

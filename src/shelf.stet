@@ -30,6 +30,9 @@ pub fn Shelf.save(self, book: Book) {
 // Returns the first book if none has been saved. A save replaces the whole file at once, so this
 // needs no lock.
 pub fn load(folder: Path) -> Book {
+  // Only a missing file counts as no book. One that can't be read isn't replaced by the first.
+  claim before tales.first_book() { io.read failed io.Error { reason: :missing, .. } }
+
   bytes = io.read("{folder}/book.json") catch io.Error { reason: :missing, .. } {
     return tales.first_book()
   }
