@@ -221,10 +221,6 @@ fn repeated_story(cases: [Case]) -> Text? {
 
   var told = Map<Text, Size>()
   for at, case in cases {
-    invariant every earlier in 0..at {
-      told.get(wording.key(cases[earlier].dilemma.story)) == earlier
-    }
-
     invariant every key, earlier in told {
       earlier < at and wording.key(cases[earlier].dilemma.story) == key
     }

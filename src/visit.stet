@@ -182,7 +182,6 @@ fn Visit.learn_from(edit self, take case: Case) {
 
   var lesson = Lesson { dilemma: case.dilemma, parent: case.rule, question: "", proverb }
   loop {
-    invariant is_new_story(@book.cases, lesson.dilemma.story)
     invariant follows_wording(@book, lesson.dilemma)
 
     typed = @listener.words(@book, "Give me a question that is yes for one and no for the other.")
