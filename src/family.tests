@@ -100,6 +100,13 @@ fn Family.quoted(self) -> Text? {
   (try @heard.lines().first_where(line => line.starts_with("    "))).trim()
 }
 
+// The approved case that Anansi has just spoken of.
+fn Family.named_case(self) -> Approval {
+  start = @quoted() else panic("he names a case")
+  @memory.approved.first_where(case => case.story.starts_with(start))
+    else panic("he only names approved cases")
+}
+
 fn Family.answer_about(edit self, story: Str, truth: Truth) {
   said = @heard.replace("\n", " ").replace("’", "'").lower_ascii()
   question = Question.all.first_where(known => said.contains(known.words.lower_ascii()))
@@ -135,9 +142,8 @@ fn Family.offer(edit self, story: Str, trouble: Trouble, question: Question) -> 
     }
 
     @patience = @patience.map(left => left - 1)
-    if @quoted() is some(start) {
-      other = copy (@memory.approved.first_where(case => case.story.starts_with(start))
-        else panic("he only asks about approved cases"))
+    if @quoted() is not none {
+      other = @named_case()
       expect other.saying == @memory.advice(truth)
       if @heard.contains("this case too") { @events.push(:asked_about_second_case) }
       @answer_about(other.story, other.truth)
@@ -159,7 +165,12 @@ fn Family.bring(edit self, story: Str, trouble: Trouble) {
   }
 
   saying = "Saying for {story}"
-  for line in ["no", saying[..], "It means something."] { @say(line) }
+  @say("no")
+  @say(if @lines_typed % 2 == 0 { "“{saying}”" } else { copy saying })
+  @say("It means something.")
+
+  // The case that he had in mind is the one that the saying was learned from.
+  expect @memory.approved.first_where(case => case.saying == offered) == @named_case()
   for difference in trouble.differences {
     question = difference.question()
     is_accepted = @offer(story, trouble, question)
@@ -171,6 +182,9 @@ fn Family.bring(edit self, story: Str, trouble: Trouble) {
       return @memory.learn(Approval { story, truth, saying }, question)
     }
 
+    // A refusal names a case that really is in the way.
+    rival = @named_case()
+    expect rival.saying == offered and rival.truth.has(question) == truth.has(question)
     @events.push(:refused(is_his_question))
   }
 
