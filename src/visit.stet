@@ -57,6 +57,7 @@ fn Visit.saying_count(self) -> Text { @book.rules.size.with_noun("saying", "sayi
 
 fn Visit.hear_dilemma(edit self) {
   claim never uses Listener.yes_or_no except [Visit.ask_about, Visit.offer]
+  claim never uses Visit.ask_about except [Visit.ask_about_own, Visit.ask_about_approved]
 
   // The book only changes in functions that save it before they return.
   claim never uses Book.approve except [Visit.approve]
@@ -128,7 +129,8 @@ fn Visit.consult(edit self, story: Str) -> Case {
 fn Visit.ask_about_own(edit self, edit dilemma: Dilemma, question: Str) {
   proved require is_unasked(dilemma, question)
 
-  // The answer is recorded as it was given.
+  // The question is asked once, and the answer is recorded as it was given.
+  claim Listener.yes_or_no.calls.size <= 1
   claim if succeeds {
     any Listener.yes_or_no(_, _, asked) returned answer {
       asked == question and dilemma.answers.get(question) == answer
@@ -144,6 +146,8 @@ fn Visit.ask_about_own(edit self, edit dilemma: Dilemma, question: Str) {
 
 // Returns whether the user approves.
 fn Visit.offer(edit self, proverb: Proverb) -> Bool {
+  claim if succeeds { last Listener.yes_or_no returned answer and answer == result }
+
   print("Then hear what the elders say:")
   print_proverb(proverb)
   @listener.yes_or_no(@book, "Does that fit?")
@@ -257,7 +261,8 @@ fn Visit.ask_about_approved(edit self, case: Size, question: Str) {
     }
   }
 
-  // The answer is recorded as it was given.
+  // The question is asked once, and the answer is recorded as it was given.
+  claim Listener.yes_or_no.calls.size <= 1
   claim if succeeds {
     any Listener.yes_or_no(_, _, asked) returned answer {
       asked == question and @book.cases[case].dilemma.answers.get(question) == answer
