@@ -38,6 +38,8 @@
 - The end of the input is the same as `quit`.
 - The book is book.json in its folder. It's saved at each approval, each lesson, and each answer
   about an approved case. A folder with no book has the first ten proverbs, even for `--book`.
+- A book that has a dilemma twice, or a question in two wordings, counts as damaged. Anansi names
+  the words, and doesn't choose between them.
 - Only one visit can use a book at a time, though `--book` can always read it.
 - The program exits with 1 if the book is in use, damaged, or can't be read or saved, and with 2 for
   a wrong command line.

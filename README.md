@@ -44,22 +44,47 @@ If you've approved the old saying for other cases, he asks your question about e
 
 ## What's proved
 
-These hold for the book, whatever is in it (src/book.stet):
+Below, "the same words" means that `key` in src/wording.stet gives two texts the same key. That it
+ignores just what NOTES.md says, such as case, spacing and stops, is only tested.
+
+Of every book, new or read from a file (src/book.stet):
 - No lesson loses an approved case or changes its proverb. Any dilemma that has all of that case's
   answers gets the same advice.
 - A difference is accepted exactly when your case answers it one way, and every case approved for
   the old rule answers it the other way. The case that Anansi had in mind is always one of those.
-  A refused lesson changes nothing in the book.
-- Once a lesson is learned, its case is approved with the new proverb.
-- The next question is never one that the dilemma has an answer to. The conversation's one function
-  for asking about a dilemma is never given such a question either.
+  The refusal itself changes nothing in the book.
+- A learned lesson adds one case, and one exception with the lesson's question, answer, parent and
+  proverb. The case is approved with that proverb. The old rules and cases stay as they were.
+- Adding an answer to an approved case adds that answer, and changes nothing else.
+- No two cases tell a story in the same words, and no question is there in two wordings.
+- Saved rules and cases are accepted exactly when they form a tree in which each case gets its
+  advice, each rule has its case in mind, and no story or wording is doubled. That's checked each
+  time that a book is read, and no book that Anansi can make is refused by it.
+
+Of the conversation (src/visit.stet):
+- However it goes, and wherever you leave it, every approved case keeps its answers and its proverb.
+- Anansi never asks a question if the dilemma has an answer to one in the same words, whether it's
+  your new dilemma or an approved one. Each yes or no is recorded as he understood it.
+- He offers the proverb that your answers lead to, and approves it only on your yes. A lesson is
+  about that same case and rule, keeps those answers, and has the proverb that he heard.
+- The step that approves a case, learns a lesson or adds an answer saves the book before it returns.
+
+Of the files (src/main.stet and src/shelf.stet):
+- Nothing is saved unless the book was read first, or its file was missing. A visit takes the
+  folder's lock before it reads, and `--book` writes nothing.
+
+The proofs say nothing of a call that panics, as when memory runs out.
 
 ## What's only tested, or checked at run time
 
-- The conversation: that your answers are recorded as you gave them, that the chosen proverb is the
-  one printed, and that a question or a dilemma is recognized when it's typed again. So "never the
-  same question twice" rests partly on tests. Generated families talk with the program, across
-  several visits, and check the three promises of SPEC.md by what it prints.
-- Saving: across visits, with a second visit at the same time, on a full disk, and through a kill or
-  a power cut during an approval.
-- A saved book is checked each time that it's read, and refused if its rules and cases disagree.
+- Reading your lines, and what's printed: the proverb, the case that he names, the advice for a
+  retold dilemma, and the book's pages.
+- That he goes on asking until a good difference is learned, and says "kept" only after the save.
+- Generated families talk with the real program, and compare it with a plain model of the book
+  (src/family.tests). They answer and offer his own questions as well as theirs, retype questions
+  and approved dilemmas in other ways, and leave in the middle of a lesson by `skip`, `quit`, the end
+  of the input, a kill or a power cut. One long-lived family is sure to do all of that.
+- That what's saved reads back the same: with odd text, from the first version of the program, with
+  two visits at once, on a full disk, and through a kill, a power cut or a failing disk during an
+  approval or a lesson.
+- That the first ten proverbs can be taught is checked each time that the first book is made.
