@@ -240,6 +240,26 @@ test "a second visit is turned away until the first ends, but may read the book"
   })
 }
 
+const replaced_message = "anansi: book.json has changed since I read it, and I have left it alone. "
+  + "Your last answer is not kept. Start again, and I will read the book afresh.\n"
+
+test "a book that's restored from a backup during a visit isn't written over" with scenarios {
+  with_tool(() => {
+    expect run_command("backup", input: "Nana is ill\nn\nn\nn\ny\n").exit_code == 0
+    backup = read_file("backup/book.json") else panic("the case was saved")
+
+    anansi = start_command("")
+    expect becomes_true(1s, () => anansi.stdout().ends_with("one line.\n"))
+    write_file(book_file, backup)
+    anansi.type_text("Two jobs\nn\nn\nn\ny\nquit\n")
+    exit_code = anansi.wait_for_exit(1s)
+
+    expect talk("Nana is ill").contains("I remember that one")
+    expect exit_code == 1 and anansi.stderr() == replaced_message
+    expect not anansi.stdout().contains("I have kept")
+  })
+}
+
 test "Anansi doesn't say that he kept what he couldn't save" with scenarios {
   with_tool(() => {
     _ = talk("{disagree};Is something lost?;y;n;My roof leaks;n;n;n;n;n;Mend it.;Now.;Wet?;n;n")
