@@ -1,5 +1,6 @@
 // Refilling the Wisdom Pot: Anansi offers a proverb, and learns a better one when you disagree.
 import cli
+import file_changes { Snapshot }
 import io
 import system
 import ./pages
@@ -17,6 +18,9 @@ Options is cli.Cli { folder as "FOLDER" }
 // Only the shelf writes. It does so under the lock, and never over a book that it couldn't read.
 claim never uses files except [files.read, Shelf.open, Shelf.save]
 claim before Shelf.save(_, _) { shelf.load returned _ and shelf.load never failed }
+
+// Other programs ignore the lock, so no file is written without first checking what it holds.
+claim never uses files except [files.read, Shelf.open, Snapshot.replace_if_unchanged]
 
 fn run(options: Options) {
   claim if options.book { Shelf.open never called and Shelf.save never called }

@@ -1,7 +1,7 @@
 // These tests run the real main on a simulated machine.
 import server/scenarios {
   CommandResult, becomes_true, check_all_or_nothing, check_concurrent, read_file, run_command,
-  set_disk_fault, start_command, write_file,
+  remove_file, set_disk_fault, start_command, write_file,
 }
 
 fn with_tool(scene: fn()) { scenarios.run(main, autostart: false, scene) }
@@ -257,6 +257,55 @@ test "a book that's restored from a backup during a visit isn't written over" wi
     expect talk("Nana is ill").contains("I remember that one")
     expect exit_code == 1 and anansi.stderr() == replaced_message
     expect not anansi.stdout().contains("I have kept")
+  })
+}
+
+// What another program, which knows nothing of the lock, may do to book.json.
+type Meddling = another_book | one_letter_changed | cut_short | emptied | same_again | removed
+
+// Returns what's in the file afterward.
+fn meddle(how: Meddling) -> Text? {
+  was = read_file(book_file)
+  now: Text? = match how {
+    :another_book => earlier_book.utf8_lossy()
+    :one_letter_changed => was?.replace("Kofi", "Kobi")
+    :cut_short => was?.first_bytes(200)
+    :emptied => ""
+    :same_again => copy was
+    :removed => none
+  }
+
+  if now is some(text) { write_file(book_file, text) } else { remove_file(book_file) }
+  now
+}
+
+test "whenever another program writes the book, a visit leaves that alone" with scenarios {
+  set_time_limit(120s)
+  with_tool(() => {
+    if each(true, false) { _ = talk("Two houses;n;n;n;y") }
+
+    // He saves an approval, then an answer in a refused lesson, and then a lesson.
+    parts = ["Two jobs;y;y;n;y", "{disagree};Is it hard?;y;y", "Is it far?;y;n;n"]
+    parts_before = each(0..3)
+    anansi = start_command("")
+    for part in parts[..parts_before] { anansi.type_text("{part};".replace(";", "\n")) }
+    scenarios.wait(1s)
+
+    (was, heard) = (read_file(book_file), anansi.stdout().size)
+    now = meddle(each(Meddling.all))
+    for part in parts[parts_before..] { anansi.type_text("{part};".replace(";", "\n")) }
+    anansi.close_input()
+    exit_code = anansi.wait_for_exit(5s)
+
+    if now is none or now == was {
+      // Nobody's work is in the way, so he saves all that he knows.
+      book = run_command("--book").stdout
+      expect exit_code == 0 and book.contains("For: Two jobs") and book.contains("For: My goat")
+    } else {
+      expect read_file(book_file) == now
+      expect exit_code == 1 and anansi.stderr() == replaced_message
+      expect not anansi.stdout()[heard..].contains("I have kept")
+    }
   })
 }
 
