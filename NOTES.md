@@ -15,8 +15,8 @@
    and he always accepts one that separates it from every case approved for that saying.
 3. He never asks the same question twice about one dilemma.
 4. Once he has learned a saying for a case, that's the saying that the case gets.
-5. What he says he has kept is still there next time, and a book that he can't read is never
-   written over.
+5. What he says he has kept is still there next time, and a book that he hasn't read, or can't, is
+   never written over.
 6. A book holds each dilemma once, so no dilemma has two sayings.
 7. A book holds each question in one wording, which is the first that it kept an answer to.
 
@@ -41,5 +41,8 @@
 - A book that has a dilemma twice, or a question in two wordings, counts as damaged. Anansi names
   the words, and doesn't choose between them.
 - Only one visit can use a book at a time, though `--book` can always read it.
-- The program exits with 1 if the book is in use, damaged, or can't be read or saved, and with 2 for
-  a wrong command line.
+- If another program changes book.json during a visit, as when a backup is restored, Anansi stops at
+  his next save, leaves the file alone, and says that your last answer isn't kept. If the file is
+  only removed, he saves his whole book again.
+- The program exits with 1 if the book is in use, damaged, changed during the visit, or can't be
+  read or saved, and with 2 for a wrong command line.

@@ -72,6 +72,8 @@ Of the conversation (src/visit.stet):
 Of the files (src/main.stet and src/shelf.stet):
 - Nothing is saved unless the book was read first, or its file was missing. A visit takes the
   folder's lock before it reads, and `--book` writes nothing.
+- Each save first checks that the file is as this visit last read or saved it, or is missing. A
+  change that another program makes in the instant after that check can still be lost.
 
 The proofs say nothing of a call that panics, as when memory runs out.
 
@@ -87,4 +89,5 @@ The proofs say nothing of a call that panics, as when memory runs out.
 - That what's saved reads back the same: with odd text, from the first version of the program, with
   two visits at once, on a full disk, and through a kill, a power cut or a failing disk during an
   approval or a lesson.
+- That he stops and tells you when another program has changed the file.
 - That the first ten proverbs can be taught is checked each time that the first book is made.

@@ -26,17 +26,18 @@ fn run(options: Options) {
   claim if options.book { Shelf.open never called and Shelf.save never called }
 
   // A visit starts from the book as it was read under the lock, in the folder that it's saved to.
-  claim before shelf.load(from) {
-    options.book or (last Shelf.open(locked) returned _ and identical(locked, from))
+  claim before shelf.load(file) {
+    options.book or any Shelf.open returned held { identical(file, held.seen) }
   }
 
   claim before visit.run(book, _) { last shelf.load returned loaded and identical(book, loaded) }
 
   folder: Path = if options.folder is some(named) { named.path() } else { "wisdom-pot" }
-  if options.book { return pages.print_book(shelf.load(folder)) }
+  if options.book { return pages.print_book(shelf.load(shelf.look_in(folder))) }
 
   opened = Shelf.open(folder)
-  visit.run(shelf.load(folder), opened)
+  book = shelf.load(opened.seen)
+  visit.run(book, opened)
 }
 
 fn main() -> u8 {
@@ -44,6 +45,8 @@ fn main() -> u8 {
   run(options) catch e {
     message = match e {
       Problem(:in_use) => "someone else is using this book"
+      Problem(:replaced) => "book.json has changed since I read it, and I have left it alone. "
+        + "Your last answer is not kept. Start again, and I will read the book afresh."
       Problem(:damaged(why)) => "book.json is damaged, and I have left it alone: {why}"
       io.Error(error) => "{error}"
     }
