@@ -125,6 +125,38 @@ test "an invisible character doesn't make another question or dilemma" with scen
   })
 }
 
+// Each pair is the same words, as two keyboards or a paste might bring them.
+const retypings: List<(Text, Text)> = [
+  ("Isn't it far", "Isn´t it far"),
+  ("Isn't it far", "Isn‘t it far"),
+  (`Did "Nana" say so`, "Did “Nana” say so"),
+  ("Is it far", "« Is it far ? »"),
+  ("Is it far", "Is it far！"),
+  ("Is it for ❤", "Is it for ❤\u{fe0f}"),
+  ("Is it far", "Is it \u{200c}far"),
+]
+
+test "a question that's typed in another style isn't asked again" with scenarios {
+  with_tool(() => {
+    (first, again) = retypings[each(0..retypings.size)]
+    said = talk("{disagree};{first};y;y;{again};y;n")
+    expect said.count("no difference at all") == 2 and not said.contains("Into the pot")
+  })
+}
+
+test "an approved dilemma that's typed in another style keeps its advice" with scenarios {
+  with_tool(() => {
+    (first, again) = retypings[each(0..retypings.size)]
+    expect talk("{first};n;n;n;y;{again}").contains("I remember that one")
+  })
+}
+
+test "a line with nothing to see in it isn't a dilemma" with scenarios {
+  with_tool(() => {
+    expect not talk(each("\u{200d}", "\u{fe0f}")).contains("(yes/no)")
+  })
+}
+
 test "one of Anansi's own questions on the path is refused without being asked" with scenarios {
   with_tool(() => {
     said = talk("{disagree};is there a long or heavy task ahead of you")
@@ -360,6 +392,18 @@ test "a book from the first version is still read, with its cases and answers" w
 
     said = talk("My roof leaks;n;n;n;n;n;Mend it.;Now.;isn't it hard;y")
     expect said.count("Isn’t it hard? (yes/no)") == 1 and said.contains("no difference at all")
+  })
+}
+
+test "words that the first version kept with an invisible mark are still known" with scenarios {
+  with_tool(() => {
+    marked =
+      earlier_book.utf8_lossy().replace("goat", "go\u{ad}at").replace("hard?", "\u{200b}hard?")
+    write_file(book_file, marked)
+    expect talk("ɔdɔ: my \"go\u{ad}at\" \\ is lost").contains("stands:\n\n    \"Ask the way.\"")
+
+    said = talk("My roof leaks;n;n;n;n;n;Mend it.;Now.;isn't it \u{200b}hard;y")
+    expect said.contains("no difference at all")
   })
 }
 
