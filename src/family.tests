@@ -86,11 +86,13 @@ fn Family.say(edit self, line: Str) {
 
 // Says the same words in a way that varies from one time to the next.
 fn Family.say_somehow(edit self, words: Str) {
-  @say(match @lines_typed % 5 {
+  @say(match @lines_typed % 7 {
     0 => "{words}?"
     1 => words.upper_ascii()
     2 => " {words.lower_ascii().replace(" ", "  ")} "
     3 => "“{words.replace("'", "’")}”"
+    4 => "« {words.replace("'", "´")}！ »"
+    5 => "{words.replace(" ", " \u{200c}")}\u{fe0f}"
     else => "{words}!"
   })
 }
@@ -108,7 +110,12 @@ fn Family.named_case(self) -> Approval {
 }
 
 fn Family.answer_about(edit self, story: Str, truth: Truth) {
-  said = @heard.replace("\n", " ").replace("’", "'").lower_ascii()
+  said = @heard
+    .replace("\n", " ")
+    .replace("’", "'")
+    .replace("´", "'")
+    .replace("\u{200c}", "")
+    .lower_ascii()
   question = Question.all.first_where(known => said.contains(known.words.lower_ascii()))
     else panic("Anansi only asks his own questions and the family's")
   expect not @asked.has((story, question))

@@ -407,6 +407,24 @@ test "words that the first version kept with an invisible mark are still known" 
   })
 }
 
+// Earlier versions took these for other words, so a family's book may have both.
+test "a book that already has the same words in two styles is still read" with scenarios {
+  with_tool(() => {
+    _ = talk("{disagree};Isn't it far;y;n;Two jobs;n;n;n;n;n;Mend it.;Now.;Wet?;y;n")
+    good = read_file(book_file) else panic("the lessons were saved")
+    write_file(
+      book_file,
+      good.replace("Wet?", "Isn´t it far?").replace("Two jobs", "«My goat is lost»"),
+    )
+
+    // Each keeps its own advice and its own answers.
+    expect talk("my goat is lost").contains("stands:\n\n    \"Ask the way.\"")
+    expect talk("«my goat is lost»").contains("stands:\n\n    \"Mend it.\"")
+    said = talk("My roof leaks;n;n;n;n;y;n;Dry it.;Soon.;{each("isn't", "isn´t")} it far")
+    expect said.count("t it far? (yes/no)") == 2 and not said.contains("First, your own case")
+  })
+}
+
 test "whatever is typed, what's kept can be read and recalled next time" (text: Text)
     with scenarios {
   with_tool(() => {

@@ -1,0 +1,41 @@
+// What counts as a quote, a stop or an invisible mark is taken from Unicode, and not from the code.
+fn all_with(property: Str) -> List<Char> {
+  ranges = unicode.property_ranges(property) else panic("Unicode has that property")
+  var chars = List<Char>()
+  for range in ranges.chunks(2) {
+    for code in range[0]..=range[1] { chars.push(Char.of(u32(code)) else panic("it's a Char")) }
+  }
+
+  chars
+}
+
+test "no quote or stop of any script, at either end, makes other words" {
+  for c in all_with(each("Quotation_Mark", "Terminal_Punctuation")) {
+    expect key("{c}Is it far {c}") == key("Is it far")
+  }
+}
+
+test "no invisible mark, anywhere, makes other words" {
+  words = "“Isn't it  a\u{301} goat?”"
+  for c in all_with("Default_Ignorable_Code_Point") {
+    expect key("{c}") == ""
+    for at in 0..=words.size {
+      if words.slice(0, at) is some(before) { expect key("{before}{c}{words[at..]}") == key(words) }
+    }
+  }
+}
+
+test "inside the words, a quote is only single or double" {
+  for c in all_with("Quotation_Mark") {
+    expect [key("a 'b' c"), key(`a "b" c`)].has(key("a {c}b{c} c"))
+  }
+
+  expect key("Isn{each("’", "‘", "‛", "ʼ", "ʻ", "´", "`", "′", "＇")}t it") == key("Isn't it")
+  expect key("Is 5' enough") != key(`Is 5" enough`)
+}
+
+test "marks that spell a flag still tell two flags apart" {
+  england = "🏴\u{e0067}\u{e0062}\u{e0065}\u{e006e}\u{e0067}\u{e007f}"
+  wales = "🏴\u{e0067}\u{e0062}\u{e0077}\u{e006c}\u{e0073}\u{e007f}"
+  expect key("Did {england} win") != key("Did {wales} win")
+}
