@@ -17,17 +17,19 @@
 4. Once he has learned a saying for a case, that's the saying that the case gets.
 5. What he says he has kept is still there next time, and a book that he hasn't read, or can't, is
    never written over.
-6. A book holds each dilemma once, so no dilemma has two sayings.
-7. A book holds each question in one wording, which is the first that it kept an answer to.
+6. No dilemma is added to a book that has it already, so none gains a second saying.
+7. A question keeps the first wording that the book kept an answer to, and gains no other.
 
 ## Other rules
 - The tales that come with the first ten proverbs count as approved cases, and so does the case that
   a lesson was learned from.
 - A saying's exceptions are tried from the oldest to the newest, and the first that fits wins.
 - The difference may be a yes or a no for your case.
-- Anansi compares words and not meanings. He ignores case, spacing, the style of an apostrophe, and
-  quotes and stops at either end. A question in other words is another question.
+- Anansi compares words and not meanings. He ignores case, how many spaces are between words,
+  invisible marks, the style of an apostrophe or a quote, and any script's quotes and stops at either
+  end. A question in other words is another question.
 - Invisible marks that come with pasted text, such as a zero-width space, are dropped from a line.
+  Joiners and the marks of an emoji are kept, but a line with nothing else in it counts as blank.
 - An approved dilemma that's told again in the same words gets its advice with no questions.
 - An answer about an approved case is kept for good, even if the lesson is refused or dropped. To
   get past a mistaken one, put the question in other words.
@@ -39,7 +41,9 @@
 - The book is book.json in its folder. It's saved at each approval, each lesson, and each answer
   about an approved case. A folder with no book has the first ten proverbs, even for `--book`.
 - A book that has a dilemma twice, or a question in two wordings, counts as damaged. Anansi names
-  the words, and doesn't choose between them.
+  the words, and doesn't choose between them. But earlier versions kept both if they differed in
+  invisible marks or in rarer quotes and stops. Such a book is still read, each of the two dilemmas
+  keeps its advice, and both of the questions may be asked.
 - Only one visit can use a book at a time, though `--book` can always read it.
 - If another program changes book.json during a visit, as when a backup is restored, Anansi stops at
   his next save, leaves the file alone, and says that your last answer isn't kept. If the file is

@@ -56,15 +56,20 @@ Of every book, new or read from a file (src/book.stet):
 - A learned lesson adds one case, and one exception with the lesson's question, answer, parent and
   proverb. The case is approved with that proverb. The old rules and cases stay as they were.
 - Adding an answer to an approved case adds that answer, and changes nothing else.
-- No two cases tell a story in the same words, and no question is there in two wordings.
+- No story or question is ever added if the book has it in the same words. An earlier version may
+  have kept one in two styles, such as `isn't` and `isn´t`. Those stay, and each of the two stories
+  finds its own case.
 - Saved rules and cases are accepted exactly when they form a tree in which each case gets its
-  advice, each rule has its case in mind, and no story or wording is doubled. That's checked each
-  time that a book is read, and no book that Anansi can make is refused by it.
+  advice, each rule has its case in mind, and no story or wording is doubled, other than in those
+  two styles. That's checked each time that a book is read, and no book that Anansi can make is
+  refused by it.
 
 Of the conversation (src/visit.stet):
 - However it goes, and wherever you leave it, every approved case keeps its answers and its proverb.
 - Anansi never asks a question if the dilemma has an answer to one in the same words, whether it's
-  your new dilemma or an approved one. Each yes or no is recorded as he understood it.
+  your new dilemma or an approved one, unless an earlier version kept that question in two styles.
+  A dilemma that you leave unapproved and tell again counts as new.
+- Each yes or no is recorded as he understood it.
 - He offers the proverb that your answers lead to, and approves it only on your yes. A lesson is
   about that same case and rule, keeps those answers, and has the proverb that he heard.
 - The step that approves a case, learns a lesson or adds an answer saves the book before it returns.

@@ -52,6 +52,22 @@ pub type Book { pub readonly rules: List<Rule>, pub readonly cases: List<Case> }
   // No change loses an approved case or one of its answers, or gives it another proverb.
   claim every method { keeps_approvals(old self, self) }
 
+  // No change adds a story or a question that the book has in another style. Earlier versions did,
+  // so `tells_each_once` and `words_each_once`, which a saved book has to meet, compare strictly.
+  claim every method {
+    every at in (old @cases).size..@cases.size {
+      is_new_story(@cases[..at], @cases[at].dilemma.story)
+    }
+  }
+
+  claim every method {
+    every question: Text {
+      if is_known_question(@cases, question) {
+        is_known_question(old @cases, question) or is_only_wording(@cases, question)
+      }
+    }
+  }
+
   // No change edits, moves or removes a rule. A new one can only go at the end.
   claim every method { @rules.starts_with(old @rules) }
 
@@ -61,7 +77,14 @@ spec fn is_tree(rules: [Rule]) -> Bool {
   }
 }
 
-pub spec fn same_words(one: Str, other: Str) -> Bool { wording.key(one) == wording.key(other) }
+// The first test implies the second, and saves the prover from looking inside `key`.
+pub spec fn same_words(one: Str, other: Str) -> Bool {
+  strictly_same(one, other) or wording.key(one) == wording.key(other)
+}
+
+pub spec fn strictly_same(one: Str, other: Str) -> Bool {
+  wording.strict_key(one) == wording.strict_key(other)
+}
 
 pub spec fn is_new_story(cases: [Case], story: Str) -> Bool {
   every case in cases { not same_words(case.dilemma.story, story) }
@@ -70,7 +93,7 @@ pub spec fn is_new_story(cases: [Case], story: Str) -> Bool {
 spec fn tells_each_once(cases: [Case]) -> Bool {
   every at, case in cases {
     every earlier in 0..at {
-      not same_words(cases[earlier].dilemma.story, case.dilemma.story)
+      not strictly_same(cases[earlier].dilemma.story, case.dilemma.story)
     }
   }
 }
@@ -81,15 +104,24 @@ pub spec fn is_known_question(cases: [Case], question: Str) -> Bool {
 }
 
 // Whether the cases have no other wording of this question.
-pub spec fn is_only_wording(cases: [Case], question: Str) -> Bool {
+spec fn is_only_wording(cases: [Case], question: Str) -> Bool {
   every other: Text {
     if is_known_question(cases, other) and same_words(other, question) { other == question }
   }
 }
 
+// Whether an answer to the question, in this wording, would bring the cases no second wording.
+pub spec fn fits_wording(cases: [Case], question: Str) -> Bool {
+  is_known_question(cases, question) or is_only_wording(cases, question)
+}
+
 spec fn words_each_once(cases: [Case]) -> Bool {
-  every question: Text {
-    if is_known_question(cases, question) { is_only_wording(cases, question) }
+  every one: Text, other: Text {
+    if is_known_question(cases, one)
+        and is_known_question(cases, other)
+        and strictly_same(one, other) {
+      one == other
+    }
   }
 }
 
@@ -194,21 +226,23 @@ fn questions_in(cases: [Case]) -> Set<Text> {
 fn two_wordings(questions: Set<Text>) -> (Text, Text)? {
   claim match result {
     some((one, other)) =>
-      questions.has(one) and questions.has(other) and one != other and same_words(one, other)
+      questions.has(one) and questions.has(other) and one != other and strictly_same(one, other)
     none => every one in questions, other in questions {
-      if same_words(one, other) { one == other }
+      if strictly_same(one, other) { one == other }
     }
   }
 
   var by_key = Map<Text, Text>()
   for question in questions {
     invariant every key, seen in by_key {
-      questions.has(seen) and not _rest.has(seen) and wording.key(seen) == key
+      questions.has(seen) and not _rest.has(seen) and wording.strict_key(seen) == key
     }
 
-    invariant every seen in questions { _rest.has(seen) or by_key.get(wording.key(seen)) == seen }
+    invariant every seen in questions {
+      _rest.has(seen) or by_key.get(wording.strict_key(seen)) == seen
+    }
 
-    key = wording.key(question)
+    key = wording.strict_key(question)
     if by_key.get(key) is some(first) { return (first, question) }
     by_key[key] = question
   }
@@ -222,10 +256,10 @@ fn repeated_story(cases: [Case]) -> Text? {
   var told = Map<Text, Size>()
   for at, case in cases {
     invariant every key, earlier in told {
-      earlier < at and wording.key(cases[earlier].dilemma.story) == key
+      earlier < at and wording.strict_key(cases[earlier].dilemma.story) == key
     }
 
-    key = wording.key(case.dilemma.story)
+    key = wording.strict_key(case.dilemma.story)
     if told.has(key) { return case.dilemma.story }
     told[key] = at
   }
@@ -238,24 +272,33 @@ pub proof fn every_book_can_be_restored(book: Book) {
   claim not (Book.restore(book.rules, book.cases) fails _)
 }
 
-// Finds the approved case that was told in these words.
+// Finds the approved case that was told in these words. If an earlier version kept them in two
+// styles, each is found by its own.
 pub fn Book.recall(self, story: Str) -> Size? {
   claim match result {
     some(at) => at < @cases.size and same_words(@cases[at].dilemma.story, story)
     none => is_new_story(@cases, story)
   }
 
-  key = wording.key(story)
-  @cases.find_where(case => wording.key(case.dilemma.story) == key)
+  claim every at, case in @cases {
+    if strictly_same(case.dilemma.story, story) { result == at }
+  }
+
+  (strict_key, key) = (wording.strict_key(story), wording.key(story))
+  @cases.find_where(case => wording.strict_key(case.dilemma.story) == strict_key)
+    else @cases.find_where(case => wording.key(case.dilemma.story) == key)
 }
 
 // Returns the book's wording of a question, or the one that's given if the question is new.
 pub fn Book.wording_of(self, question: Str) -> Text {
-  claim same_words(result, question) and is_only_wording(@cases, result)
+  claim same_words(result, question) and fits_wording(@cases, result)
   claim is_known_question(@cases, result) or result == question
 
-  key = wording.key(question)
-  questions_in(@cases).keys().first_where(known => wording.key(known) == key) else question
+  (strict_key, key) = (wording.strict_key(question), wording.key(question))
+  questions = questions_in(@cases).keys()
+  questions.first_where(known => wording.strict_key(known) == strict_key)
+    else questions.first_where(known => wording.key(known) == key)
+    else question
 }
 
 // Returns the next question to ask, or the advice once there's no need to ask more.
@@ -394,7 +437,7 @@ pub fn Book.teach(edit self, lesson: Lesson) -> Outcome {
 // Adds an answer to an approved case. An answer that it has already is never replaced.
 pub fn Book.add_answer(edit self, case: Size, question: Str, answer: Bool) {
   proved require case < @cases.size and not @cases[case].dilemma.answers.has(question)
-  proved require is_only_wording(@cases, question)
+  proved require fits_wording(@cases, question)
   claim @cases[case].dilemma.answers.get(question) == answer
   claim @rules == old @rules and @cases.size == (old @cases).size
 

@@ -1,7 +1,8 @@
 // The conversation with Anansi.
 import ./book {
-  Book, Case, Dilemma, Lesson, Proverb, is_known_question, is_new_story, is_only_wording,
+  Book, Case, Dilemma, Lesson, Proverb, is_known_question, is_new_story, fits_wording,
   keeps_answers, keeps_approvals, leads_to, more_answers_change_nothing, next_step, same_words,
+  strictly_same,
 }
 import ./listener { Leaving, Listener }
 import ./pages { print }
@@ -21,13 +22,21 @@ spec fn follows_wording(book: Book, dilemma: Dilemma) -> Bool {
 
 // The same of a lesson, except that its own question may be a new one.
 spec fn lesson_follows_wording(book: Book, lesson: Lesson) -> Bool {
-  is_only_wording(book.cases, lesson.question) and every question, _ in lesson.dilemma.answers {
+  fits_wording(book.cases, lesson.question) and every question, _ in lesson.dilemma.answers {
     question == lesson.question or is_known_question(book.cases, question)
   }
 }
 
-spec fn is_unasked(dilemma: Dilemma, question: Str) -> Bool {
-  every asked, _ in dilemma.answers { not same_words(asked, question) }
+// Whether the dilemma has no answer to the question, in any style. The exception is a question that
+// an earlier version kept in two styles, whose rules may need an answer to each.
+spec fn is_unasked(book: Book, dilemma: Dilemma, question: Str) -> Bool {
+  every asked, _ in dilemma.answers {
+    if same_words(asked, question) {
+      is_known_question(book.cases, asked)
+        and is_known_question(book.cases, question)
+        and not strictly_same(asked, question)
+    }
+  }
 }
 
 spec fn is_saved(book: Book) -> Bool {
@@ -102,7 +111,7 @@ fn Visit.consult(edit self, story: Str) -> Case {
 
   // No question is put to the user twice, and each answer is recorded as it was given.
   claim before Listener.yes_or_no(_, _, question) {
-    every Listener.yes_or_no(_, _, earlier) returned _ { not same_words(earlier, question) }
+    every Listener.yes_or_no(_, _, earlier) returned _ { not strictly_same(earlier, question) }
   }
 
   claim if succeeds {
@@ -127,7 +136,7 @@ fn Visit.consult(edit self, story: Str) -> Case {
 }
 
 fn Visit.ask_about_own(edit self, edit dilemma: Dilemma, question: Str) {
-  proved require is_unasked(dilemma, question)
+  proved require is_unasked(@book, dilemma, question)
 
   // The question is asked once, and the answer is recorded as it was given.
   claim Listener.yes_or_no.calls.size <= 1
@@ -251,7 +260,7 @@ fn Visit.try_lesson(edit self, lesson: Lesson) -> Bool {
 
 fn Visit.ask_about_approved(edit self, case: Size, question: Str) {
   proved require case < @book.cases.size and not @book.cases[case].dilemma.answers.has(question)
-  proved require is_only_wording(@book.cases, question)
+  proved require fits_wording(@book.cases, question)
   claim if succeeds { is_saved(@book) }
   claim @book.rules == old @book.rules
   claim if succeeds {
@@ -304,7 +313,7 @@ fn Visit.explain_refusal(self, lesson: Lesson, case: Size) {
 
 // Every question about a dilemma, new or approved, is asked here.
 fn Visit.ask_about(edit self, dilemma: Dilemma, question: Str) -> Bool {
-  proved require is_unasked(dilemma, question)
+  proved require is_unasked(@book, dilemma, question)
 
   @listener.yes_or_no(@book, question)
 }

@@ -13,21 +13,40 @@ pub fn tidy(line: [u8]) -> Text? {
   if text.chars.any(c => unicode.category(c).label == "Cc") { none } else { text }
 }
 
-// Two texts are the same words if they have the same key. It ignores case, spacing, the style of
-// an apostrophe, and the quotes and stops at either end.
-//
-// A saved book is refused if two of its stories or questions have the same key, so ignoring more
-// here could lock a family out of its book. Drop such things in `tidy` instead.
-pub fn key(text: Str) -> Text {
-  bare = unicode.trim_where(text, c => c.is_space() or is_quote(c) or is_stop(c))
+// Two texts are the same words if they have the same key. It ignores case, spacing, invisible
+// marks, the style of an apostrophe or a quote, and the quotes and stops at either end.
+pub fn key(text: Str) -> Text { without_style(strict_key(text)) }
+
+// A saved book is refused if two of its stories or questions have the same strict key, so ignoring
+// more here could lock a family out of its book. Ignore such things in `without_style` instead.
+pub fn strict_key(text: Str) -> Text {
+  bare = unicode.trim_where(text, c => c.is_space() or is_common_quote(c) or is_common_stop(c))
   unicode.name_key(unicode.words(bare).join(" ").replace("’", "'"))
+}
+
+fn without_style(text: Str) -> Text {
+  var plain = "", is_in_flag = false
+  for c in text.chars {
+    // The tags that follow a black flag can't be seen either, but they say which flag it is.
+    is_in_flag = c == '🏴' or (is_in_flag and c is '\u{e0020}'..='\u{e007f}')
+    if is_single_quote(c) {
+      plain.push('\'')
+    } else if is_among(quotes, c) {
+      plain.push('"')
+    } else if is_in_flag or not unicode.is_default_ignorable(c) {
+      plain.push_char(c)
+    }
+  }
+
+  bare = unicode.trim_where(plain, c => c.is_space() or c is '"' | '\'' or is_stop(c))
+  unicode.name_key(unicode.words(bare).join(" "))
 }
 
 // Adds a question mark, unless the text ends with a stop of its own.
 pub fn as_question(text: Str) -> Text {
   bare = unquoted(text)
-  (_, stops) = unicode.split_suffix_where(bare, is_stop)
-  if stops.is_empty() { "{bare}?" } else { bare }
+  (_, ending) = unicode.split_suffix_where(bare, is_stop)
+  if ending.is_empty() { "{bare}?" } else { bare }
 }
 
 // Drops double quotes that are around the whole text.
@@ -43,10 +62,30 @@ fn is_invisible(c: Char) -> Bool {
     | '\u{202a}'..='\u{202e}' | '\u{2066}'..='\u{2069}'
 }
 
-fn is_quote(c: Char) -> Bool { c is '"' | '\'' | '“' | '”' | '‘' | '’' }
+fn is_common_quote(c: Char) -> Bool { c is '"' | '\'' | '“' | '”' | '‘' | '’' }
 
-fn is_stop(c: Char) -> Bool {
+fn is_common_stop(c: Char) -> Bool {
   c is '.' | ',' | '!' | '?' | '…' | '¿' | '¡' | '。' | '？' | '؟'
+}
+
+const quotes: List<Int> = ranges_of("Quotation_Mark")
+const stops: List<Int> = ranges_of("Terminal_Punctuation")
+
+fn ranges_of(property: Str) -> List<Int> {
+  unicode.property_ranges(property) else panic("Unicode has that property")
+}
+
+// `ranges` has the first and last code point of each range.
+fn is_among(ranges: [Int], c: Char) -> Bool {
+  ranges.chunks(2).any(range => range[0] <= Int(c) <= range[1])
+}
+
+// `name_key` turns the Greek semicolon into a middle dot.
+fn is_stop(c: Char) -> Bool { is_common_stop(c) or is_among(stops, c) or c == '\u{b7}' }
+
+// These include the accents and other marks that people type for an apostrophe.
+fn is_single_quote(c: Char) -> Bool {
+  c is '\'' | '‘' | '’' | '‚' | '‛' | '‹' | '›' | '＇' | 'ʼ' | 'ʻ' | '´' | '`' | '′'
 }
 
 // Aane and daabi are yes and no in Twi.
