@@ -7,7 +7,13 @@
   would change that case's advice. Anansi refuses it, names the case, and asks for a narrower one.
 - **When are two dilemmas the same one?** When they're described in the same words. A dilemma that's
   left before any advice is approved is forgotten, so that a wrong answer can be put right by
-  starting again. Its questions are then asked afresh.
+  starting again. Its questions are then asked afresh, even in the same visit, which the spec's
+  "never asks the same question twice" could be read to forbid.
+- **May a slip in a lesson be put right?** Not now. A mistyped answer about an approved case is kept
+  for good, so it can block a true difference, or let a false one in. A misspelled saying stays too.
+  Anansi could read the lesson back before he keeps it, or take a command to correct one.
+- **Should an old book's doubled dilemma or question be merged?** The two may disagree, and only the
+  family knows which is right. So both stay, as the rule on damaged books below says.
 
 ## Rules that must always hold
 1. Teaching Anansi never changes the advice for a case that we approved.
