@@ -32,8 +32,8 @@
 - A saying's exceptions are tried from the oldest to the newest, and the first that fits wins.
 - The difference may be a yes or a no for your case.
 - Anansi compares words and not meanings. He ignores case, how many spaces are between words,
-  invisible marks, the style of an apostrophe or a quote, and any script's quotes and stops at either
-  end. A question in other words is another question.
+  invisible marks, the style of an apostrophe or a quote, and any script's quotes and stops at
+  either end. A question in other words is another question.
 - Invisible marks that come with pasted text, such as a zero-width space, are dropped from a line.
   Joiners and the marks of an emoji are kept, but a line with nothing else in it counts as blank.
 - An approved dilemma that's told again in the same words gets its advice with no questions.
