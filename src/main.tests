@@ -165,6 +165,22 @@ test "one of Anansi's own questions on the path is refused without being asked" 
   })
 }
 
+test "his own line, pasted with its (yes/no), is the question that he asked" with scenarios {
+  with_tool(() => {
+    line = "Is there bad feeling between you and someone else? (yes/no)"
+    said = talk("{disagree};{line};y;n;y;book")
+    expect said.contains("no difference at all") and said.contains("10 sayings, 10 cases")
+    expect not said.contains("First, your own case")
+  })
+}
+
+test "a (yes/no) at the end of a new difference isn't part of it" with scenarios {
+  with_tool(() => {
+    expect talk("{disagree};Is something lost (Yes/No)")
+      .contains("First, your own case:\nIs something lost? (yes/no)\n")
+  })
+}
+
 test "a lesson that would take an approved case's advice is refused" with scenarios {
   with_tool(() => {
     said = talk("I lost my way;n;n;n;y;{disagree};Is something lost?;y;n;y;An animal?;y;n;n;book")
