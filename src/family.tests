@@ -84,9 +84,9 @@ fn Family.say(edit self, line: Str) {
   @lines_typed += 1
 }
 
-// Says the same words in a way that varies from one time to the next.
-fn Family.say_somehow(edit self, words: Str) {
-  @say(match @lines_typed % 7 {
+// Gives the same words in a way that varies from one time to the next.
+fn Family.somehow(self, words: Str) -> Text {
+  match @lines_typed % 7 {
     0 => "{words}?"
     1 => words.upper_ascii()
     2 => " {words.lower_ascii().replace(" ", "  ")} "
@@ -94,7 +94,7 @@ fn Family.say_somehow(edit self, words: Str) {
     4 => "« {words.replace("'", "´")}！ »"
     5 => "{words.replace(" ", " \u{200c}")}\u{fe0f}"
     else => "{words}!"
-  })
+  }
 }
 
 // The first line that's set in from the margin, which is a saying or another case's story.
@@ -135,7 +135,7 @@ fn Family.consult(edit self, story: Str, truth: Truth) -> Text {
 // Returns whether Anansi accepted the difference.
 fn Family.offer(edit self, story: Str, trouble: Trouble, question: Question) -> Bool {
   truth = trouble.truth()
-  @say_somehow(question.words)
+  @say(@somehow(question.words) + ["", " (yes/no)", "(YES/No)?"][@lines_typed % 3])
   while @heard.ends_with("(yes/no)\n") {
     if @patience == 0 {
       @events.push(
@@ -202,7 +202,7 @@ fn Family.bring(edit self, story: Str, trouble: Trouble) {
 fn Family.retell(edit self, how_far_back: Size) {
   at = @memory.approved.size - 1 - how_far_back % @memory.approved.size
   case = copy @memory.approved[at]
-  @say_somehow(case.story)
+  @say(@somehow(case.story))
   expect @quoted() == "\"{case.saying}\"" and @heard.ends_with("one line.\n")
   @events.push(:retold(at < tales.size))
 }

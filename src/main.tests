@@ -181,6 +181,19 @@ test "a (yes/no) at the end of a new difference isn't part of it" with scenarios
   })
 }
 
+test "a (yes/no) doesn't make a question of nothing, an answer or a command" with scenarios {
+  with_tool(() => {
+    said = talk("{disagree};{each("", "?", "yes", "skip")} (yes/no);Is it far")
+    expect said.contains("Tell me in your own words.\nFirst, your own case:\nIs it far? (yes/no)")
+  })
+}
+
+test "a (yes/no) is still part of a dilemma" with scenarios {
+  with_tool(() => {
+    expect not talk("Shall I go;n;n;n;y;Shall I go (yes/no)").contains("I remember that one")
+  })
+}
+
 test "a lesson that would take an approved case's advice is refused" with scenarios {
   with_tool(() => {
     said = talk("I lost my way;n;n;n;y;{disagree};Is something lost?;y;n;y;An animal?;y;n;n;book")
@@ -420,6 +433,14 @@ test "words that the first version kept with an invisible mark are still known" 
 
     said = talk("My roof leaks;n;n;n;n;n;Mend it.;Now.;isn't it \u{200b}hard;y")
     expect said.contains("no difference at all")
+  })
+}
+
+test "a question that an earlier version kept with its (yes/no) is still known" with scenarios {
+  with_tool(() => {
+    write_file(book_file, earlier_book.utf8_lossy().replace("hard?", "hard? (yes/no)?"))
+    typed = "isn't it hard{each("", "? (yes/no)", "? (yes/no)? (yes/no)")}"
+    expect talk("My roof leaks;n;n;n;n;n;Mend it.;Now.;{typed};y").contains("no difference at all")
   })
 }
 

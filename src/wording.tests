@@ -39,3 +39,27 @@ test "marks that spell a flag still tell two flags apart" {
   wales = "🏴\u{e0067}\u{e0062}\u{e0077}\u{e006c}\u{e0073}\u{e007f}"
   expect key("Did {england} win") != key("Did {wales} win")
 }
+
+type Hints = List<[Bool; 8]> where 1 <= it.size <= 3
+
+// Each hint says which characters of a "(yes/no)" are capitals.
+test "however (yes/no) ends a question, it's no part of it" (text: Text, hints: Hints) {
+  words = tidy("Is {text} so{each("", "?", "！")}") else return
+  gap = each("", " ")
+  var typed = copy words
+  for is_capital in hints {
+    typed.add(gap)
+    for at, c in "(yes/no)".bytes {
+      typed.push_char(Char(if is_capital[at] { c.upper_ascii() } else { c }))
+    }
+  }
+
+  expect as_question(typed + each("", "?", " .", "\u{200c}")) == as_question(words)
+}
+
+test "only a whole (yes/no) at the end is left out of a question" {
+  expect as_question(each(`"Is it far? (yes/no)"`, "“Is it far?” (yes/no)")) == "Is it far?"
+
+  words = each("Is (yes/no) enough", "Is it yes/no", "Is it far (or near)", "Is it far (yes/nope)")
+  expect as_question(words) == "{words}?"
+}
