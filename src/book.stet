@@ -78,8 +78,12 @@ spec fn is_tree(rules: [Rule]) -> Bool {
 }
 
 // The first test implies the second, and saves the prover from looking inside `key`.
-pub spec fn same_words(one: Str, other: Str) -> Bool {
+spec fn same_words(one: Str, other: Str) -> Bool {
   strictly_same(one, other) or wording.key(one) == wording.key(other)
+}
+
+pub spec fn same_question(one: Str, other: Str) -> Bool {
+  same_words(one, other) or wording.question_key(one) == wording.question_key(other)
 }
 
 pub spec fn strictly_same(one: Str, other: Str) -> Bool {
@@ -106,7 +110,7 @@ pub spec fn is_known_question(cases: [Case], question: Str) -> Bool {
 // Whether the cases have no other wording of this question.
 spec fn is_only_wording(cases: [Case], question: Str) -> Bool {
   every other: Text {
-    if is_known_question(cases, other) and same_words(other, question) { other == question }
+    if is_known_question(cases, other) and same_question(other, question) { other == question }
   }
 }
 
@@ -291,13 +295,15 @@ pub fn Book.recall(self, story: Str) -> Size? {
 
 // Returns the book's wording of a question, or the one that's given if the question is new.
 pub fn Book.wording_of(self, question: Str) -> Text {
-  claim same_words(result, question) and fits_wording(@cases, result)
+  claim same_question(result, question) and fits_wording(@cases, result)
   claim is_known_question(@cases, result) or result == question
 
   (strict_key, key) = (wording.strict_key(question), wording.key(question))
+  question_key = wording.question_key(question)
   questions = questions_in(@cases).keys()
   questions.first_where(known => wording.strict_key(known) == strict_key)
     else questions.first_where(known => wording.key(known) == key)
+    else questions.first_where(known => wording.question_key(known) == question_key)
     else question
 }
 

@@ -4,8 +4,12 @@ import ./book { Book }
 import ./pages { print }
 import ./wording
 
+const needs_words = "I need more than a yes or a no here. Tell me in your own words."
+
 // The user has left this dilemma, or the program. The end of the input counts as `quit`.
 pub type Leaving = skip | quit
+
+type Command = book | skip | help | quit
 
 pub type Listener { input: io.Reader }
 
@@ -28,16 +32,16 @@ fn Listener.reply(edit self, book: Book) -> Text {
       continue
     }
 
-    match wording.key(text) {
-      "quit" => fail Leaving.quit
-      "skip" => fail Leaving.skip
-      "book" => {
+    key = wording.key(text)
+    match Command.from_name(key) {
+      some(:quit) => fail Leaving.quit
+      some(:skip) => fail Leaving.skip
+      some(:book) => {
         pages.print_book(book)
         print("")
       }
-      "help" => print_help()
-      "" => {}
-      else => return text
+      some(:help) => print_help()
+      none => if not key.is_empty() { return text }
     }
 
     print("Go on, I am listening.")
@@ -52,12 +56,26 @@ pub fn Listener.yes_or_no(edit self, book: Book, question: Str) -> Bool {
   }
 }
 
-// A stray yes or no is turned away, so that it doesn't end up in the book.
 pub fn Listener.words(edit self, book: Book, prompt: Str) -> Text {
   print(prompt)
   loop {
     text = @reply(book)
-    if wording.answer_in(text) is none { return text }
-    print("I need more than a yes or a no here. Tell me in your own words.")
+    if is_own_words(text) { return text }
+    print(needs_words)
   }
+}
+
+pub fn Listener.question(edit self, book: Book, prompt: Str) -> Text {
+  print(prompt)
+  loop {
+    question = wording.as_question(@reply(book))
+    if is_own_words(question) { return question }
+    print(needs_words)
+  }
+}
+
+// Anything else, such as a stray yes or no, is turned away, so that it doesn't end up in the book.
+fn is_own_words(text: Str) -> Bool {
+  key = wording.key(text)
+  not key.is_empty() and Command.from_name(key) is none and wording.answer_in(text) is none
 }

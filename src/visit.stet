@@ -1,7 +1,7 @@
 // The conversation with Anansi.
 import ./book {
   Book, Case, Dilemma, Lesson, Proverb, is_known_question, is_new_story, fits_wording,
-  keeps_answers, keeps_approvals, leads_to, more_answers_change_nothing, next_step, same_words,
+  keeps_answers, keeps_approvals, leads_to, more_answers_change_nothing, next_step, same_question,
   strictly_same,
 }
 import ./listener { Leaving, Listener }
@@ -31,7 +31,7 @@ spec fn lesson_follows_wording(book: Book, lesson: Lesson) -> Bool {
 // an earlier version kept in two styles, whose rules may need an answer to each.
 spec fn is_unasked(book: Book, dilemma: Dilemma, question: Str) -> Bool {
   every asked, _ in dilemma.answers {
-    if same_words(asked, question) {
+    if same_question(asked, question) {
       is_known_question(book.cases, asked)
         and is_known_question(book.cases, question)
         and not strictly_same(asked, question)
@@ -197,8 +197,9 @@ fn Visit.learn_from(edit self, take case: Case) {
   loop {
     invariant follows_wording(@book, lesson.dilemma)
 
-    typed = @listener.words(@book, "Give me a question that is yes for one and no for the other.")
-    lesson.question = @book.wording_of(wording.as_question(typed))
+    typed =
+      @listener.question(@book, "Give me a question that is yes for one and no for the other.")
+    lesson.question = @book.wording_of(typed)
     if not lesson.dilemma.answers.has(lesson.question) {
       print("First, your own case:")
       spec was = lesson.dilemma.answers

@@ -17,6 +17,10 @@ pub fn tidy(line: [u8]) -> Text? {
 // marks, the style of an apostrophe or a quote, and the quotes and stops at either end.
 pub fn key(text: Str) -> Text { without_style(strict_key(text)) }
 
+// Two questions are the same if they have the same question key, which also ignores a "(yes/no)" at
+// the end. Earlier versions kept that in the book.
+pub fn question_key(text: Str) -> Text { key(without_yes_no(key(text))) }
+
 // A saved book is refused if two of its stories or questions have the same strict key, so ignoring
 // more here could lock a family out of its book. Ignore such things in `without_style` instead.
 pub fn strict_key(text: Str) -> Text {
@@ -42,11 +46,21 @@ fn without_style(text: Str) -> Text {
   unicode.name_key(unicode.words(bare).join(" "))
 }
 
-// Adds a question mark, unless the text ends with a stop of its own.
+// Drops the "(yes/no)" that comes with a pasted question, and adds a question mark, unless the text
+// ends with a stop of its own.
 pub fn as_question(text: Str) -> Text {
-  bare = unquoted(text)
+  bare = unquoted(without_yes_no(unquoted(text)))
   (_, ending) = unicode.split_suffix_where(bare, is_stop)
   if ending.is_empty() { "{bare}?" } else { bare }
+}
+
+fn without_yes_no(text: Str) -> Str {
+  var words = text
+  while words.find_last('(') is some(at) and key(words[at..]) == "(yes/no)" {
+    words = words[..at].trim_end()
+  }
+
+  words
 }
 
 // Drops double quotes that are around the whole text.
@@ -117,5 +131,6 @@ expect unquoted(`"Go slowly."`) == "Go slowly."
 expect unquoted(`"Soon" is not "now"`) == `"Soon" is not "now"`
 
 test "making a question of some words doesn't change them" (text: Text) {
-  expect key(as_question(text)) == key(text)
+  expect question_key(as_question(text)) == question_key(text)
+  if not key(text).ends_with("(yes/no)") { expect key(as_question(text)) == key(text) }
 }
