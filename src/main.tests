@@ -134,6 +134,8 @@ const retypings: List<(Text, Text)> = [
   ("Is it far", "Is it far！"),
   ("Is it for ❤", "Is it for ❤\u{fe0f}"),
   ("Is it far", "Is it \u{200c}far"),
+  ("My goat is lost, again", "My goat is lost , again"),
+  ("Tell me : is it far", "Tell me: is it far"),
 ]
 
 test "a question that's typed in another style isn't asked again" with scenarios {
