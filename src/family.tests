@@ -86,13 +86,14 @@ fn Family.say(edit self, line: Str) {
 
 // Gives the same words in a way that varies from one time to the next.
 fn Family.somehow(self, words: Str) -> Text {
-  match @lines_typed % 7 {
+  match @lines_typed % 8 {
     0 => "{words}?"
     1 => words.upper_ascii()
     2 => " {words.lower_ascii().replace(" ", "  ")} "
     3 => "“{words.replace("'", "’")}”"
     4 => "« {words.replace("'", "´")}！ »"
     5 => "{words.replace(" ", " \u{200c}")}\u{fe0f}"
+    6 => words.replace(",", " ,")
     else => "{words}!"
   }
 }
@@ -228,7 +229,7 @@ fn live_through(troubles: [Trouble]) -> List<Event> {
     if trouble.retells is some(how_far_back) { family.retell(how_far_back) }
 
     // A story that's dropped is told again next time, and may then have other answers.
-    story = "Case {family.memory.approved.size}."
+    story = "Case {family.memory.approved.size}, as it happened."
     family.patience = trouble.patience
     family.bring(story, trouble) catch Dropped(_) {
       family.leave(trouble.departure)

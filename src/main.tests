@@ -464,6 +464,23 @@ test "a book that already has the same words in two styles is still read" with s
   })
 }
 
+test "dilemmas that a book has with and without a space before a stop keep their advice"
+    with scenarios {
+  with_tool(() => {
+    _ = talk("{disagree};Is it far;y;n;Two jobs;n;n;n;n;n;Mend it.;Now.;Wet?;y;n")
+    good = read_file(book_file) else panic("the lessons were saved")
+    write_file(
+      book_file,
+      good.replace("My goat is lost", "It's lost, again").replace("Two jobs", "It's lost , again"),
+    )
+
+    // However else it's retyped, each is found as it was before.
+    start = each("It's", "IT´S", "« It\u{200c}'s")
+    expect talk("{start} lost, again").contains("stands:\n\n    \"Ask the way.\"")
+    expect talk("{start} lost , again").contains("stands:\n\n    \"Mend it.\"")
+  })
+}
+
 test "whatever is typed, what's kept can be read and recalled next time" (text: Text)
     with scenarios {
   with_tool(() => {

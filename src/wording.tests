@@ -15,6 +15,20 @@ test "no quote or stop of any script, at either end, makes other words" {
   }
 }
 
+test "no space before a stop of any script makes other words" {
+  gap = each(" ", "  ", "\u{a0}", "\u{202f}", " \u{200c} ")
+  for c in all_with("Terminal_Punctuation") + ['…'] {
+    expect key("Lost{gap}{c} again{gap}{c}{gap}{c} today") == key("Lost{c} again{c}{c} today")
+    expect key("Lost{gap}{c} again") != key("Lost again")
+  }
+}
+
+test "other spaces, and other spellings, still make other words" {
+  expect key("Is it 1, 5") != key("Is it 1,5")
+  expect key("Is it 5 -3") != key("Is it 5-3")
+  expect key("IŞIK") != key("Işık")
+}
+
 test "no invisible mark, anywhere, makes other words" {
   words = "“Isn't it  a\u{301} goat?”"
   for c in all_with("Default_Ignorable_Code_Point") {
