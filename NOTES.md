@@ -30,8 +30,8 @@ None.
 - A saying's exceptions are tried from the oldest to the newest, and the first that fits wins.
 - The difference may be a yes or a no for your case.
 - Anansi compares words and not meanings. He ignores case, how many spaces are between words,
-  invisible marks, the style of an apostrophe or a quote, and any script's quotes and stops at
-  either end. A question in other words is another question.
+  spaces before a comma or another stop, invisible marks, the style of an apostrophe or a quote, and
+  any script's quotes and stops at either end. A question in other words is another question.
 - A "(yes/no)" at the end of a difference is no part of the question, and a difference with nothing
   else in it is turned away. In a dilemma or a saying, it counts as words.
 - Invisible marks that come with pasted text, such as a zero-width space, are dropped from a line.
@@ -55,9 +55,9 @@ None.
   even for `--book`.
 - A book that has a dilemma twice, or a question in two wordings, counts as damaged. Anansi names
   the words, and doesn't choose between them. But earlier versions kept both if they differed in
-  invisible marks, in rarer quotes and stops, or in a question's "(yes/no)". Such a book is still
-  read, and they aren't merged: each of the two dilemmas keeps its advice, and both of the questions
-  may be asked.
+  invisible marks, in rarer quotes and stops, in spaces before a stop, or in a question's
+  "(yes/no)". Such a book is still read, and they aren't merged: each of the two dilemmas keeps its
+  advice, and both of the questions may be asked.
 - Only one visit can use a book at a time, though `--book` can always read it.
 - If another program changes book.json during a visit, as when a backup is restored, Anansi stops at
   his next save, leaves the file alone, and says that your last answer isn't kept. If the file is

@@ -42,10 +42,15 @@ you'd type are marked with `>`.
 
 If you've approved the old saying for other cases, he asks your question about each of them too.
 
+Anansi knows a dilemma or a question again despite capitals, extra spaces, a space before a comma,
+or another style of quote, and he leaves a pasted "(yes/no)" out of a question. Other spellings are
+other words to him. That includes Turkish ı for I, so "IŞIK" and "Işık" differ.
+
 ## What's proved
 
-Below, "the same words" means that `key` in src/wording.stet gives two texts the same key. That it
-ignores just what NOTES.md says, such as case, spacing and stops, is only tested.
+Below, "the same words" means that `key` in src/wording.stet gives two texts the same key, or for
+questions, that `question_key` does. That they ignore just what NOTES.md says, such as case,
+spacing, stops and a "(yes/no)", is only tested.
 
 Of every book, new or read from a file (src/book.stet):
 - No lesson loses an approved case or changes its proverb. Any dilemma that has all of that case's

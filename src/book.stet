@@ -77,9 +77,11 @@ spec fn is_tree(rules: [Rule]) -> Bool {
   }
 }
 
-// The first test implies the second, and saves the prover from looking inside `key`.
+// Each test implies the next, and saves the prover from looking inside `key`.
 spec fn same_words(one: Str, other: Str) -> Bool {
-  strictly_same(one, other) or wording.key(one) == wording.key(other)
+  strictly_same(one, other)
+    or wording.spaced_key(one) == wording.spaced_key(other)
+    or wording.key(one) == wording.key(other)
 }
 
 pub spec fn same_question(one: Str, other: Str) -> Bool {
@@ -289,8 +291,12 @@ pub fn Book.recall(self, story: Str) -> Size? {
   }
 
   (strict_key, key) = (wording.strict_key(story), wording.key(story))
-  @cases.find_where(case => wording.strict_key(case.dilemma.story) == strict_key)
-    else @cases.find_where(case => wording.key(case.dilemma.story) == key)
+  exact = @cases.find_where(case => wording.strict_key(case.dilemma.story) == strict_key)
+  if exact is not none { return exact }
+
+  alike = try @cases.find_where(case => wording.key(case.dilemma.story) == key)
+  spaced_key = wording.spaced_key(story)
+  @cases.find_where(case => wording.spaced_key(case.dilemma.story) == spaced_key) else alike
 }
 
 // Returns the book's wording of a question, or the one that's given if the question is new.
@@ -298,11 +304,11 @@ pub fn Book.wording_of(self, question: Str) -> Text {
   claim same_question(result, question) and fits_wording(@cases, result)
   claim is_known_question(@cases, result) or result == question
 
-  (strict_key, key) = (wording.strict_key(question), wording.key(question))
+  (strict_key, spaced_key) = (wording.strict_key(question), wording.spaced_key(question))
   question_key = wording.question_key(question)
   questions = questions_in(@cases).keys()
   questions.first_where(known => wording.strict_key(known) == strict_key)
-    else questions.first_where(known => wording.key(known) == key)
+    else questions.first_where(known => wording.spaced_key(known) == spaced_key)
     else questions.first_where(known => wording.question_key(known) == question_key)
     else question
 }

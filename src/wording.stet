@@ -13,16 +13,30 @@ pub fn tidy(line: [u8]) -> Text? {
   if text.chars.any(c => unicode.category(c).label == "Cc") { none } else { text }
 }
 
-// Two texts are the same words if they have the same key. It ignores case, spacing, invisible
-// marks, the style of an apostrophe or a quote, and the quotes and stops at either end.
-pub fn key(text: Str) -> Text { without_style(strict_key(text)) }
+// Two texts are the same words if they have the same key. It ignores case, extra spaces, spaces
+// before a stop, invisible marks, the style of an apostrophe or a quote, and the quotes and stops
+// at either end.
+pub fn key(text: Str) -> Text {
+  var joined = "", follows_space = false
+  for c in spaced_key(text).chars {
+    if follows_space and not is_stop(c) { joined.push(' ') }
+    follows_space = c == ' '
+    if not follows_space { joined.push_char(c) }
+  }
+
+  joined
+}
+
+// The key with any spaces before stops left in. Earlier versions compared by this, so it tells
+// apart two entries of a saved book that now have the same key.
+pub fn spaced_key(text: Str) -> Text { without_style(strict_key(text)) }
 
 // Two questions are the same if they have the same question key, which also ignores a "(yes/no)" at
 // the end. Earlier versions kept that in the book.
 pub fn question_key(text: Str) -> Text { key(without_yes_no(key(text))) }
 
 // A saved book is refused if two of its stories or questions have the same strict key, so ignoring
-// more here could lock a family out of its book. Ignore such things in `without_style` instead.
+// more here could lock a family out of its book. Ignore such things in `key` instead.
 pub fn strict_key(text: Str) -> Text {
   bare = unicode.trim_where(text, c => c.is_space() or is_common_quote(c) or is_common_stop(c))
   unicode.name_key(unicode.words(bare).join(" ").replace("’", "'"))
@@ -89,9 +103,10 @@ fn ranges_of(property: Str) -> List<Int> {
   unicode.property_ranges(property) else panic("Unicode has that property")
 }
 
-// `ranges` has the first and last code point of each range.
+// `ranges` has the first and last code point of each range, in order.
 fn is_among(ranges: [Int], c: Char) -> Bool {
-  ranges.chunks(2).any(range => range[0] <= Int(c) <= range[1])
+  below = ranges.partition_point(end => end < Int(c))
+  below % 2 == 1 or ranges.get(below) == Int(c)
 }
 
 // `name_key` turns the Greek semicolon into a middle dot.

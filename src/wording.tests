@@ -9,6 +9,16 @@ fn all_with(property: Str) -> List<Char> {
   chars
 }
 
+test "the marks on either side of a stop in Unicode aren't taken for stops" {
+  all_stops = all_with("Terminal_Punctuation")
+  for stop in all_stops {
+    for code in Int(stop) - 1..=Int(stop) + 1 {
+      c = Char.of(u32(code)) else panic("it's a Char")
+      expect is_among(stops, c) == all_stops.has(c)
+    }
+  }
+}
+
 test "no quote or stop of any script, at either end, makes other words" {
   for c in all_with(each("Quotation_Mark", "Terminal_Punctuation")) {
     expect key("{c}Is it far {c}") == key("Is it far")
