@@ -360,67 +360,38 @@ pub proof fn more_answers_change_nothing(rules: [Rule], was: Answers, now: Answe
 // offered as the difference.
 pub data Lesson { dilemma: Dilemma, parent: Size, question: Text, proverb: Proverb }
 
-// What came of a lesson. The two that stop it name a case that was approved for the parent.
-pub type Outcome = learned | shared_with(case: Size) | unanswered_for(case: Size)
+// A case that was approved for a lesson's parent, and that stops the lesson from being learned.
+pub type Obstacle = shared_with(case: Size) | unanswered_for(case: Size)
 
 // Whether the question has an answer for both dilemmas, and the answers are opposite.
 spec fn separates(question: Text, one: Dilemma, other: Dilemma) -> Bool {
   one.answers.get(question) is some(answer) and other.answers.get(question) == (not answer)
 }
 
-// Learns the lesson as an exception, and approves its dilemma, unless an approved case is in the
-// way. A case with no answer to the question is in the way too, since the answer might be the same.
-pub fn Book.teach(edit self, lesson: Lesson) -> Outcome {
-  proved require leads_to(@rules, lesson.dilemma.answers, lesson.parent)
-  proved require is_new_story(@cases, lesson.dilemma.story)
-  proved require every question, _ in lesson.dilemma.answers {
-    question == lesson.question or is_known_question(@cases, question)
-  }
-
-  require lesson.dilemma.answers.has(lesson.question)
-
-  claim (result is :learned) == every case in old @cases {
+// Whether the lesson's question separates its dilemma from every case approved for its parent.
+pub spec fn is_real_difference(cases: [Case], lesson: Lesson) -> Bool {
+  every case in cases {
     if case.rule == lesson.parent { separates(lesson.question, lesson.dilemma, case.dilemma) }
   }
+}
 
+// Finds an approved case that's in the lesson's way. One with no answer to the question is in the
+// way too, since the answer might be the same.
+pub fn Book.obstacle_to(self, lesson: Lesson) -> Obstacle? {
+  require lesson.dilemma.answers.has(lesson.question)
+  claim (result is none) == is_real_difference(@cases, lesson)
   claim match result {
-    :learned => {
-      in_mind = (old @cases)[(old @rules)[lesson.parent].in_mind]
-      separates(lesson.question, lesson.dilemma, in_mind.dilemma)
-    }
-    :shared_with(at) => identical(self, old self)
-      and at < @cases.size
+    some(:shared_with(at)) => at < @cases.size
       and @cases[at].rule == lesson.parent
       and @cases[at].dilemma.answers.get(lesson.question)
         == lesson.dilemma.answers.get(lesson.question)
-    :unanswered_for(at) => identical(self, old self)
-      and at < @cases.size
+    some(:unanswered_for(at)) => at < @cases.size
       and @cases[at].rule == lesson.parent
       and not @cases[at].dilemma.answers.has(lesson.question)
+    none => true
   }
 
-  // The book gains one case: the lesson's dilemma, approved for the new rule.
-  claim if result is :learned {
-    @cases.size == (old @cases).size + 1
-      and identical(@cases[..(old @cases).size], (old @cases)[..])
-      and @cases.last() is some(case)
-      and identical(case.dilemma, lesson.dilemma)
-      and case.rule == (old @rules).size
-  }
-
-  // It gains one rule, which is just what was taught.
-  claim if result is :learned {
-    @rules.size == (old @rules).size + 1
-      and @rules.last() is some(rule)
-      and rule.proverb == lesson.proverb
-      and rule.in_mind == (old @cases).size
-      and rule.exception is some(exception)
-      and exception.parent == lesson.parent
-      and exception.question == lesson.question
-      and lesson.dilemma.answers.get(lesson.question) == exception.answer
-  }
-
-  Lesson { dilemma, parent, question, proverb } = lesson
+  Lesson { dilemma, parent, question, .. } = lesson
   answer = dilemma.answers.get(question) else panic("the dilemma has answered the question")
 
   // A known clash comes first, so that nobody answers questions for a lesson that can't be learned.
@@ -429,7 +400,43 @@ pub fn Book.teach(edit self, lesson: Lesson) -> Outcome {
   if clash is some(at) { return :shared_with(at) }
 
   gap = @cases.find_where(case => case.rule == parent and not case.dilemma.answers.has(question))
-  if gap is some(at) { return :unanswered_for(at) }
+  :unanswered_for(try gap)
+}
+
+// Learns the lesson as an exception, and approves its dilemma.
+pub fn Book.teach(edit self, lesson: Lesson) {
+  proved require leads_to(@rules, lesson.dilemma.answers, lesson.parent)
+  proved require is_new_story(@cases, lesson.dilemma.story)
+  proved require every question, _ in lesson.dilemma.answers {
+    question == lesson.question or is_known_question(@cases, question)
+  }
+
+  proved require is_real_difference(@cases, lesson)
+
+  claim {
+    in_mind = (old @cases)[(old @rules)[lesson.parent].in_mind]
+    separates(lesson.question, lesson.dilemma, in_mind.dilemma)
+  }
+
+  // The book gains one case: the lesson's dilemma, approved for the new rule.
+  claim @cases.size == (old @cases).size + 1
+    and identical(@cases[..(old @cases).size], (old @cases)[..])
+    and @cases.last() is some(case)
+    and identical(case.dilemma, lesson.dilemma)
+    and case.rule == (old @rules).size
+
+  // It gains one rule, which is just what was taught.
+  claim @rules.size == (old @rules).size + 1
+    and @rules.last() is some(rule)
+    and rule.proverb == lesson.proverb
+    and rule.in_mind == (old @cases).size
+    and rule.exception is some(exception)
+    and exception.parent == lesson.parent
+    and exception.question == lesson.question
+    and lesson.dilemma.answers.get(lesson.question) == exception.answer
+
+  Lesson { dilemma, parent, question, proverb } = lesson
+  answer = dilemma.answers.get(question) else panic("the dilemma has answered the question")
 
   // The case in mind has answered the lesson's question, so the new case brings no new wording.
   prove @cases[@rules[parent].in_mind].dilemma.answers.has(question)
@@ -442,8 +449,6 @@ pub fn Book.teach(edit self, lesson: Lesson) -> Outcome {
   prove every asked: Text {
     is_known_question(@cases, asked) == is_known_question(old @cases, asked)
   }
-
-  :learned
 }
 
 // Adds an answer to an approved case. An answer that it has already is never replaced.

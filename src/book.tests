@@ -39,14 +39,19 @@ fn lesson(parent: Size, question: Str, answers: [(Text, Bool)]) -> Lesson {
   Lesson { dilemma, parent, question, proverb: proverb(question) }
 }
 
+fn Book.learn(edit self, taught: Lesson) {
+  expect @obstacle_to(taught) is none
+  @teach(taught)
+}
+
 test "either answer can be the difference" {
   answer = each(true, false)
   var book = Book(proverb("first"), "a choice")
   quarrel = lesson(0, "quarrel?", [("quarrel?", answer)])
-  expect book.teach(quarrel) == :unanswered_for(0)
+  expect book.obstacle_to(quarrel) == :unanswered_for(0)
 
   book.add_answer(0, "quarrel?", not answer)
-  expect book.teach(quarrel) == :learned
+  book.learn(quarrel)
   expect next_step(book.rules, quarrel.dilemma.answers) == :advise(1)
   expect next_step(book.rules, book.cases[0].dilemma.answers) == :advise(0)
 }
@@ -54,7 +59,7 @@ test "either answer can be the difference" {
 test "a difference that the case in mind shares is refused" {
   var book = Book(proverb("first"), "a choice")
   book.add_answer(0, "hard?", true)
-  expect book.teach(lesson(0, "hard?", [("hard?", true)])) == :shared_with(0)
+  expect book.obstacle_to(lesson(0, "hard?", [("hard?", true)])) == :shared_with(0)
   expect book.rules.size == 1 and book.cases.size == 1
 }
 
@@ -62,18 +67,18 @@ test "a difference that a later approved case shares is refused, with no more qu
   var book = Book(proverb("first"), "a choice")
   book.approve(Case { dilemma: Dilemma { story: "another" }, rule: 0 })
   book.add_answer(1, "hard?", true)
-  expect book.teach(lesson(0, "hard?", [("hard?", true)])) == :shared_with(1)
+  expect book.obstacle_to(lesson(0, "hard?", [("hard?", true)])) == :shared_with(1)
 }
 
 test "cases that were approved for other rules needn't be asked about" {
   var book = Book(proverb("first"), "a choice")
   book.add_answer(0, "quarrel?", false)
-  expect book.teach(lesson(0, "quarrel?", [("quarrel?", true)])) == :learned
+  book.learn(lesson(0, "quarrel?", [("quarrel?", true)]))
 
   sorry = lesson(1, "sorry?", [("quarrel?", true), ("sorry?", true)])
-  expect book.teach(sorry) == :unanswered_for(1)
+  expect book.obstacle_to(sorry) == :unanswered_for(1)
   book.add_answer(1, "sorry?", false)
-  expect book.teach(sorry) == :learned
+  book.learn(sorry)
   expect book.cases.map(case => next_step(book.rules, case.dilemma.answers))
     == [:advise(0), :advise(1), :advise(2)]
 }

@@ -104,10 +104,11 @@ fn teach_tale(edit book: Book, tale: Tale) {
     match next_step(book.rules, dilemma.answers) {
       :ask(question) => dilemma.answers[question] = tale.yes.has(question)
       :advise(parent) => {
-        match book.teach(Lesson { dilemma: copy dilemma, parent, question: difference, proverb }) {
-          :learned => return
-          :unanswered_for(case) => book.add_answer(case, difference, false)
-          :shared_with(_) => panic("each tale brings a difference that no earlier one has")
+        lesson = Lesson { dilemma: copy dilemma, parent, question: difference, proverb }
+        match book.obstacle_to(lesson) {
+          none => return book.teach(lesson)
+          some(:unanswered_for(case)) => book.add_answer(case, difference, false)
+          some(:shared_with(_)) => panic("each tale brings a difference that no earlier one has")
         }
       }
     }

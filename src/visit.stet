@@ -245,13 +245,14 @@ fn Visit.try_lesson(edit self, lesson: Lesson) -> Bool {
     invariant lesson_follows_wording(@book, lesson)
     invariant keeps_approvals(old @book, @book)
 
-    match @book.teach(lesson) {
-      :learned => {
+    match @book.obstacle_to(lesson) {
+      none => {
+        @book.teach(lesson)
         @shelf.save(@book)
         return true
       }
-      :unanswered_for(case) => @ask_about_approved(case, lesson.question)
-      :shared_with(case) => {
+      some(:unanswered_for(case)) => @ask_about_approved(case, lesson.question)
+      some(:shared_with(case)) => {
         @explain_refusal(lesson, case)
         return false
       }
