@@ -38,9 +38,20 @@ you'd type are marked with `>`.
         Ama can't decide which of two good schools to go to.
     Is something lost? (yes/no)
     > no
-    Medaase, I thank you. Into the pot it goes:
+    Here is what I have heard:
 
-If you've approved the old saying for other cases, he asks your question about each of them too.
+        "The one who asks does not lose the way."
+        Someone has seen it. Go and ask.
+
+        Is something lost?
+        Yes for your case, and no for the one that I had in mind.
+
+    Shall I put it in the pot? (yes/no)
+    > yes
+    Medaase, I thank you. Into the pot it goes.
+
+If you've approved the old saying for other cases, he asks your question about each of them too. If
+you say no to what he reads back, the lesson begins again from the saying, with your answers kept.
 
 Anansi knows a dilemma or a question again despite capitals, extra spaces, a space before a comma,
 or another style of quote, and he leaves a pasted "(yes/no)" out of a question. Other spellings are

@@ -12,6 +12,7 @@ data Trouble {
   also: HisQuestion?,
   facts: [Bool; 3],
   differences: Differences,
+  misspells: Bool,          // Whether it gets the saying wrong, and so turns down a read-back.
   patience: Patience?,      // How many of a lesson's questions the family will answer.
   departure: Departure,     // How it leaves a lesson that isn't learned.
   left_before: Departure?,  // How it leaves beforehand, if it does.
@@ -52,6 +53,8 @@ type Event =
   | refused(is_his_question: Bool)
   | asked_about_second_case
   | retold(is_tale: Bool)
+  | began_again
+  | left_at_read_back
   | left_at_own_case
   | left_at_approved_case(Departure)
 
@@ -110,15 +113,19 @@ fn Family.named_case(self) -> Approval {
     else panic("he only names approved cases")
 }
 
-fn Family.answer_about(edit self, story: Str, truth: Truth) {
+fn Family.question_heard(self) -> Question {
   said = @heard
     .replace("\n", " ")
     .replace("’", "'")
     .replace("´", "'")
     .replace("\u{200c}", "")
     .lower_ascii()
-  question = Question.all.first_where(known => said.contains(known.words.lower_ascii()))
+  Question.all.first_where(known => said.contains(known.words.lower_ascii()))
     else panic("Anansi only asks his own questions and the family's")
+}
+
+fn Family.answer_about(edit self, story: Str, truth: Truth) {
+  question = @question_heard()
   expect not @asked.has((story, question))
   @asked.add((story, question))
 
@@ -133,6 +140,10 @@ fn Family.consult(edit self, story: Str, truth: Truth) -> Text {
   (@quoted() else panic("advice has a saying")).trim_chars("\"")
 }
 
+fn Family.is_at_read_back(self) -> Bool {
+  @heard.ends_with("Shall I put it in the pot? (yes/no)\n")
+}
+
 // Returns whether Anansi accepted the difference.
 fn Family.offer(edit self, story: Str, trouble: Trouble, question: Question) -> Bool {
   truth = trouble.truth()
@@ -140,7 +151,9 @@ fn Family.offer(edit self, story: Str, trouble: Trouble, question: Question) -> 
   while @heard.ends_with("(yes/no)\n") {
     if @patience == 0 {
       @events.push(
-        if @quoted() is none {
+        if @is_at_read_back() {
+          :left_at_read_back
+        } else if @quoted() is none {
           :left_at_own_case
         } else {
           :left_at_approved_case(trouble.departure)
@@ -149,6 +162,7 @@ fn Family.offer(edit self, story: Str, trouble: Trouble, question: Question) -> 
       fail Dropped {}
     }
 
+    if @is_at_read_back() { return true }
     @patience = @patience.map(left => left - 1)
     if @quoted() is not none {
       other = @named_case()
@@ -160,7 +174,27 @@ fn Family.offer(edit self, story: Str, trouble: Trouble, question: Question) -> 
     }
   }
 
-  @heard.contains("Into the pot")
+  false
+}
+
+fn Family.begin_lesson(edit self, offered: Str, saying: Str) {
+  @say("no")
+  @say(if @lines_typed % 2 == 0 { "“{saying}”" } else { copy saying })
+  @say("It means something.")
+
+  // The case that he had in mind is the one that the saying was learned from.
+  expect @memory.approved.first_where(case => case.saying == offered) == @named_case()
+}
+
+fn Family.check_read_back(self, saying: Str, question: Question, truth: Truth) {
+  answers = if truth.has(question) {
+    "Yes for your case, and no"
+  } else {
+    "No for your case, and yes"
+  }
+
+  expect @is_at_read_back() and @quoted() == "\"{saying}\"" and @question_heard() == question
+  expect @heard.contains("It means something.") and @heard.contains(answers)
 }
 
 fn Family.bring(edit self, story: Str, trouble: Trouble) {
@@ -173,12 +207,8 @@ fn Family.bring(edit self, story: Str, trouble: Trouble) {
   }
 
   saying = "Saying for {story}"
-  @say("no")
-  @say(if @lines_typed % 2 == 0 { "“{saying}”" } else { copy saying })
-  @say("It means something.")
-
-  // The case that he had in mind is the one that the saying was learned from.
-  expect @memory.approved.first_where(case => case.saying == offered) == @named_case()
+  typed = if trouble.misspells { "Sayign for {story}" } else { copy saying }
+  @begin_lesson(offered, typed)
   for difference in trouble.differences {
     question = difference.question()
     is_accepted = @offer(story, trouble, question)
@@ -186,6 +216,16 @@ fn Family.bring(edit self, story: Str, trouble: Trouble) {
 
     is_his_question = difference is :his(_)
     if is_accepted {
+      @check_read_back(typed, question, truth)
+      if trouble.misspells {
+        @begin_lesson(offered, saying)
+        @say(@somehow(question.words))
+        @check_read_back(saying, question, truth)
+        @events.push(:began_again)
+      }
+
+      @say("yes")
+      expect @heard.contains("Into the pot")
       @events.push(:learned(is_his_question, truth.has(question)))
       return @memory.learn(Approval { story, truth, saying }, question)
     }
@@ -273,6 +313,7 @@ fn some_trouble(edit rng: random.Rng) -> Trouble {
     also: if rng.chance(0.7) { extra } else { none },
     facts: [rng.chance(0.5), rng.chance(0.5), rng.chance(0.5)],
     differences,
+    misspells: rng.chance(0.3),
     patience: if rng.chance(0.4) { rng.below(4) } else { none },
     departure: rng.choice(Departure.all) else panic("there are departures"),
     left_before: if rng.chance(0.2) { rng.choice(Departure.all) } else { none },
@@ -284,12 +325,13 @@ fn some_trouble(edit rng: random.Rng) -> Trouble {
 test "he keeps them to a long-lived family, which meets every turn of events" with scenarios {
   set_time_limit(120s)
 
-  // Chance seldom makes a difference of a no to one of his questions, so the first two do.
+  // Chance seldom makes a difference of a no, to one of his questions or theirs, so these do.
   first = Trouble {
     like: 0,
     also: 1,
-    facts: [true, false, false],
+    facts: [true, true, false],
     differences: [:fact(0)],
+    misspells: false,
     patience: none,
     departure: :skip,
     left_before: none,
@@ -299,6 +341,7 @@ test "he keeps them to a long-lived family, which meets every turn of events" wi
   var troubles: List<Trouble> = [
     copy first,
     Trouble { ..first, also: none, differences: [:his(1)] },
+    Trouble { ..first, facts: [true, false, false], differences: [:fact(1)] },
   ]
   var rng = random.new(1)
   for _ in 0..200 { troubles.push(some_trouble(edit rng)) }
@@ -312,6 +355,7 @@ test "he keeps them to a long-lived family, which meets every turn of events" wi
     }
 
     expect events.has(:asked_about_second_case) and events.has(:left_at_own_case)
+    expect events.has(:began_again) and events.has(:left_at_read_back)
     expect events.has(:retold(true)) and events.has(:retold(false))
     for how in Departure.all { expect events.has(:left_at_approved_case(how)) }
   })

@@ -83,7 +83,7 @@ const disagree = "My goat is lost;n;n;n;n;Ask the way.;Someone has seen it."
 
 test "a lesson is learned, and then used for the next dilemma" with scenarios {
   with_tool(() => {
-    said = talk("{disagree};Is something lost;y;n;My hat is gone;n;n;n;y")
+    said = talk("{disagree};Is something lost;y;n;y;My hat is gone;n;n;n;y")
     expect said.contains("""
       Does that fit? (yes/no)
       Then teach me. What saying would be better?
@@ -97,11 +97,16 @@ test "a lesson is learned, and then used for the next dilemma" with scenarios {
       Now, the case that I had in mind:
           Ama can't decide which of two good schools to go to.
       Is something lost? (yes/no)
-      Medaase, I thank you. Into the pot it goes:
+      Here is what I have heard:
 
           "Ask the way."
           Someone has seen it.
 
+          Is something lost?
+          Yes for your case, and no for the one that I had in mind.
+
+      Shall I put it in the pot? (yes/no)
+      Medaase, I thank you. Into the pot it goes.
       I have kept your case, and the book now has 11 sayings.
       """)
     expect said.contains("lost? (yes/no)\nThen hear what the elders say:\n\n    \"Ask the way.\"")
@@ -110,7 +115,7 @@ test "a lesson is learned, and then used for the next dilemma" with scenarios {
 
 test "a difference that isn't one is refused, and isn't asked about again" with scenarios {
   with_tool(() => {
-    said = talk("{disagree};Is it hard?;y;y;is it  HARD;Is it about school?;n;y;book")
+    said = talk("{disagree};Is it hard?;y;y;is it  HARD;Is it about school?;n;y;y;book")
     expect said.count("So that is no difference at all.") == 2
     expect said.count("Is it hard? (yes/no)") == 2 and not said.contains("HARD")
     expect said.contains("Except: Is it about school? No.\n|   \"Ask the way.\"")
@@ -141,7 +146,7 @@ const retypings: List<(Text, Text)> = [
 test "a question that's typed in another style isn't asked again" with scenarios {
   with_tool(() => {
     (first, again) = retypings[each(0..retypings.size)]
-    said = talk("{disagree};{first};y;y;{again};y;n")
+    said = talk("{disagree};{first};y;y;{again};y;n;y")
     expect said.count("no difference at all") == 2 and not said.contains("Into the pot")
   })
 }
@@ -198,7 +203,7 @@ test "a (yes/no) is still part of a dilemma" with scenarios {
 
 test "a lesson that would take an approved case's advice is refused" with scenarios {
   with_tool(() => {
-    said = talk("I lost my way;n;n;n;y;{disagree};Is something lost?;y;n;y;An animal?;y;n;n;book")
+    said = talk("I lost my way;n;n;n;y;{disagree};Is something lost?;y;n;y;An animal?;y;n;n;y;book")
     expect said.contains("this one:\n    I lost my way\nYou approved my advice for it")
     expect said.contains("to go to.\nFor: I lost my way\n")
     expect said.contains("Except: An animal? Yes.") and not said.contains("Except: Is something")
@@ -213,8 +218,38 @@ test "the saying that was offered can't be the better one" with scenarios {
 
 test "a lesson that's dropped adds no saying and no case" with scenarios {
   with_tool(() => {
-    so_far = each("", ";Is something lost?", ";Is something lost?;y")
+    so_far = each("", ";Is something lost?", ";Is something lost?;y", ";Is something lost?;y;n")
     expect talk("{disagree}{so_far};skip;book").contains("10 sayings, 10 cases")
+  })
+}
+
+test "after a no to the read-back, the lesson begins again and needs no questions" with scenarios {
+  with_tool(() => {
+    said = talk("{disagree};Is it near;n;y;n;Ask the road.;It knows.;is it near;y;book")
+    expect said.contains("""
+      Shall I put it in the pot? (yes/no)
+      Then teach me. What saying would be better?
+      And what does it mean, in a few words?
+      When I gave my advice, this is the case that I had in mind:
+          Ama can't decide which of two good schools to go to.
+      How is yours different?
+      Give me a question that is yes for one and no for the other.
+      Here is what I have heard:
+
+          "Ask the road."
+          It knows.
+
+          Is it near?
+          No for your case, and yes for the one that I had in mind.
+      """)
+    expect said.contains("11 sayings, 11 cases") and said.count("Ask the way.") == 1
+  })
+}
+
+test "only a yes keeps a lesson that's read back" with scenarios {
+  with_tool(() => {
+    _ = talk("{disagree};Is it near;n;y{each("", ";quit", ";skip;y", ";n", ";n;y", ";maybe")}")
+    expect run_command("--book").stdout.contains("10 sayings, 10 cases")
   })
 }
 
@@ -222,7 +257,7 @@ const book_file = "wisdom-pot/book.json"
 
 test "lessons and approvals are there at the next visit, in their own folder" with scenarios {
   with_tool(() => {
-    _ = talk("{disagree};Is something lost?;y;n")
+    _ = talk("{disagree};Is something lost?;y;n;y")
     expect talk("My hat is gone;n;n;n;y;y").contains("Ask the way.")
     expect run_command("--book").stdout.contains("For: My goat is lost\n|   For: My hat is gone\n")
     expect run_command("--book neighbors").stdout.contains("10 sayings, 10 cases")
@@ -232,7 +267,7 @@ test "lessons and approvals are there at the next visit, in their own folder" wi
 test "an answer from a refused lesson isn't asked for at the next visit" with scenarios {
   with_tool(() => {
     _ = talk("{disagree};Is it hard?;y;y")
-    said = talk("My roof leaks;n;n;n;n;Mend it dry.;Act early.;is it hard;n")
+    said = talk("My roof leaks;n;n;n;n;Mend it dry.;Act early.;is it hard;n;y")
     expect said.count("Is it hard? (yes/no)") == 1 and said.contains("Into the pot it goes")
   })
 }
@@ -276,7 +311,7 @@ test "a book that has a dilemma twice is refused, with two sayings or with one" 
 
 test "a book that has a question in two wordings is refused" with scenarios {
   with_tool(() => {
-    _ = talk("{disagree};Is something lost?;y;n;My roof leaks;n;n;n;n;n;Mend it.;Now.;Wet?;y;y")
+    _ = talk("{disagree};Is something lost?;y;n;y;My roof leaks;n;n;n;n;n;Mend it.;Now.;Wet?;y;y")
     good = read_file(book_file) else panic("the lesson was saved")
 
     // The first is a rule's question. The second was refused, so it's only in a case's answers.
@@ -348,7 +383,7 @@ test "whenever another program writes the book, a visit leaves that alone" with 
     if each(true, false) { _ = talk("Two houses;n;n;n;y") }
 
     // He saves an approval, then an answer in a refused lesson, and then a lesson.
-    parts = ["Two jobs;y;y;n;y", "{disagree};Is it hard?;y;y", "Is it far?;y;n;n"]
+    parts = ["Two jobs;y;y;n;y", "{disagree};Is it hard?;y;y", "Is it near?;n;y;y;y"]
     parts_before = each(0..3)
     anansi = start_command("")
     for part in parts[..parts_before] { anansi.type_text("{part};".replace(";", "\n")) }
@@ -374,10 +409,10 @@ test "whenever another program writes the book, a visit leaves that alone" with 
 
 test "Anansi doesn't say that he kept what he couldn't save" with scenarios {
   with_tool(() => {
-    _ = talk("{disagree};Is something lost?;y;n;My roof leaks;n;n;n;n;n;Mend it.;Now.;Wet?;n;n")
+    _ = talk("{disagree};Is something lost?;y;n;y;My roof leaks;n;n;n;n;n;Mend it.;Now.;Wet?;n;n")
     before = read_file(book_file)
     set_disk_fault(:full)
-    lines = each("Two jobs;n;n;n;n;y", "My bed is wet;n;n;n;n;n;Dry it.;Now.;Wet?;y")
+    lines = each("Two jobs;n;n;n;n;y", "My bed is wet;n;n;n;n;n;Dry it.;Now.;Wet?;y;y")
     result = run_command("", input: lines.replace(";", "\n"))
     expect result.exit_code == 1 and result.stderr.contains("book.json")
     expect not result.stdout.contains("I have kept") and read_file(book_file) == before
@@ -386,7 +421,7 @@ test "Anansi doesn't say that he kept what he couldn't save" with scenarios {
 
 test "whatever fails, an approval is saved whole or not at all" with scenarios {
   with_tool(() => {
-    _ = talk("{disagree};Is something lost?;y;n")
+    _ = talk("{disagree};Is something lost?;y;n;y")
     check_all_or_nothing("", input: "Two jobs\nn\nn\nn\nn\ny\n", reads: ["--book"])
   })
 }
@@ -394,7 +429,10 @@ test "whatever fails, an approval is saved whole or not at all" with scenarios {
 test "whatever fails, a lesson is saved whole or not at all" with scenarios {
   with_tool(() => {
     if each(true, false) { _ = talk("Two jobs;n;n;n;y") }
-    lines = "{disagree};Is something lost?;y;n;n"
+
+    // A second run isn't asked for answers that were saved, and any yes that's left over is
+    // harmless.
+    lines = "{disagree};Is it near?;n;y;y;y"
     check_all_or_nothing("", input: lines.replace(";", "\n"), reads: ["--book"])
   })
 }
@@ -449,7 +487,7 @@ test "a question that an earlier version kept with its (yes/no) is still known" 
 // Earlier versions took these for other words, so a family's book may have both.
 test "a book that already has the same words in two styles is still read" with scenarios {
   with_tool(() => {
-    _ = talk("{disagree};Isn't it far;y;n;Two jobs;n;n;n;n;n;Mend it.;Now.;Wet?;y;n")
+    _ = talk("{disagree};Isn't it far;y;n;y;Two jobs;n;n;n;n;n;Mend it.;Now.;Wet?;y;n;y")
     good = read_file(book_file) else panic("the lessons were saved")
     write_file(
       book_file,
@@ -467,7 +505,7 @@ test "a book that already has the same words in two styles is still read" with s
 test "dilemmas that a book has with and without a space before a stop keep their advice"
     with scenarios {
   with_tool(() => {
-    _ = talk("{disagree};Is it far;y;n;Two jobs;n;n;n;n;n;Mend it.;Now.;Wet?;y;n")
+    _ = talk("{disagree};Is it far;y;n;y;Two jobs;n;n;n;n;n;Mend it.;Now.;Wet?;y;n;y")
     good = read_file(book_file) else panic("the lessons were saved")
     write_file(
       book_file,
@@ -499,6 +537,7 @@ test "whatever is typed, what's kept can be read and recalled next time" (text: 
       "Is {words} so",
       "y",
       "n",
+      "y",
       "book",
     ]
     first = run_command("", input: lines.join("\n"))

@@ -1,8 +1,8 @@
 // The conversation with Anansi.
 import ./book {
-  Book, Case, Dilemma, Lesson, Proverb, is_known_question, is_new_story, fits_wording,
-  keeps_answers, keeps_approvals, leads_to, more_answers_change_nothing, next_step, same_question,
-  strictly_same,
+  Book, Case, Dilemma, Lesson, Proverb, is_known_question, is_new_story, is_real_difference,
+  fits_wording, keeps_answers, keeps_approvals, leads_to, more_answers_change_nothing, next_step,
+  same_question, strictly_same,
 }
 import ./listener { Leaving, Listener }
 import ./pages { print }
@@ -65,12 +65,12 @@ pub fn run(take book: Book, take shelf: Shelf) {
 fn Visit.saying_count(self) -> Text { @book.rules.size.with_noun("saying", "sayings") }
 
 fn Visit.hear_dilemma(edit self) {
-  claim never uses Listener.yes_or_no except [Visit.ask_about, Visit.offer]
+  claim never uses Listener.yes_or_no except [Visit.ask_about, Visit.offer, Visit.read_back]
   claim never uses Visit.ask_about except [Visit.ask_about_own, Visit.ask_about_approved]
 
   // The book only changes in functions that save it before they return.
   claim never uses Book.approve except [Visit.approve]
-  claim never uses Book.teach except [Visit.try_lesson]
+  claim never uses Book.teach except [Visit.learn_from]
   claim never uses Book.add_answer except [Visit.ask_about_approved]
 
   // The proverb that's offered is the one that the user's answers led to.
@@ -187,33 +187,33 @@ fn Visit.learn_from(edit self, take case: Case) {
       and lesson.proverb == proverb
   }
 
-  rule = copy @book.rules[case.rule]
-  proverb = @hear_proverb(rule.proverb)
-  print("When I gave my advice, this is the case that I had in mind:")
-  print(@book.cases[rule.in_mind].dilemma.story, inset)
-  print("How is yours different?")
-
-  var lesson = Lesson { dilemma: case.dilemma, parent: case.rule, question: "", proverb }
-  loop {
-    invariant follows_wording(@book, lesson.dilemma)
-
-    typed =
-      @listener.question(@book, "Give me a question that is yes for one and no for the other.")
-    lesson.question = @book.wording_of(typed)
-    if not lesson.dilemma.answers.has(lesson.question) {
-      print("First, your own case:")
-      spec was = lesson.dilemma.answers
-      @ask_about_own(edit lesson.dilemma, lesson.question)
-      proof more_answers_change_nothing(@book.rules, was, lesson.dilemma.answers)
-    }
-
-    prove lesson_follows_wording(@book, lesson)
-    if @try_lesson(lesson) { break }
+  // It's only learned as it was read back, and on the user's yes.
+  claim before Book.teach(_, lesson) {
+    last Visit.read_back(_, heard) returned true and identical(heard, lesson)
   }
 
-  print("Medaase, I thank you. Into the pot it goes:")
-  print_proverb(lesson.proverb)
-  print("I have kept your case, and the book now has {@saying_count()}.")
+  claim if succeeds {
+    is_saved(@book) and @book.cases.last()?.dilemma.story == old case.dilemma.story
+  }
+
+  rule = copy @book.rules[case.rule]
+  var dilemma = case.dilemma
+  loop {
+    proverb = @hear_proverb(rule.proverb)
+    print("When I gave my advice, this is the case that I had in mind:")
+    print(@book.cases[rule.in_mind].dilemma.story, inset)
+    print("How is yours different?")
+
+    var lesson = Lesson { dilemma, parent: case.rule, question: @hear_difference(), proverb }
+    if @try_lesson(edit lesson) {
+      @book.teach(lesson)
+      @shelf.save(@book)
+      print("Medaase, I thank you. Into the pot it goes.")
+      return print("I have kept your case, and the book now has {@saying_count()}.")
+    }
+
+    dilemma = lesson.dilemma
+  }
 }
 
 fn Visit.hear_proverb(edit self, offered: Proverb) -> Proverb {
@@ -226,38 +226,60 @@ fn Visit.hear_proverb(edit self, offered: Proverb) -> Proverb {
   Proverb { saying: wording.unquoted(saying), explanation }
 }
 
-// Asks the lesson's question about the approved cases that it could disturb. Returns whether the
-// lesson was learned.
-fn Visit.try_lesson(edit self, lesson: Lesson) -> Bool {
+// Returns the question in the book's wording.
+fn Visit.hear_difference(edit self) -> Text {
+  typed = @listener.question(@book, "Give me a question that is yes for one and no for the other.")
+  @book.wording_of(typed)
+}
+
+// Asks the lesson's question about its own case and the approved ones that it could disturb, and
+// hears another if it's refused. Once one is good, returns whether the user wants the lesson kept.
+fn Visit.try_lesson(edit self, edit lesson: Lesson) -> Bool {
   proved require leads_to(@book.rules, lesson.dilemma.answers, lesson.parent)
   proved require is_new_story(@book.cases, lesson.dilemma.story)
   proved require lesson_follows_wording(@book, lesson)
-  require lesson.dilemma.answers.has(lesson.question)
-  claim if succeeds and result {
-    is_saved(@book) and @book.cases.last()?.dilemma == lesson.dilemma
-  }
-
-  claim if succeeds and not result { @book.rules == old @book.rules }
-  claim if succeeds and not result { is_new_story(@book.cases, lesson.dilemma.story) }
-  claim if succeeds and not result { follows_wording(@book, lesson.dilemma) }
+  claim @book.rules == old @book.rules
+  claim if succeeds { is_real_difference(@book.cases, lesson) }
+  claim if succeeds { is_new_story(@book.cases, lesson.dilemma.story) }
+  claim if succeeds { follows_wording(@book, lesson.dilemma) }
 
   loop {
     invariant lesson_follows_wording(@book, lesson)
     invariant keeps_approvals(old @book, @book)
 
+    if not lesson.dilemma.answers.has(lesson.question) {
+      print("First, your own case:")
+      spec was = lesson.dilemma.answers
+      @ask_about_own(edit lesson.dilemma, lesson.question)
+      proof more_answers_change_nothing(@book.rules, was, lesson.dilemma.answers)
+    }
+
     match @book.obstacle_to(lesson) {
-      none => {
-        @book.teach(lesson)
-        @shelf.save(@book)
-        return true
-      }
+      none => return @read_back(lesson)
       some(:unanswered_for(case)) => @ask_about_approved(case, lesson.question)
       some(:shared_with(case)) => {
         @explain_refusal(lesson, case)
-        return false
+        lesson.question = @hear_difference()
       }
     }
   }
+}
+
+// Returns whether the user wants the lesson kept.
+fn Visit.read_back(edit self, lesson: Lesson) -> Bool {
+  proved require is_real_difference(@book.cases, lesson)
+  claim if succeeds { last Listener.yes_or_no returned answer and answer == result }
+
+  answer = lesson.dilemma.answers.get(lesson.question) else panic("a difference has its answers")
+  print("Here is what I have heard:")
+  print_proverb(lesson.proverb)
+  print(lesson.question, inset)
+  print(
+    "{pages.yes_or_no(answer)} for your case, and {spoken(not answer)} for the one that I had in mind.",
+    inset,
+  )
+  print("")
+  @listener.yes_or_no(@book, "Shall I put it in the pot?")
 }
 
 fn Visit.ask_about_approved(edit self, case: Size, question: Str) {
@@ -301,9 +323,7 @@ fn Visit.is_in_mind(self, case: Size) -> Bool {
 
 fn Visit.explain_refusal(self, lesson: Lesson, case: Size) {
   answer = lesson.dilemma.answers.get(lesson.question) else panic("both cases have an answer")
-  print(
-    "Ah, but the answer is {if answer { "yes" } else { "no" }} both for your case and for this one:"
-  )
+  print("Ah, but the answer is {spoken(answer)} both for your case and for this one:")
   print(@book.cases[case].dilemma.story, inset)
   if @is_in_mind(case) {
     print("So that is no difference at all. Look for another, or say skip.")
@@ -318,6 +338,10 @@ fn Visit.ask_about(edit self, dilemma: Dilemma, question: Str) -> Bool {
   proved require is_unasked(@book, dilemma, question)
 
   @listener.yes_or_no(@book, question)
+}
+
+fn spoken(answer: Bool) -> Str {
+  if answer { "yes" } else { "no" }
 }
 
 fn print_proverb(proverb: Proverb) {

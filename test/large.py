@@ -45,7 +45,7 @@ with open("wisdom-pot/book.json", "w") as file:
     json.dump({"rules": rules, "cases": cases}, file)
 
 long_story = "It goes on " * 100_000
-lesson = ["no", "The deepest saying", "It means more.", "Deeper still?", "yes", "no"]
+lesson = ["no", "The deepest saying", "It means more.", "Deeper still?", "yes", "no", "yes"]
 said = run([], [long_story] + ["yes"] * DEPTH + lesson)
 assert f'"Saying {DEPTH}"' in said and f"now has {len(rules) + 1} sayings" in said
 

@@ -10,7 +10,7 @@ test ! -e wisdom-pot
 # A lesson from one visit is used in the next, in the default folder and in one that's named.
 for folder in "" family/book; do
   printf '%s\n' 'My goat is lost' no no no no 'The one who asks does not lose the way.' \
-    'Someone has seen it.' 'Is something lost?' yes no | "$PROGRAM" $folder > out
+    'Someone has seen it.' 'Is something lost?' yes no yes | "$PROGRAM" $folder > out
   grep -qF 'the book now has 11 sayings' out
   printf '%s\n' 'My hat is gone' no no no yes | "$PROGRAM" $folder > out
   grep -qF 'The one who asks does not lose the way.' out
