@@ -9,7 +9,11 @@ const needs_words = "I need more than a yes or a no here. Tell me in your own wo
 // The user has left this dilemma, or the program. The end of the input counts as `quit`.
 pub type Leaving = skip | quit
 
-type Command = book | skip | help | quit
+// The user wants their last answer turned the other way. Only a prompt that's given `can_turn`
+// fails with this, and any other goes on listening.
+pub type Oops {}
+
+type Command = book | oops | skip | help | quit
 
 pub type Listener { input: io.Reader }
 
@@ -18,13 +22,14 @@ pub fn Listener.new() -> Listener { Listener { input: io.stdin() } }
 pub fn print_help() {
   print("At any time, you may type:")
   Console.print("  book   to read the book of proverbs")
+  Console.print("  oops   to turn your last yes or no the other way")
   Console.print("  skip   to drop the dilemma that we're on")
   Console.print("  help   to see this list")
   Console.print("  quit   to go")
 }
 
 // Returns the next line that has something in it and isn't a command.
-fn Listener.reply(edit self, book: Book) -> Text {
+fn Listener.reply(edit self, book: Book, can_turn: Bool) -> Text {
   loop {
     line = @input.read_line() else fail Leaving.quit
     text = wording.tidy(line) else {
@@ -36,6 +41,8 @@ fn Listener.reply(edit self, book: Book) -> Text {
     match Command.from_name(key) {
       some(:quit) => fail Leaving.quit
       some(:skip) => fail Leaving.skip
+      some(:oops) if can_turn => fail Oops {}
+      some(:oops) => print("There is no answer that I can turn just now.")
       some(:book) => {
         pages.print_book(book)
         print("")
@@ -48,10 +55,10 @@ fn Listener.reply(edit self, book: Book) -> Text {
   }
 }
 
-pub fn Listener.yes_or_no(edit self, book: Book, question: Str) -> Bool {
+pub fn Listener.yes_or_no(edit self, book: Book, question: Str, can_turn: Bool) -> Bool {
   print("{question} (yes/no)")
   loop {
-    if wording.answer_in(@reply(book)) is some(answer) { return answer }
+    if wording.answer_in(@reply(book, can_turn)) is some(answer) { return answer }
     print("Please say yes or no, whichever is nearer the truth.")
   }
 }
@@ -59,7 +66,7 @@ pub fn Listener.yes_or_no(edit self, book: Book, question: Str) -> Bool {
 pub fn Listener.words(edit self, book: Book, prompt: Str) -> Text {
   print(prompt)
   loop {
-    text = @reply(book)
+    text = @reply(book, can_turn: false)
     if is_own_words(text) { return text }
     print(needs_words)
   }
@@ -68,7 +75,7 @@ pub fn Listener.words(edit self, book: Book, prompt: Str) -> Text {
 pub fn Listener.question(edit self, book: Book, prompt: Str) -> Text {
   print(prompt)
   loop {
-    question = wording.as_question(@reply(book))
+    question = wording.as_question(@reply(book, can_turn: false))
     if is_own_words(question) { return question }
     print(needs_words)
   }

@@ -253,6 +253,50 @@ test "only a yes keeps a lesson that's read back" with scenarios {
   })
 }
 
+const nothing_to_turn = "There is no answer that I can turn just now.\nGo on, I am listening.\n"
+
+test "oops turns the last answer about a dilemma, and a second turns it back" with scenarios {
+  with_tool(() => {
+    expect talk("I shouted at Esi;y;y;oops;oops").contains("""
+      Were you trying to help when it happened? (yes/no)
+      Then the answer is no.
+      Are you tempted to get even? (yes/no)
+      Then the answer is yes.
+      Were you trying to help when it happened? (yes/no)
+      """)
+  })
+}
+
+test "oops still works once he has offered advice, past lines that aren't replies" with scenarios {
+  with_tool(() => {
+    between = each("", "book", "help", "maybe", "y\u{1b}[D")
+    said = talk("Two jobs;n;n;n;{between};{each("oops", "Oops!")};y")
+    expect said.contains("Then the answer is yes.\nThen hear what the elders say:\n\n    \"No one")
+    expect talk("Two jobs").contains("stands:\n\n    \"No one tests the depth")
+  })
+}
+
+test "oops turns nothing unless the last reply answered a question about a case" with scenarios {
+  with_tool(() => {
+    before = each(
+      "",
+      "Two jobs",
+      "Two jobs;n;skip",
+      "Two jobs;n;n;n;y",
+      "Two jobs;n;n;n;n",
+      "Two jobs;n;n;n;n;Ask the way.",
+      "{disagree}",
+      "{disagree};Is it far",
+      "{disagree};Is it far;y;y;is it far",
+      "{disagree};Is it far;y;y;Is it near",
+      "{disagree};Is it far;y;y;Are you ashamed to ask;y;n;n",
+      "{disagree};Is it far;y;n;n;Ask again.;Go on.;Is it far",
+      "{disagree};Is it far;y;n;y",
+    )
+    expect talk("{before};oops").ends_with("{nothing_to_turn}Nante yie. Walk well.\n")
+  })
+}
+
 const book_file = "wisdom-pot/book.json"
 
 test "lessons and approvals are there at the next visit, in their own folder" with scenarios {

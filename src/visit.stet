@@ -4,7 +4,7 @@ import ./book {
   fits_wording, keeps_answers, keeps_approvals, leads_to, more_answers_change_nothing, next_step,
   same_question, strictly_same,
 }
-import ./listener { Leaving, Listener }
+import ./listener { Leaving, Listener, Oops }
 import ./pages { print }
 import ./shelf { Shelf }
 import ./wording
@@ -14,6 +14,9 @@ const inset = "    "
 type Visit { book: Book, shelf: Shelf, listener: Listener }
   // However the conversation goes, and wherever it's left, approved cases keep their advice.
   claim every method { keeps_approvals(old @book, @book) }
+
+// A dilemma with the advice that it got, and whether the user said that it fits.
+data Verdict { case: Case, fits: Bool }
 
 // Whether the dilemma has only been asked the book's questions, in the book's wording.
 spec fn follows_wording(book: Book, dilemma: Dilemma) -> Bool {
@@ -53,10 +56,12 @@ pub fn run(take book: Book, take shelf: Shelf) {
   print("")
   listener.print_help()
   loop {
-    visit.hear_dilemma() catch Leaving(how) {
-      match how {
-        :skip => print("We'll let that one go.")
-        :quit => return print("Nante yie. Walk well.")
+    visit.hear_dilemma() catch e {
+      match e {
+        Leaving(:skip) => print("We'll let that one go.")
+        Leaving(:quit) => return print("Nante yie. Walk well.")
+        Oops(_) => panic("whoever has an answer to turn catches this")
+        else => fail e
       }
     }
   }
@@ -73,16 +78,9 @@ fn Visit.hear_dilemma(edit self) {
   claim never uses Book.teach except [Visit.learn_from]
   claim never uses Book.add_answer except [Visit.ask_about_approved]
 
-  // The proverb that's offered is the one that the user's answers led to.
-  claim before Visit.offer(visit, proverb) {
-    last Visit.consult returned case and proverb == visit.book.rules[case.rule].proverb
-  }
-
-  // That case is approved only on the user's yes.
+  // A case is approved only on the user's yes to its advice.
   claim before Book.approve(_, approved) {
-    last Visit.consult returned case
-      and identical(approved, case)
-      and last Visit.offer returned true
+    last Visit.offer(_, offered, _) returned true and identical(approved, offered)
   }
 
   print("")
@@ -93,8 +91,8 @@ fn Visit.hear_dilemma(edit self) {
     return print("If this time is different, tell it to me in other words.")
   }
 
-  case = @consult(story)
-  if @offer(@book.rules[case.rule].proverb) {
+  Verdict { case, fits } = @consult(story)
+  if fits {
     @approve(case)
     print("Good. I have kept your case, and nothing that I learn will change its advice.")
   } else {
@@ -102,40 +100,58 @@ fn Visit.hear_dilemma(edit self) {
   }
 }
 
-// Asks about the dilemma until its answers lead to a rule.
-fn Visit.consult(edit self, story: Str) -> Case {
-  claim if succeeds { leads_to(@book.rules, result.dilemma.answers, result.rule) }
+// Asks about the dilemma until its answers lead to a rule, and offers that rule's advice.
+fn Visit.consult(edit self, story: Str) -> Verdict {
   claim if succeeds {
-    result.dilemma.story == story and follows_wording(@book, result.dilemma)
-  }
-
-  // No question is put to the user twice, and each answer is recorded as it was given.
-  claim before Listener.yes_or_no(_, _, question) {
-    every Listener.yes_or_no(_, _, earlier) returned _ { not strictly_same(earlier, question) }
+    leads_to(@book.rules, result.case.dilemma.answers, result.case.rule)
   }
 
   claim if succeeds {
-    every Listener.yes_or_no(_, _, question) returned answer {
-      result.dilemma.answers.get(question) == answer
+    result.case.dilemma.story == story and follows_wording(@book, result.case.dilemma)
+  }
+
+  // No question is put again once it's answered.
+  claim before Visit.ask_about(_, _, question, _) {
+    every Visit.ask_about(_, _, earlier, _) returned _ { not strictly_same(earlier, question) }
+  }
+
+  // Each answer is recorded as it was given, and then turned once for each `oops`.
+  claim if succeeds {
+    every Visit.ask_about(_, _, question, _) returned answer {
+      is_turned = turn_own(_, question).calls.size % 2 == 1
+      result.case.dilemma.answers.get(question) == (answer != is_turned)
     }
   }
 
   claim if succeeds {
-    every question, _ in result.dilemma.answers { Listener.yes_or_no(question: question) called }
+    every question, _ in result.case.dilemma.answers {
+      Listener.yes_or_no(question: question) called
+    }
   }
 
-  var dilemma = Dilemma { story }
+  var dilemma = Dilemma { story }, last_answered: Text? = none
   loop {
     invariant follows_wording(@book, dilemma)
 
-    match next_step(@book.rules, dilemma.answers) {
-      :ask(question) => @ask_about_own(edit dilemma, question)
-      :advise(rule) => return Case { dilemma, rule }
+    can_turn = last_answered is not none
+    {
+      match next_step(@book.rules, dilemma.answers) {
+        :ask(question) => {
+          @ask_about_own(edit dilemma, question, can_turn)
+          last_answered = question
+        }
+        :advise(rule) => {
+          case = Case { dilemma, rule }
+          return Verdict { fits: @offer(case, can_turn), case }
+        }
+      }
+    } catch Oops(_) {
+      turn_own(edit dilemma, last_answered else panic("there's an answer to turn"))
     }
   }
 }
 
-fn Visit.ask_about_own(edit self, edit dilemma: Dilemma, question: Str) {
+fn Visit.ask_about_own(edit self, edit dilemma: Dilemma, question: Str, can_turn: Bool) {
   proved require is_unasked(@book, dilemma, question)
 
   // The question is asked once, and the answer is recorded as it was given.
@@ -150,16 +166,27 @@ fn Visit.ask_about_own(edit self, edit dilemma: Dilemma, question: Str) {
     other == question or dilemma.answers.get(other) == (old dilemma).answers.get(other)
   }
 
-  dilemma.answers[question] = @ask_about(dilemma, question)
+  dilemma.answers[question] = @ask_about(dilemma, question, can_turn)
+}
+
+fn turn_own(edit dilemma: Dilemma, question: Str) {
+  proved require dilemma.answers.has(question)
+
+  edit answer = dilemma.answers.get(question) else panic("the question was answered")
+  answer = not answer
+  print_turned(answer)
 }
 
 // Returns whether the user approves.
-fn Visit.offer(edit self, proverb: Proverb) -> Bool {
+fn Visit.offer(edit self, case: Case, can_turn: Bool) -> Bool {
+  // The proverb that's offered is the one that the user's answers lead to.
+  proved require leads_to(@book.rules, case.dilemma.answers, case.rule)
+  claim before print_proverb(proverb) { proverb == (old @book).rules[case.rule].proverb }
   claim if succeeds { last Listener.yes_or_no returned answer and answer == result }
 
   print("Then hear what the elders say:")
-  print_proverb(proverb)
-  @listener.yes_or_no(@book, "Does that fit?")
+  print_proverb(@book.rules[case.rule].proverb)
+  @listener.yes_or_no(@book, "Does that fit?", can_turn)
 }
 
 fn Visit.approve(edit self, case: Case) {
@@ -250,7 +277,7 @@ fn Visit.try_lesson(edit self, edit lesson: Lesson) -> Bool {
     if not lesson.dilemma.answers.has(lesson.question) {
       print("First, your own case:")
       spec was = lesson.dilemma.answers
-      @ask_about_own(edit lesson.dilemma, lesson.question)
+      @ask_about_own(edit lesson.dilemma, lesson.question, can_turn: false)
       proof more_answers_change_nothing(@book.rules, was, lesson.dilemma.answers)
     }
 
@@ -279,7 +306,7 @@ fn Visit.read_back(edit self, lesson: Lesson) -> Bool {
     inset,
   )
   print("")
-  @listener.yes_or_no(@book, "Shall I put it in the pot?")
+  @listener.yes_or_no(@book, "Shall I put it in the pot?", can_turn: false)
 }
 
 fn Visit.ask_about_approved(edit self, case: Size, question: Str) {
@@ -310,7 +337,7 @@ fn Visit.ask_about_approved(edit self, case: Size, question: Str) {
   }
 
   print(dilemma.story, inset)
-  answer = @ask_about(dilemma, question)
+  answer = @ask_about(dilemma, question, can_turn: false)
   @book.add_answer(case, question, answer)
 
   // Even if the lesson is refused or dropped, a later visit mustn't ask this again.
@@ -334,11 +361,13 @@ fn Visit.explain_refusal(self, lesson: Lesson, case: Size) {
 }
 
 // Every question about a dilemma, new or approved, is asked here.
-fn Visit.ask_about(edit self, dilemma: Dilemma, question: Str) -> Bool {
+fn Visit.ask_about(edit self, dilemma: Dilemma, question: Str, can_turn: Bool) -> Bool {
   proved require is_unasked(@book, dilemma, question)
 
-  @listener.yes_or_no(@book, question)
+  @listener.yes_or_no(@book, question, can_turn)
 }
+
+fn print_turned(answer: Bool) { print("Then the answer is {spoken(answer)}.") }
 
 fn spoken(answer: Bool) -> Str {
   if answer { "yes" } else { "no" }
