@@ -43,6 +43,8 @@ None.
   the other answer had been typed. A second `oops` turns it back. `book`, `help`, and lines that he
   turns away or ignores aren't replies. There's nothing to turn at the start of a visit, or after
   `skip`, words of your own, or an answer to "Does that fit?" or "Shall I put it in the pot?".
+- "Oops" by itself is always the command. If an earlier version kept a dilemma in just that word,
+  its advice stays in the book's pages, but it can't be told again.
 - An answer about an approved case is kept even if the lesson is refused or dropped. Once it's too
   late for `oops`, the way past a mistaken one is to put the question in other words.
 - A question that's left with no answer may be put again, in a later lesson.

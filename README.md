@@ -12,9 +12,9 @@ family makes its own book, with exceptions nested inside exceptions.
     tmp/main mensah-family    # keep it in another folder
     tmp/main --book           # print the book, and stop
 
-At any prompt, `book` shows the book, `skip` drops the dilemma, `help` lists these, and `quit` ends
-the visit. Here is a lesson, after three answers of no about "My goat is lost". The lines that
-you'd type are marked with `>`.
+At any prompt, `book` shows the book, `oops` turns your last answer the other way, `skip` drops the
+dilemma, `help` lists these, and `quit` ends the visit. Here is a lesson, after three answers of no
+about "My goat is lost". The lines that you'd type are marked with `>`.
 
         "One head does not hold a council."
         You see only one side from where you stand. Talk it over with someone you
@@ -52,6 +52,10 @@ you'd type are marked with `>`.
 
 If you've approved the old saying for other cases, he asks your question about each of them too. If
 you say no to what he reads back, the lesson begins again from the saying, with your answers kept.
+
+`oops` works while your last reply is a yes or a no about a case, your own or an approved one, and
+he goes on as if you had typed the other. A second `oops` turns it back. It can't take back an
+approval or a lesson.
 
 Anansi knows a dilemma or a question again despite capitals, extra spaces, a space before a comma,
 or another style of quote, and he leaves a pasted "(yes/no)" out of a question. Other spellings are

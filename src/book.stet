@@ -13,6 +13,23 @@ pub type Answers = Map<Text, Bool>
 
 pub data Dilemma { story: Text, answers: Answers = Map() }
 
+// Turns an answer the other way, and returns what it is now.
+pub fn Dilemma.turn(edit self, question: Str) -> Bool {
+  proved require @answers.has(question)
+  claim (old @answers).get(question) == (not result) and @answers.get(question) == result
+  claim differs_only_at(old self, self, question)
+
+  edit answer = @answers.get(question) else panic("the question was answered")
+  answer = not answer
+  answer
+}
+
+pub spec fn differs_only_at(was: Dilemma, now: Dilemma, question: Str) -> Bool {
+  now.story == was.story and every other: Text {
+    other == question or now.answers.get(other) == was.answers.get(other)
+  }
+}
+
 // A rule takes over from `parent` when a dilemma gives this answer to this question.
 pub data Exception { parent: Size, question: Text, answer: Bool }
 
@@ -49,8 +66,9 @@ pub type Book { pub readonly rules: List<Rule>, pub readonly cases: List<Case> }
     if rule.exception is some(exception) { is_known_question(@cases, exception.question) }
   }
 
-  // No change loses an approved case or one of its answers, or gives it another proverb.
-  claim every method { keeps_approvals(old self, self) }
+  // No change loses an approved case or one of its answers, or gives it another proverb. An answer
+  // can only be turned if the case's advice doesn't rest on it.
+  claim every method { keeps_advice(old self, self) }
 
   // No change adds a story or a question that the book has in another style. Earlier versions did,
   // so `tells_each_once` and `words_each_once`, which a saved book has to meet, compare strictly.
@@ -156,6 +174,31 @@ pub spec fn keeps_approvals(was: Book, now: Book) -> Bool {
     kept.dilemma.story == case.dilemma.story
       and keeps_answers(case.dilemma.answers, kept.dilemma.answers)
       and now.rules[kept.rule].proverb == was.rules[case.rule].proverb
+  }
+}
+
+spec fn keeps_other_answers(was: Answers, now: Answers, question: Str) -> Bool {
+  every asked, answer in was { asked == question or now.get(asked) == answer }
+}
+
+// Whether the case's other answers are enough to lead to its advice.
+pub spec fn is_spare(rules: [Rule], case: Case, question: Str) -> Bool {
+  every answers: Answers {
+    if keeps_other_answers(case.dilemma.answers, answers, question) {
+      leads_to(rules, answers, case.rule)
+    }
+  }
+}
+
+pub spec fn keeps_advice(was: Book, now: Book) -> Bool {
+  was.cases.size <= now.cases.size and every at, case in was.cases {
+    kept = now.cases[at]
+    kept.dilemma.story == case.dilemma.story
+      and now.rules[kept.rule].proverb == was.rules[case.rule].proverb
+      and every question, answer in case.dilemma.answers {
+        kept.dilemma.answers.get(question) is some(given)
+          and (given == answer or is_spare(was.rules, case, question))
+      }
   }
 }
 
@@ -451,22 +494,23 @@ pub fn Book.teach(edit self, lesson: Lesson) {
   }
 }
 
+// Whether the books are the same, but for this case's answer to this question.
+pub spec fn changes_one_answer(was: Book, now: Book, case: Size, question: Str) -> Bool {
+  now.rules == was.rules
+    and case < now.cases.size
+    and now.cases.size == was.cases.size
+    and (every at, kept in was.cases { at == case or identical(now.cases[at], kept) })
+    and now.cases[case].rule == was.cases[case].rule
+    and differs_only_at(was.cases[case].dilemma, now.cases[case].dilemma, question)
+}
+
 // Adds an answer to an approved case. An answer that it has already is never replaced.
 pub fn Book.add_answer(edit self, case: Size, question: Str, answer: Bool) {
   proved require case < @cases.size and not @cases[case].dilemma.answers.has(question)
   proved require fits_wording(@cases, question)
   claim @cases[case].dilemma.answers.get(question) == answer
-  claim @rules == old @rules and @cases.size == (old @cases).size
-
-  // Nothing else is added, to this case or to another.
-  claim every other: Text {
-    other == question
-      or @cases[case].dilemma.answers.get(other) == (old @cases)[case].dilemma.answers.get(other)
-  }
-
-  claim @cases[case].rule == (old @cases)[case].rule
-  claim @cases[case].dilemma.story == (old @cases)[case].dilemma.story
-  claim every at, was in old @cases { at == case or identical(@cases[at], was) }
+  claim is_spare(@rules, @cases[case], question)
+  claim changes_one_answer(old self, self, case, question)
   claim every other: Text {
     is_known_question(@cases, other) == (other == question or is_known_question(old @cases, other))
   }
@@ -474,4 +518,16 @@ pub fn Book.add_answer(edit self, case: Size, question: Str, answer: Bool) {
   spec was = @cases[case].dilemma.answers
   @cases[case].dilemma.answers[question] = answer
   proof more_answers_change_nothing(@rules, was, @cases[case].dilemma.answers)
+}
+
+// Turns an approved case's answer the other way, and returns what it is now.
+pub fn Book.turn_answer(edit self, case: Size, question: Str) -> Bool {
+  proved require case < @cases.size and @cases[case].dilemma.answers.has(question)
+  proved require is_spare(@rules, @cases[case], question)
+  claim (old @cases)[case].dilemma.answers.get(question) == (not result)
+  claim @cases[case].dilemma.answers.get(question) == result
+  claim is_spare(@rules, @cases[case], question)
+  claim changes_one_answer(old self, self, case, question)
+
+  @cases[case].dilemma.turn(question)
 }

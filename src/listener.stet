@@ -72,10 +72,10 @@ pub fn Listener.words(edit self, book: Book, prompt: Str) -> Text {
   }
 }
 
-pub fn Listener.question(edit self, book: Book, prompt: Str) -> Text {
+pub fn Listener.question(edit self, book: Book, prompt: Str, can_turn: Bool) -> Text {
   print(prompt)
   loop {
-    question = wording.as_question(@reply(book, can_turn: false))
+    question = wording.as_question(@reply(book, can_turn))
     if is_own_words(question) { return question }
     print(needs_words)
   }

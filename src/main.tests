@@ -276,6 +276,52 @@ test "oops still works once he has offered advice, past lines that aren't replie
   })
 }
 
+test "oops turns a slip that blocked a true difference, and that's saved at once" with scenarios {
+  with_tool(() => {
+    anansi = start_command("")
+    anansi.type_text("{disagree};Is it far;y;y;yes;oops;".replace(";", "\n"))
+    expect becomes_true(1s, () => anansi.stdout().contains("Then the answer is no.\nHere is what"))
+    scenarios.power_loss()
+
+    said = talk("{disagree};Is it far;y")
+    expect said.contains("Is it far? (yes/no)\nHere is what I have heard:")
+    expect said.count("Is it far? (yes/no)") == 1
+  })
+}
+
+test "oops turns the answer about my own case, when that was the last" with scenarios {
+  with_tool(() => {
+    // The case in mind answered this in an earlier lesson, so the read-back comes at once.
+    _ = talk("{disagree};Is it far;n;n")
+    said = talk("{disagree};Is it far;y;oops;oops;y;book")
+    expect said.contains("in the pot? (yes/no)\nThen the answer is no.\nAh, but the answer is no")
+    expect said.contains("the other.\nThen the answer is yes.\nHere is what I have heard:")
+    expect said.contains("Except: Is it far? Yes.")
+  })
+}
+
+test "oops turns one approved case's answer, while another's question waits" with scenarios {
+  with_tool(() => {
+    said = talk("Two jobs;n;n;n;y;{disagree};Is it far;y;n;oops;oops;y;oops;y;book")
+    expect said.contains("""
+          Two jobs
+      Is it far? (yes/no)
+      Then the answer is yes.
+      Ah, but the answer is yes both for your case and for this one:
+          Ama can't decide which of two good schools to go to.
+      So that is no difference at all. Look for another, or say skip.
+      Give me a question that is yes for one and no for the other.
+      Then the answer is no.
+      You approved my old saying for this case too, so I must be sure of it:
+          Two jobs
+      Is it far? (yes/no)
+      Ah, but the answer is yes both for your case and for this one:
+          Two jobs
+      """)
+    expect said.contains("to go to.\nFor: Two jobs\n") and said.contains("Except: Is it far? Yes.")
+  })
+}
+
 test "oops turns nothing unless the last reply answered a question about a case" with scenarios {
   with_tool(() => {
     before = each(
@@ -478,6 +524,20 @@ test "whatever fails, a lesson is saved whole or not at all" with scenarios {
     // harmless.
     lines = "{disagree};Is it near?;n;y;y;y"
     check_all_or_nothing("", input: lines.replace(";", "\n"), reads: ["--book"])
+  })
+}
+
+test "Anansi doesn't say that he turned an answer that he couldn't save" with scenarios {
+  with_tool(() => {
+    anansi = start_command("")
+    anansi.type_text("{disagree};Is it far;y;y;".replace(";", "\n"))
+    expect becomes_true(1s, () => anansi.stdout().contains("no difference at all"))
+
+    if each(true, false) { set_disk_fault(:full) } else { _ = meddle(:another_book) }
+    before = read_file(book_file)
+    anansi.type_text("oops\n")
+    expect anansi.wait_for_exit(1s) == 1 and anansi.stderr().contains("book.json")
+    expect not anansi.stdout().contains("Then the answer") and read_file(book_file) == before
   })
 }
 

@@ -18,6 +18,9 @@ type Visit { book: Book, shelf: Shelf, listener: Listener }
 // A dilemma with the advice that it got, and whether the user said that it fits.
 data Verdict { case: Case, fits: Bool }
 
+// Which case an answer in a lesson was about.
+type Subject = own | approved(case: Size)
+
 // Whether the dilemma has only been asked the book's questions, in the book's wording.
 spec fn follows_wording(book: Book, dilemma: Dilemma) -> Bool {
   every question, _ in dilemma.answers { is_known_question(book.cases, question) }
@@ -77,6 +80,7 @@ fn Visit.hear_dilemma(edit self) {
   claim never uses Book.approve except [Visit.approve]
   claim never uses Book.teach except [Visit.learn_from]
   claim never uses Book.add_answer except [Visit.ask_about_approved]
+  claim never uses Book.turn_answer except [Visit.try_lesson]
 
   // A case is approved only on the user's yes to its advice.
   claim before Book.approve(_, approved) {
@@ -118,7 +122,7 @@ fn Visit.consult(edit self, story: Str) -> Verdict {
   // Each answer is recorded as it was given, and then turned once for each `oops`.
   claim if succeeds {
     every Visit.ask_about(_, _, question, _) returned answer {
-      is_turned = turn_own(_, question).calls.size % 2 == 1
+      is_turned = Dilemma.turn(_, question).calls.size % 2 == 1
       result.case.dilemma.answers.get(question) == (answer != is_turned)
     }
   }
@@ -146,7 +150,7 @@ fn Visit.consult(edit self, story: Str) -> Verdict {
         }
       }
     } catch Oops(_) {
-      turn_own(edit dilemma, last_answered else panic("there's an answer to turn"))
+      print_turned(dilemma.turn(last_answered else panic("there's an answer to turn")))
     }
   }
 }
@@ -167,14 +171,6 @@ fn Visit.ask_about_own(edit self, edit dilemma: Dilemma, question: Str, can_turn
   }
 
   dilemma.answers[question] = @ask_about(dilemma, question, can_turn)
-}
-
-fn turn_own(edit dilemma: Dilemma, question: Str) {
-  proved require dilemma.answers.has(question)
-
-  edit answer = dilemma.answers.get(question) else panic("the question was answered")
-  answer = not answer
-  print_turned(answer)
 }
 
 // Returns whether the user approves.
@@ -216,7 +212,7 @@ fn Visit.learn_from(edit self, take case: Case) {
 
   // It's only learned as it was read back, and on the user's yes.
   claim before Book.teach(_, lesson) {
-    last Visit.read_back(_, heard) returned true and identical(heard, lesson)
+    last Visit.read_back(_, heard, _) returned true and identical(heard, lesson)
   }
 
   claim if succeeds {
@@ -231,7 +227,8 @@ fn Visit.learn_from(edit self, take case: Case) {
     print(@book.cases[rule.in_mind].dilemma.story, inset)
     print("How is yours different?")
 
-    var lesson = Lesson { dilemma, parent: case.rule, question: @hear_difference(), proverb }
+    question = @hear_difference(can_turn: false)
+    var lesson = Lesson { dilemma, parent: case.rule, question, proverb }
     if @try_lesson(edit lesson) {
       @book.teach(lesson)
       @shelf.save(@book)
@@ -254,8 +251,9 @@ fn Visit.hear_proverb(edit self, offered: Proverb) -> Proverb {
 }
 
 // Returns the question in the book's wording.
-fn Visit.hear_difference(edit self) -> Text {
-  typed = @listener.question(@book, "Give me a question that is yes for one and no for the other.")
+fn Visit.hear_difference(edit self, can_turn: Bool) -> Text {
+  prompt = "Give me a question that is yes for one and no for the other."
+  typed = @listener.question(@book, prompt, can_turn)
   @book.wording_of(typed)
 }
 
@@ -270,30 +268,48 @@ fn Visit.try_lesson(edit self, edit lesson: Lesson) -> Bool {
   claim if succeeds { is_new_story(@book.cases, lesson.dilemma.story) }
   claim if succeeds { follows_wording(@book, lesson.dilemma) }
 
+  // Each turn of the loop waits for one reply, so after an `oops` it goes on from the new answer.
+  var last_answered: Subject? = none
   loop {
     invariant lesson_follows_wording(@book, lesson)
     invariant keeps_approvals(old @book, @book)
 
-    if not lesson.dilemma.answers.has(lesson.question) {
-      print("First, your own case:")
-      spec was = lesson.dilemma.answers
-      @ask_about_own(edit lesson.dilemma, lesson.question, can_turn: false)
-      proof more_answers_change_nothing(@book.rules, was, lesson.dilemma.answers)
-    }
+    can_turn = last_answered is not none
+    {
+      if not lesson.dilemma.answers.has(lesson.question) {
+        print("First, your own case:")
+        @ask_about_own(edit lesson.dilemma, lesson.question, can_turn)
+        last_answered = :own
+        continue
+      }
 
-    match @book.obstacle_to(lesson) {
-      none => return @read_back(lesson)
-      some(:unanswered_for(case)) => @ask_about_approved(case, lesson.question)
-      some(:shared_with(case)) => {
-        @explain_refusal(lesson, case)
-        lesson.question = @hear_difference()
+      match @book.obstacle_to(lesson) {
+        none => return @read_back(lesson, can_turn)
+        some(:unanswered_for(case)) => {
+          @ask_about_approved(case, lesson.question, can_turn)
+          last_answered = :approved(case)
+        }
+        some(:shared_with(case)) => {
+          @explain_refusal(lesson, case)
+          lesson.question = @hear_difference(can_turn)
+          last_answered = none
+        }
+      }
+    } catch Oops(_) {
+      match last_answered else panic("there's an answer to turn") {
+        :own => print_turned(lesson.dilemma.turn(lesson.question))
+        :approved(case) => {
+          answer = @book.turn_answer(case, lesson.question)
+          @shelf.save(@book)
+          print_turned(answer)
+        }
       }
     }
   }
 }
 
 // Returns whether the user wants the lesson kept.
-fn Visit.read_back(edit self, lesson: Lesson) -> Bool {
+fn Visit.read_back(edit self, lesson: Lesson, can_turn: Bool) -> Bool {
   proved require is_real_difference(@book.cases, lesson)
   claim if succeeds { last Listener.yes_or_no returned answer and answer == result }
 
@@ -306,10 +322,10 @@ fn Visit.read_back(edit self, lesson: Lesson) -> Bool {
     inset,
   )
   print("")
-  @listener.yes_or_no(@book, "Shall I put it in the pot?", can_turn: false)
+  @listener.yes_or_no(@book, "Shall I put it in the pot?", can_turn)
 }
 
-fn Visit.ask_about_approved(edit self, case: Size, question: Str) {
+fn Visit.ask_about_approved(edit self, case: Size, question: Str, can_turn: Bool) {
   proved require case < @book.cases.size and not @book.cases[case].dilemma.answers.has(question)
   proved require fits_wording(@book.cases, question)
   claim if succeeds { is_saved(@book) }
@@ -337,7 +353,7 @@ fn Visit.ask_about_approved(edit self, case: Size, question: Str) {
   }
 
   print(dilemma.story, inset)
-  answer = @ask_about(dilemma, question, can_turn: false)
+  answer = @ask_about(dilemma, question, can_turn)
   @book.add_answer(case, question, answer)
 
   // Even if the lesson is refused or dropped, a later visit mustn't ask this again.
