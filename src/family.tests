@@ -13,6 +13,7 @@ data Trouble {
   facts: [Bool; 3],
   differences: Differences,
   misspells: Bool,          // Whether it gets the saying wrong, and so turns down a read-back.
+  slips: Bool,              // Whether it gives each answer wrongly, and then says `oops`.
   patience: Patience?,      // How many of a lesson's questions the family will answer.
   departure: Departure,     // How it leaves a lesson that isn't learned.
   left_before: Departure?,  // How it leaves beforehand, if it does.
@@ -65,6 +66,7 @@ type Family {
   heard: Text = "",
   lines_typed: Size = 0,
   patience: Int? = none,
+  slips: Bool = false,
   memory: Memory = Memory(),
   asked: Set<(Text, Question)> = Set(),  // Each is a story, and a question that it has answered.
   events: List<Event> = [],
@@ -130,7 +132,8 @@ fn Family.answer_about(edit self, story: Str, truth: Truth) {
   @asked.add((story, question))
 
   if truth.has(question) { @events.push(:said_yes(question)) }
-  @say(if truth.has(question) { "yes" } else { "no" })
+  @say(if truth.has(question) != @slips { "yes" } else { "no" })
+  if @slips { @say("oops") }
 }
 
 // Returns the saying that's offered.
@@ -271,6 +274,7 @@ fn live_through(troubles: [Trouble]) -> List<Event> {
     // A story that's dropped is told again next time, and may then have other answers.
     story = "Case {family.memory.approved.size}, as it happened."
     family.patience = trouble.patience
+    family.slips = trouble.slips
     family.bring(story, trouble) catch Dropped(_) {
       family.leave(trouble.departure)
       family.asked.retain(((about, _)) => about != story)
@@ -314,6 +318,7 @@ fn some_trouble(edit rng: random.Rng) -> Trouble {
     facts: [rng.chance(0.5), rng.chance(0.5), rng.chance(0.5)],
     differences,
     misspells: rng.chance(0.3),
+    slips: rng.chance(0.3),
     patience: if rng.chance(0.4) { rng.below(4) } else { none },
     departure: rng.choice(Departure.all) else panic("there are departures"),
     left_before: if rng.chance(0.2) { rng.choice(Departure.all) } else { none },
@@ -332,6 +337,7 @@ test "he keeps them to a long-lived family, which meets every turn of events" wi
     facts: [true, true, false],
     differences: [:fact(0)],
     misspells: false,
+    slips: true,
     patience: none,
     departure: :skip,
     left_before: none,
