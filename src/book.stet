@@ -103,7 +103,14 @@ spec fn same_words(one: Str, other: Str) -> Bool {
 }
 
 pub spec fn same_question(one: Str, other: Str) -> Bool {
-  same_words(one, other) or wording.question_key(one) == wording.question_key(other)
+  strictly_same(one, other)
+    or wording.spaced_key(one) == wording.spaced_key(other)
+    or wording.question_key(one) == wording.question_key(other)
+}
+
+// The question key is made from the key, so it takes in all that `same_words` does.
+pub proof fn same_words_are_the_same_question(one: Str, other: Str) {
+  claim if same_words(one, other) { same_question(one, other) }
 }
 
 pub spec fn strictly_same(one: Str, other: Str) -> Bool {
@@ -183,6 +190,7 @@ spec fn keeps_other_answers(was: Answers, now: Answers, question: Str) -> Bool {
 
 // Whether the case's other answers are enough to lead to its advice.
 pub spec fn is_spare(rules: [Rule], case: Case, question: Str) -> Bool {
+  opaque
   every answers: Answers {
     if keeps_other_answers(case.dilemma.answers, answers, question) {
       leads_to(rules, answers, case.rule)
@@ -421,6 +429,7 @@ pub spec fn is_real_difference(cases: [Case], lesson: Lesson) -> Bool {
 // Finds an approved case that's in the lesson's way. One with no answer to the question is in the
 // way too, since the answer might be the same.
 pub fn Book.obstacle_to(self, lesson: Lesson) -> Obstacle? {
+  proved require lesson.parent < @rules.size
   require lesson.dilemma.answers.has(lesson.question)
   claim (result is none) == is_real_difference(@cases, lesson)
   claim match result {
@@ -431,7 +440,10 @@ pub fn Book.obstacle_to(self, lesson: Lesson) -> Obstacle? {
     some(:unanswered_for(at)) => at < @cases.size
       and @cases[at].rule == lesson.parent
       and not @cases[at].dilemma.answers.has(lesson.question)
-    none => true
+    none => {
+      in_mind = @cases[@rules[lesson.parent].in_mind]
+      separates(lesson.question, lesson.dilemma, in_mind.dilemma)
+    }
   }
 
   Lesson { dilemma, parent, question, .. } = lesson
@@ -455,11 +467,6 @@ pub fn Book.teach(edit self, lesson: Lesson) {
   }
 
   proved require is_real_difference(@cases, lesson)
-
-  claim {
-    in_mind = (old @cases)[(old @rules)[lesson.parent].in_mind]
-    separates(lesson.question, lesson.dilemma, in_mind.dilemma)
-  }
 
   // The book gains one case: the lesson's dilemma, approved for the new rule.
   claim @cases.size == (old @cases).size + 1
@@ -518,6 +525,11 @@ pub fn Book.add_answer(edit self, case: Size, question: Str, answer: Bool) {
   spec was = @cases[case].dilemma.answers
   @cases[case].dilemma.answers[question] = answer
   proof more_answers_change_nothing(@rules, was, @cases[case].dilemma.answers)
+  prove every answers: Answers {
+    if keeps_answers(was, answers) { leads_to(@rules, answers, @cases[case].rule) }
+  } by {
+    more_answers_change_nothing(@rules, was, answers)
+  }
 }
 
 // Turns an approved case's answer the other way, and returns what it is now.
@@ -528,6 +540,9 @@ pub fn Book.turn_answer(edit self, case: Size, question: Str) -> Bool {
   claim @cases[case].dilemma.answers.get(question) == result
   claim is_spare(@rules, @cases[case], question)
   claim changes_one_answer(old self, self, case, question)
+  claim every other: Text {
+    is_known_question(@cases, other) == is_known_question(old @cases, other)
+  }
 
   @cases[case].dilemma.turn(question)
 }

@@ -1,8 +1,8 @@
 // The conversation with Anansi.
 import ./book {
   Book, Case, Dilemma, Lesson, Proverb, is_known_question, is_new_story, is_real_difference,
-  fits_wording, keeps_answers, keeps_approvals, leads_to, more_answers_change_nothing, next_step,
-  same_question, strictly_same,
+  is_spare, changes_one_answer, fits_wording, keeps_answers, keeps_approvals, leads_to,
+  more_answers_change_nothing, next_step, same_question, strictly_same,
 }
 import ./listener { Leaving, Listener, Oops }
 import ./pages { print }
@@ -42,6 +42,20 @@ spec fn is_unasked(book: Book, dilemma: Dilemma, question: Str) -> Bool {
         and is_known_question(book.cases, question)
         and not strictly_same(asked, question)
     }
+  }
+}
+
+// Whether the answer was given after the lesson and the book were as `first` and `was`, so that no
+// advice rests on it.
+spec fn is_fresh(subject: Subject, first: Lesson, was: Book, lesson: Lesson, book: Book) -> Bool {
+  match subject {
+    :own =>
+      lesson.dilemma.answers.has(lesson.question) and not first.dilemma.answers.has(lesson.question)
+    :approved(case) => case < was.cases.size
+      and case < book.cases.size
+      and book.cases[case].dilemma.answers.has(lesson.question)
+      and not was.cases[case].dilemma.answers.has(lesson.question)
+      and is_spare(book.rules, book.cases[case], lesson.question)
   }
 }
 
@@ -136,6 +150,15 @@ fn Visit.consult(edit self, story: Str) -> Verdict {
   var dilemma = Dilemma { story }, last_answered: Text? = none
   loop {
     invariant follows_wording(@book, dilemma)
+    invariant if last_answered is some(question) { dilemma.answers.has(question) }
+    invariant every Visit.ask_about(_, _, question, _) returned answer {
+      is_turned = Dilemma.turn(_, question).calls.size % 2 == 1
+      dilemma.answers.get(question) == (answer != is_turned)
+    }
+
+    invariant every question: Text {
+      dilemma.answers.has(question) or Dilemma.turn(_, question).calls.size == 0
+    }
 
     can_turn = last_answered is not none
     {
@@ -170,6 +193,8 @@ fn Visit.ask_about_own(edit self, edit dilemma: Dilemma, question: Str, can_turn
     other == question or dilemma.answers.get(other) == (old dilemma).answers.get(other)
   }
 
+  claim if succeeds { dilemma.answers.has(question) } else { identical(dilemma, old dilemma) }
+
   dilemma.answers[question] = @ask_about(dilemma, question, can_turn)
 }
 
@@ -196,16 +221,16 @@ fn Visit.approve(edit self, case: Case) {
 }
 
 // Learns a better proverb for a case whose advice the user has turned down.
-fn Visit.learn_from(edit self, take case: Case) {
+fn Visit.learn_from(edit self, case: Case) {
   proved require leads_to(@book.rules, case.dilemma.answers, case.rule)
   proved require is_new_story(@book.cases, case.dilemma.story)
     and follows_wording(@book, case.dilemma)
 
   // The lesson is about this case, with the proverb and the answers that the user gave.
   claim before Book.teach(_, lesson) {
-    lesson.parent == old case.rule
-      and lesson.dilemma.story == old case.dilemma.story
-      and keeps_answers(old case.dilemma.answers, lesson.dilemma.answers)
+    lesson.parent == case.rule
+      and lesson.dilemma.story == case.dilemma.story
+      and keeps_answers(case.dilemma.answers, lesson.dilemma.answers)
       and last Visit.hear_proverb returned proverb
       and lesson.proverb == proverb
   }
@@ -216,12 +241,18 @@ fn Visit.learn_from(edit self, take case: Case) {
   }
 
   claim if succeeds {
-    is_saved(@book) and @book.cases.last()?.dilemma.story == old case.dilemma.story
+    is_saved(@book) and @book.cases.last()?.dilemma.story == case.dilemma.story
   }
 
   rule = copy @book.rules[case.rule]
   var dilemma = case.dilemma
   loop {
+    invariant keeps_approvals(old @book, @book) and @book.rules == old @book.rules
+    invariant dilemma.story == case.dilemma.story and is_new_story(@book.cases, dilemma.story)
+    invariant keeps_answers(case.dilemma.answers, dilemma.answers)
+    invariant leads_to(@book.rules, dilemma.answers, case.rule)
+    invariant follows_wording(@book, dilemma)
+
     proverb = @hear_proverb(rule.proverb)
     print("When I gave my advice, this is the case that I had in mind:")
     print(@book.cases[rule.in_mind].dilemma.story, inset)
@@ -252,6 +283,8 @@ fn Visit.hear_proverb(edit self, offered: Proverb) -> Proverb {
 
 // Returns the question in the book's wording.
 fn Visit.hear_difference(edit self, can_turn: Bool) -> Text {
+  claim if succeeds { fits_wording(@book.cases, result) }
+
   prompt = "Give me a question that is yes for one and no for the other."
   typed = @listener.question(@book, prompt, can_turn)
   @book.wording_of(typed)
@@ -267,27 +300,49 @@ fn Visit.try_lesson(edit self, edit lesson: Lesson) -> Bool {
   claim if succeeds { is_real_difference(@book.cases, lesson) }
   claim if succeeds { is_new_story(@book.cases, lesson.dilemma.story) }
   claim if succeeds { follows_wording(@book, lesson.dilemma) }
+  claim if succeeds { leads_to(@book.rules, lesson.dilemma.answers, lesson.parent) }
+  claim keeps_answers((old lesson).dilemma.answers, lesson.dilemma.answers)
 
   // Each turn of the loop waits for one reply, so after an `oops` it goes on from the new answer.
   var last_answered: Subject? = none
   loop {
     invariant lesson_follows_wording(@book, lesson)
     invariant keeps_approvals(old @book, @book)
+    invariant @book.cases.size == (old @book).cases.size
+    invariant is_new_story(@book.cases, lesson.dilemma.story)
+    invariant keeps_answers((old lesson).dilemma.answers, lesson.dilemma.answers)
+    invariant if last_answered is some(subject) {
+      is_fresh(subject, old lesson, old @book, lesson, @book)
+    }
 
+    proof more_answers_change_nothing(
+      @book.rules,
+      (old lesson).dilemma.answers,
+      lesson.dilemma.answers,
+    )
     can_turn = last_answered is not none
     {
       if not lesson.dilemma.answers.has(lesson.question) {
         print("First, your own case:")
         @ask_about_own(edit lesson.dilemma, lesson.question, can_turn)
         last_answered = :own
+        prove is_fresh(:own, old lesson, old @book, lesson, @book)
         continue
       }
 
       match @book.obstacle_to(lesson) {
-        none => return @read_back(lesson, can_turn)
+        none => {
+          // The case in mind has answered the lesson's question, so that's now in the book.
+          prove @book.cases[@book.rules[lesson.parent].in_mind].dilemma.answers.has(lesson.question)
+          return @read_back(lesson, can_turn)
+        }
         some(:unanswered_for(case)) => {
+          prove not (old @book).cases[case].dilemma.answers.has(lesson.question)
           @ask_about_approved(case, lesson.question, can_turn)
+          prove @book.cases[case].dilemma.answers.has(lesson.question)
+          prove is_spare(@book.rules, @book.cases[case], lesson.question)
           last_answered = :approved(case)
+          prove is_fresh(:approved(case), old lesson, old @book, lesson, @book)
         }
         some(:shared_with(case)) => {
           @explain_refusal(lesson, case)
@@ -296,14 +351,19 @@ fn Visit.try_lesson(edit self, edit lesson: Lesson) -> Bool {
         }
       }
     } catch Oops(_) {
-      match last_answered else panic("there's an answer to turn") {
+      subject = last_answered else panic("there's an answer to turn")
+      prove is_fresh(subject, old lesson, old @book, lesson, @book)
+      match subject {
         :own => print_turned(lesson.dilemma.turn(lesson.question))
         :approved(case) => {
           answer = @book.turn_answer(case, lesson.question)
+          prove keeps_approvals(old @book, @book)
           @shelf.save(@book)
           print_turned(answer)
         }
       }
+
+      prove is_fresh(subject, old lesson, old @book, lesson, @book)
     }
   }
 }
@@ -328,8 +388,12 @@ fn Visit.read_back(edit self, lesson: Lesson, can_turn: Bool) -> Bool {
 fn Visit.ask_about_approved(edit self, case: Size, question: Str, can_turn: Bool) {
   proved require case < @book.cases.size and not @book.cases[case].dilemma.answers.has(question)
   proved require fits_wording(@book.cases, question)
-  claim if succeeds { is_saved(@book) }
-  claim @book.rules == old @book.rules
+  claim if succeeds {
+    is_saved(@book) and is_spare(@book.rules, @book.cases[case], question)
+  }
+
+  claim changes_one_answer(old @book, @book, case, question)
+  claim if fails Oops(_) { identical(@book, old @book) }
   claim if succeeds {
     every other: Text {
       is_known_question(@book.cases, other)
