@@ -13,6 +13,8 @@ pub type Answers = Map<Text, Bool>
 
 pub data Dilemma { story: Text, answers: Answers = Map() }
 
+pub fn Dilemma.record(edit self, question: Str, answer: Bool) { @answers[question] = answer }
+
 // Turns an answer the other way, and returns what it is now.
 pub fn Dilemma.turn(edit self, question: Str) -> Bool {
   proved require @answers.has(question)
@@ -523,7 +525,7 @@ pub fn Book.add_answer(edit self, case: Size, question: Str, answer: Bool) {
   }
 
   spec was = @cases[case].dilemma.answers
-  @cases[case].dilemma.answers[question] = answer
+  @cases[case].dilemma.record(question, answer)
   proof more_answers_change_nothing(@rules, was, @cases[case].dilemma.answers)
   prove every answers: Answers {
     if keeps_answers(was, answers) { leads_to(@rules, answers, @cases[case].rule) }

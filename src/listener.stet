@@ -30,6 +30,8 @@ pub fn print_help() {
 
 // Returns the next line that has something in it and isn't a command.
 fn Listener.reply(edit self, book: Book, can_turn: Bool) -> Text {
+  claim if fails Oops(_) { can_turn }
+
   loop {
     line = @input.read_line() else fail Leaving.quit
     text = wording.tidy(line) else {
@@ -64,6 +66,8 @@ pub fn Listener.yes_or_no(edit self, book: Book, question: Str, can_turn: Bool) 
 }
 
 pub fn Listener.words(edit self, book: Book, prompt: Str) -> Text {
+  claim never (fails Oops(_))
+
   print(prompt)
   loop {
     text = @reply(book, can_turn: false)

@@ -17,13 +17,14 @@ Options is cli.Cli { folder as "FOLDER" }
 
 // Only the shelf writes. It does so under the lock, and never over a book that it couldn't read.
 claim never uses files except [files.read, Shelf.open, Shelf.save]
-claim before Shelf.save(_, _) { shelf.load returned _ and shelf.load never failed }
+claim never uses Shelf.save except [visit.run]
+claim before visit.run(_, _) { shelf.load returned _ and shelf.load never failed }
 
 // Other programs ignore the lock, so no file is written without first checking what it holds.
 claim never uses files except [files.read, Shelf.open, Snapshot.replace_if_unchanged]
 
 fn run(options: Options) {
-  claim if options.book { Shelf.open never called and Shelf.save never called }
+  claim if options.book { Shelf.open never called and visit.run never called }
 
   // A visit starts from the book as it was read under the lock, in the folder that it's saved to.
   claim before shelf.load(file) {

@@ -6,7 +6,7 @@ import ./book {
 }
 import ./listener { Leaving, Listener, Oops }
 import ./pages { print }
-import ./shelf { Shelf }
+import ./shelf { Shelf, load }
 import ./wording
 
 const inset = "    "
@@ -63,8 +63,17 @@ spec fn is_saved(book: Book) -> Bool {
   last Shelf.save(_, saved) returned _ and identical(saved, book)
 }
 
+// Whether the user's last answer about any case was to this question, about this dilemma.
+spec fn is_last_answer(dilemma: Dilemma, question: Str) -> Bool {
+  last Dilemma.record(answered, asked, _) returned _
+    and answered.story == dilemma.story
+    and asked == question
+}
+
 // Hears one dilemma after another, until the user goes.
 pub fn run(take book: Book, take shelf: Shelf) {
+  claim never uses load
+
   var visit = Visit { book, shelf, listener: Listener() }
   print(
     "Akwaaba! I am Anansi. Once I had all the world's wisdom in one pot, and I dropped it. "
@@ -94,7 +103,13 @@ fn Visit.hear_dilemma(edit self) {
   claim never uses Book.approve except [Visit.approve]
   claim never uses Book.teach except [Visit.learn_from]
   claim never uses Book.add_answer except [Visit.ask_about_approved]
-  claim never uses Book.turn_answer except [Visit.try_lesson]
+  claim never uses Book.turn_answer except [turn_and_save]
+
+  // Both of these claim that they turn only the last answer.
+  claim never uses Dilemma.turn except [Visit.consult, Visit.try_lesson]
+
+  // `oops` is only passed up to a function that has an answer to turn.
+  claim never (fails Oops(_))
 
   // A case is approved only on the user's yes to its advice.
   claim before Book.approve(_, approved) {
@@ -133,6 +148,9 @@ fn Visit.consult(edit self, story: Str) -> Verdict {
     every Visit.ask_about(_, _, earlier, _) returned _ { not strictly_same(earlier, question) }
   }
 
+  // Only the last answer is ever turned.
+  claim before Dilemma.turn(turned, question) { is_last_answer(turned, question) }
+
   // Each answer is recorded as it was given, and then turned once for each `oops`.
   claim if succeeds {
     every Visit.ask_about(_, _, question, _) returned answer {
@@ -150,7 +168,10 @@ fn Visit.consult(edit self, story: Str) -> Verdict {
   var dilemma = Dilemma { story }, last_answered: Text? = none
   loop {
     invariant follows_wording(@book, dilemma)
-    invariant if last_answered is some(question) { dilemma.answers.has(question) }
+    invariant if last_answered is some(question) {
+      dilemma.answers.has(question) and is_last_answer(dilemma, question)
+    }
+
     invariant every Visit.ask_about(_, _, question, _) returned answer {
       is_turned = Dilemma.turn(_, question).calls.size % 2 == 1
       dilemma.answers.get(question) == (answer != is_turned)
@@ -193,9 +214,16 @@ fn Visit.ask_about_own(edit self, edit dilemma: Dilemma, question: Str, can_turn
     other == question or dilemma.answers.get(other) == (old dilemma).answers.get(other)
   }
 
-  claim if succeeds { dilemma.answers.has(question) } else { identical(dilemma, old dilemma) }
+  claim if succeeds {
+    dilemma.answers.has(question) and is_last_answer(dilemma, question)
+  }
 
-  dilemma.answers[question] = @ask_about(dilemma, question, can_turn)
+  claim if fails {
+    identical(dilemma, old dilemma) and Dilemma.record never called
+  }
+
+  answer = @ask_about(dilemma, question, can_turn)
+  dilemma.record(question, answer)
 }
 
 // Returns whether the user approves.
@@ -234,6 +262,8 @@ fn Visit.learn_from(edit self, case: Case) {
       and last Visit.hear_proverb returned proverb
       and lesson.proverb == proverb
   }
+
+  claim never (fails Oops(_))
 
   // It's only learned as it was read back, and on the user's yes.
   claim before Book.teach(_, lesson) {
@@ -284,6 +314,7 @@ fn Visit.hear_proverb(edit self, offered: Proverb) -> Proverb {
 // Returns the question in the book's wording.
 fn Visit.hear_difference(edit self, can_turn: Bool) -> Text {
   claim if succeeds { fits_wording(@book.cases, result) }
+  claim if fails Oops(_) { can_turn }
 
   prompt = "Give me a question that is yes for one and no for the other."
   typed = @listener.question(@book, prompt, can_turn)
@@ -302,6 +333,16 @@ fn Visit.try_lesson(edit self, edit lesson: Lesson) -> Bool {
   claim if succeeds { follows_wording(@book, lesson.dilemma) }
   claim if succeeds { leads_to(@book.rules, lesson.dilemma.answers, lesson.parent) }
   claim keeps_answers((old lesson).dilemma.answers, lesson.dilemma.answers)
+  claim lesson.parent == old lesson.parent
+    and lesson.proverb == old lesson.proverb
+    and lesson.dilemma.story == old lesson.dilemma.story
+
+  claim if succeeds and result {
+    last Visit.read_back(_, heard, _) returned true and identical(heard, lesson)
+  }
+
+  // Only the last answer is ever turned.
+  claim before Dilemma.turn(turned, question) { is_last_answer(turned, question) }
 
   // Each turn of the loop waits for one reply, so after an `oops` it goes on from the new answer.
   var last_answered: Subject? = none
@@ -315,6 +356,11 @@ fn Visit.try_lesson(edit self, edit lesson: Lesson) -> Bool {
       is_fresh(subject, old lesson, old @book, lesson, @book)
     }
 
+    invariant if last_answered is some(:own) { is_last_answer(lesson.dilemma, lesson.question) }
+    invariant if last_answered is some(:approved(case)) {
+      is_last_answer(@book.cases[case].dilemma, lesson.question)
+    }
+
     proof more_answers_change_nothing(
       @book.rules,
       (old lesson).dilemma.answers,
@@ -326,6 +372,7 @@ fn Visit.try_lesson(edit self, edit lesson: Lesson) -> Bool {
         print("First, your own case:")
         @ask_about_own(edit lesson.dilemma, lesson.question, can_turn)
         last_answered = :own
+        prove lesson_follows_wording(@book, lesson)
         prove is_fresh(:own, old lesson, old @book, lesson, @book)
         continue
       }
@@ -340,13 +387,16 @@ fn Visit.try_lesson(edit self, edit lesson: Lesson) -> Bool {
           prove not (old @book).cases[case].dilemma.answers.has(lesson.question)
           @ask_about_approved(case, lesson.question, can_turn)
           prove @book.cases[case].dilemma.answers.has(lesson.question)
+          prove lesson_follows_wording(@book, lesson)
           prove is_spare(@book.rules, @book.cases[case], lesson.question)
           last_answered = :approved(case)
           prove is_fresh(:approved(case), old lesson, old @book, lesson, @book)
         }
         some(:shared_with(case)) => {
           @explain_refusal(lesson, case)
+          prove follows_wording(@book, lesson.dilemma)
           lesson.question = @hear_difference(can_turn)
+          prove lesson_follows_wording(@book, lesson)
           last_answered = none
         }
       }
@@ -355,17 +405,32 @@ fn Visit.try_lesson(edit self, edit lesson: Lesson) -> Bool {
       prove is_fresh(subject, old lesson, old @book, lesson, @book)
       match subject {
         :own => print_turned(lesson.dilemma.turn(lesson.question))
-        :approved(case) => {
-          answer = @book.turn_answer(case, lesson.question)
-          prove keeps_approvals(old @book, @book)
-          @shelf.save(@book)
-          print_turned(answer)
-        }
+        :approved(case) =>
+          print_turned(turn_and_save(edit @book, edit @shelf, case, lesson.question))
       }
 
+      prove lesson_follows_wording(@book, lesson)
+      prove keeps_approvals(old @book, @book)
       prove is_fresh(subject, old lesson, old @book, lesson, @book)
     }
   }
+}
+
+// Returns what the answer is now. This isn't a method, since no method of a visit may change an
+// answer that the book had when it was called.
+fn turn_and_save(edit book: Book, edit shelf: Shelf, case: Size, question: Str) -> Bool {
+  proved require case < book.cases.size and book.cases[case].dilemma.answers.has(question)
+  proved require is_spare(book.rules, book.cases[case], question)
+  claim if succeeds { is_saved(book) }
+  claim changes_one_answer(old book, book, case, question)
+  claim every other: Text {
+    is_known_question(book.cases, other) == is_known_question((old book).cases, other)
+  }
+
+  answer = book.turn_answer(case, question)
+  prove leads_to(book.rules, book.cases[case].dilemma.answers, book.cases[case].rule)
+  shelf.save(book)
+  answer
 }
 
 // Returns whether the user wants the lesson kept.
@@ -393,7 +458,8 @@ fn Visit.ask_about_approved(edit self, case: Size, question: Str, can_turn: Bool
   }
 
   claim changes_one_answer(old @book, @book, case, question)
-  claim if fails Oops(_) { identical(@book, old @book) }
+  claim if succeeds { is_last_answer(@book.cases[case].dilemma, question) }
+  claim if fails Oops(_) { identical(@book, old @book) and Dilemma.record never called }
   claim if succeeds {
     every other: Text {
       is_known_question(@book.cases, other)
