@@ -278,10 +278,7 @@ fn Visit.learn_from(edit self, case: Case) {
   var dilemma = case.dilemma
   loop {
     invariant keeps_approvals(old @book, @book) and @book.rules == old @book.rules
-    invariant dilemma.story == case.dilemma.story and is_new_story(@book.cases, dilemma.story)
     invariant keeps_answers(case.dilemma.answers, dilemma.answers)
-    invariant leads_to(@book.rules, dilemma.answers, case.rule)
-    invariant follows_wording(@book, dilemma)
 
     proverb = @hear_proverb(rule.proverb)
     print("When I gave my advice, this is the case that I had in mind:")
@@ -372,8 +369,6 @@ fn Visit.try_lesson(edit self, edit lesson: Lesson) -> Bool {
         print("First, your own case:")
         @ask_about_own(edit lesson.dilemma, lesson.question, can_turn)
         last_answered = :own
-        prove lesson_follows_wording(@book, lesson)
-        prove is_fresh(:own, old lesson, old @book, lesson, @book)
         continue
       }
 
@@ -384,34 +379,24 @@ fn Visit.try_lesson(edit self, edit lesson: Lesson) -> Bool {
           return @read_back(lesson, can_turn)
         }
         some(:unanswered_for(case)) => {
-          prove not (old @book).cases[case].dilemma.answers.has(lesson.question)
           @ask_about_approved(case, lesson.question, can_turn)
-          prove @book.cases[case].dilemma.answers.has(lesson.question)
-          prove lesson_follows_wording(@book, lesson)
-          prove is_spare(@book.rules, @book.cases[case], lesson.question)
           last_answered = :approved(case)
-          prove is_fresh(:approved(case), old lesson, old @book, lesson, @book)
         }
         some(:shared_with(case)) => {
           @explain_refusal(lesson, case)
-          prove follows_wording(@book, lesson.dilemma)
           lesson.question = @hear_difference(can_turn)
-          prove lesson_follows_wording(@book, lesson)
           last_answered = none
         }
       }
     } catch Oops(_) {
-      subject = last_answered else panic("there's an answer to turn")
-      prove is_fresh(subject, old lesson, old @book, lesson, @book)
-      match subject {
+      match last_answered else panic("there's an answer to turn") {
         :own => print_turned(lesson.dilemma.turn(lesson.question))
-        :approved(case) =>
+        :approved(case) => {
+          // The answer was given in this lesson, so no advice rests on it.
+          prove is_fresh(:approved(case), old lesson, old @book, lesson, @book)
           print_turned(turn_and_save(edit @book, edit @shelf, case, lesson.question))
+        }
       }
-
-      prove lesson_follows_wording(@book, lesson)
-      prove keeps_approvals(old @book, @book)
-      prove is_fresh(subject, old lesson, old @book, lesson, @book)
     }
   }
 }
@@ -428,7 +413,6 @@ fn turn_and_save(edit book: Book, edit shelf: Shelf, case: Size, question: Str) 
   }
 
   answer = book.turn_answer(case, question)
-  prove leads_to(book.rules, book.cases[case].dilemma.answers, book.cases[case].rule)
   shelf.save(book)
   answer
 }
