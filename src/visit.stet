@@ -111,9 +111,13 @@ fn Visit.hear_dilemma(edit self) {
   // `oops` is only passed up to a function that has an answer to turn.
   claim never (fails Oops(_))
 
-  // A case is approved only on the user's yes to its advice.
-  claim before Book.approve(_, approved) {
-    last Visit.offer(_, offered, _) returned true and identical(approved, offered)
+  // The case that the user's answers made is approved only on a yes, and learned from only on a no.
+  claim before Book.approve(_, case) {
+    last Visit.consult returned verdict and identical(case, verdict.case) and verdict.fits
+  }
+
+  claim before Visit.learn_from(_, case) {
+    last Visit.consult returned verdict and identical(case, verdict.case) and not verdict.fits
   }
 
   print("")
@@ -141,6 +145,12 @@ fn Visit.consult(edit self, story: Str) -> Verdict {
 
   claim if succeeds {
     result.case.dilemma.story == story and follows_wording(@book, result.case.dilemma)
+  }
+
+  claim if succeeds {
+    last Visit.offer(_, offered, _) returned fits
+      and identical(offered, result.case)
+      and fits == result.fits
   }
 
   // No question is put again once it's answered.
@@ -271,7 +281,9 @@ fn Visit.learn_from(edit self, case: Case) {
   }
 
   claim if succeeds {
-    is_saved(@book) and @book.cases.last()?.dilemma.story == case.dilemma.story
+    is_saved(@book)
+      and last Book.teach(_, lesson) returned _
+      and @book.cases.last()?.dilemma == lesson.dilemma
   }
 
   rule = copy @book.rules[case.rule]
@@ -426,10 +438,8 @@ fn Visit.read_back(edit self, lesson: Lesson, can_turn: Bool) -> Bool {
   print("Here is what I have heard:")
   print_proverb(lesson.proverb)
   print(lesson.question, inset)
-  print(
-    "{pages.yes_or_no(answer)} for your case, and {spoken(not answer)} for the one that I had in mind.",
-    inset,
-  )
+  (yours, mine) = (pages.yes_or_no(answer), spoken(not answer))
+  print("{yours} for your case, and {mine} for the one that I had in mind.", inset)
   print("")
   @listener.yes_or_no(@book, "Shall I put it in the pot?", can_turn)
 }
