@@ -45,8 +45,10 @@ with open("wisdom-pot/book.json", "w") as file:
     json.dump({"rules": rules, "cases": cases}, file)
 
 long_story = "It goes on " * 100_000
-lesson = ["no", "The deepest saying", "It means more.", "Deeper still?", "yes", "no", "yes"]
-said = run([], [long_story] + ["yes"] * DEPTH + lesson)
+pasted = "Deeper still?" + " (yes/no)" * 100_000
+slip = ["no", "oops"]
+lesson = ["no", "The deepest saying", "It means more.", pasted, *slip, "yes", "oops", "yes"]
+said = run([], [long_story] + slip * DEPTH + lesson)
 assert f'"Saying {DEPTH}"' in said and f"now has {len(rules) + 1} sayings" in said
 
 book = run(["--book"], [])
