@@ -33,7 +33,8 @@ None.
   spaces before a comma or another stop, invisible marks, the style of an apostrophe or a quote, and
   any script's quotes and stops at either end. A question in other words is another question.
 - A "(yes/no)" at the end of a difference is no part of the question, and a difference with nothing
-  else in it is turned away. In a dilemma or a saying, it counts as words.
+  else in it is turned away. In a dilemma or a saying, it counts as words. A question that an
+  earlier version kept with one is known without it, but is still asked in its saved wording.
 - Invisible marks that come with pasted text, such as a zero-width space, are dropped from a line.
   Joiners and the marks of an emoji are kept, but a line with nothing else in it counts as blank.
 - An approved dilemma that's told again in the same words gets its advice with no questions.

@@ -68,14 +68,15 @@ questions, that `question_key` does. That they ignore just what NOTES.md says, s
 spacing, stops and a "(yes/no)", is only tested.
 
 Of every book, new or read from a file (src/book.stet):
-- No lesson loses an approved case or changes its proverb. Any dilemma that has all of that case's
-  answers gets the same advice.
-- A difference is accepted exactly when your case answers it one way, and every case approved for
+- No lesson or turned answer loses an approved case or changes its proverb. Any dilemma that has all
+  of that case's answers gets the same advice.
+- A difference is found good exactly when your case answers it one way, and every case approved for
   the old rule answers it the other way. The case that Anansi had in mind is always one of those.
-  The refusal itself changes nothing in the book.
+  Only a good one can be learned, and a refusal itself changes nothing in the book.
 - A learned lesson adds one case, and one exception with the lesson's question, answer, parent and
   proverb. The case is approved with that proverb. The old rules and cases stay as they were.
-- Adding an answer to an approved case adds that answer, and changes nothing else.
+- Adding or turning an approved case's answer changes that answer, and nothing else. One that the
+  case's advice rests on is never turned.
 - No story or question is ever added if the book has it in the same words. An earlier version may
   have kept one in two styles, such as `isn't` and `isn´t`. Those stay, and each of the two stories
   finds its own case.
@@ -85,14 +86,17 @@ Of every book, new or read from a file (src/book.stet):
   refused by it.
 
 Of the conversation (src/visit.stet):
-- However it goes, and wherever you leave it, every approved case keeps its answers and its proverb.
+- However a dilemma goes, and wherever you leave it, every approved case keeps its proverb and the
+  answers that it had before that dilemma.
 - Anansi never asks a question if the dilemma has an answer to one in the same words, whether it's
   your new dilemma or an approved one, unless an earlier version kept that question in two styles.
   A dilemma that you leave unapproved and tell again counts as new.
-- Each yes or no is recorded as he understood it.
+- Each yes or no is recorded as he understood it, and no answer but the last is ever turned.
 - He offers the proverb that your answers lead to, and approves it only on your yes. A lesson is
   about that same case and rule, keeps those answers, and has the proverb that he heard.
-- The step that approves a case, learns a lesson or adds an answer saves the book before it returns.
+- A lesson is learned only on your yes to its read-back, and is the one that he read back.
+- The step that approves a case, learns a lesson, or adds or turns an approved case's answer saves
+  the book before it returns.
 
 Of the files (src/main.stet and src/shelf.stet):
 - Nothing is saved unless the book was read first, or its file was missing. A visit takes the
@@ -105,12 +109,16 @@ The proofs say nothing of a call that panics, as when memory runs out.
 ## What's only tested, or checked at run time
 
 - Reading your lines, and what's printed: the proverb, the case that he names, the advice for a
-  retold dilemma, and the book's pages.
-- That he goes on asking until a good difference is learned, and says "kept" only after the save.
+  retold dilemma, the read-back, and the book's pages.
+- That he goes on asking until a good difference is read back, remembers your answers if you turn
+  that down, and says "kept" or "Then the answer is" only after any save.
+- When `oops` works, that nothing else turns an answer, and that all then goes as if you had typed
+  the other one. src/oops.tests compares a visit full of slips with one that has none.
 - Generated families talk with the real program, and compare it with a plain model of the book
-  (src/family.tests). They answer and offer his own questions as well as theirs, retype questions
-  and approved dilemmas in other ways, and leave in the middle of a lesson by `skip`, `quit`, the end
-  of the input, a kill or a power cut. One long-lived family is sure to do all of that.
+  (src/family.tests). They answer and offer his own questions as well as theirs, retype and paste
+  questions, retell approved dilemmas in other ways, slip and say `oops`, misspell sayings, and
+  leave in the middle of a lesson by `skip`, `quit`, the end of the input, a kill or a power cut.
+  One long-lived family does all of that.
 - That what's saved reads back the same: with odd text, from the first version of the program, with
   two visits at once, on a full disk, and through a kill, a power cut or a failing disk during an
   approval or a lesson.
