@@ -353,14 +353,16 @@ fn Visit.try_lesson(edit self, edit lesson: Lesson) -> Bool {
   // Only the last answer is ever turned.
   claim before Dilemma.turn(turned, question) { is_last_answer(turned, question) }
 
-  // Each turn of the loop waits for one reply, so after an `oops` it goes on from the new answer.
+  spec first_answers = lesson.dilemma.answers
+
+  // Each pass of the loop waits for one reply, so after an `oops` it goes on from the new answer.
   var last_answered: Subject? = none
   loop {
     invariant lesson_follows_wording(@book, lesson)
     invariant keeps_approvals(old @book, @book)
     invariant @book.cases.size == (old @book).cases.size
     invariant is_new_story(@book.cases, lesson.dilemma.story)
-    invariant keeps_answers((old lesson).dilemma.answers, lesson.dilemma.answers)
+    invariant keeps_answers(first_answers, lesson.dilemma.answers)
     invariant if last_answered is some(subject) {
       is_fresh(subject, old lesson, old @book, lesson, @book)
     }
@@ -370,11 +372,6 @@ fn Visit.try_lesson(edit self, edit lesson: Lesson) -> Bool {
       is_last_answer(@book.cases[case].dilemma, lesson.question)
     }
 
-    proof more_answers_change_nothing(
-      @book.rules,
-      (old lesson).dilemma.answers,
-      lesson.dilemma.answers,
-    )
     can_turn = last_answered is not none
     {
       if not lesson.dilemma.answers.has(lesson.question) {
@@ -388,6 +385,7 @@ fn Visit.try_lesson(edit self, edit lesson: Lesson) -> Bool {
         none => {
           // The case in mind has answered the lesson's question, so that's now in the book.
           prove @book.cases[@book.rules[lesson.parent].in_mind].dilemma.answers.has(lesson.question)
+          proof more_answers_change_nothing(@book.rules, first_answers, lesson.dilemma.answers)
           return @read_back(lesson, can_turn)
         }
         some(:unanswered_for(case)) => {
