@@ -38,16 +38,23 @@ pub data Exception { parent: Size, question: Text, answer: Bool }
 // `in_mind` is the case that the rule was learned from.
 pub data Rule { exception: Exception?, proverb: Proverb, in_mind: Size }
 
-// A dilemma, and the rule whose proverb was approved for it.
-pub data Case { dilemma: Dilemma, rule: Size }
+// A dilemma, and the rule whose proverb was approved for it. The family knows a case by its
+// `number`, which never changes. Elsewhere a case or a rule is given by its place in the book's
+// list.
+pub data Case { number: Size, dilemma: Dilemma, rule: Size }
 
 pub Rule is Json
 pub Case is Json
 
 pub type Step = ask(question: Text) | advise(rule: Size)
 
-pub type Book { pub readonly rules: List<Rule>, pub readonly cases: List<Case> }
+pub type Book {
+  pub readonly rules: List<Rule>,
+  pub readonly cases: List<Case>,
+  pub readonly next_number: Size,
+}
   claim is_tree(@rules)
+  claim is_numbered(@cases, @next_number)
 
   // Every approved case gets the advice that was approved, with no question left to ask.
   claim every case in @cases { leads_to(@rules, case.dilemma.answers, case.rule) }
@@ -72,6 +79,15 @@ pub type Book { pub readonly rules: List<Rule>, pub readonly cases: List<Case> }
   // can only be turned if the case's advice doesn't rest on it.
   claim every method { keeps_advice(old self, self) }
 
+  // No number is used again: a case either had its number before, or has one that's new.
+  claim every method {
+    old @next_number <= @next_number and every case in @cases {
+      case.number >= old @next_number or any was in old @cases {
+        was.number == case.number and was.dilemma.story == case.dilemma.story
+      }
+    }
+  }
+
   // No change adds a story or a question that the book has in another style. Earlier versions did,
   // so `tells_each_once` and `words_each_once`, which a saved book has to meet, compare strictly.
   claim every method {
@@ -94,6 +110,13 @@ pub type Book { pub readonly rules: List<Rule>, pub readonly cases: List<Case> }
 spec fn is_tree(rules: [Rule]) -> Bool {
   rules.size > 0 and every at, rule in rules {
     if rule.exception is some(exception) { exception.parent < at } else { at == 0 }
+  }
+}
+
+// Whether the numbers rise from 1 or more, and stay below the next one.
+spec fn is_numbered(cases: [Case], next_number: Size) -> Bool {
+  next_number > 0 and every at, case in cases {
+    0 < case.number < next_number and every earlier in 0..at { cases[earlier].number < case.number }
   }
 }
 
@@ -180,7 +203,8 @@ pub spec fn keeps_answers(was: Answers, now: Answers) -> Bool {
 pub spec fn keeps_approvals(was: Book, now: Book) -> Bool {
   was.cases.size <= now.cases.size and every at, case in was.cases {
     kept = now.cases[at]
-    kept.dilemma.story == case.dilemma.story
+    kept.number == case.number
+      and kept.dilemma.story == case.dilemma.story
       and keeps_answers(case.dilemma.answers, kept.dilemma.answers)
       and now.rules[kept.rule].proverb == was.rules[case.rule].proverb
   }
@@ -203,7 +227,8 @@ pub spec fn is_spare(rules: [Rule], case: Case, question: Str) -> Bool {
 pub spec fn keeps_advice(was: Book, now: Book) -> Bool {
   was.cases.size <= now.cases.size and every at, case in was.cases {
     kept = now.cases[at]
-    kept.dilemma.story == case.dilemma.story
+    kept.number == case.number
+      and kept.dilemma.story == case.dilemma.story
       and now.rules[kept.rule].proverb == was.rules[case.rule].proverb
       and every question, answer in case.dilemma.answers {
         kept.dilemma.answers.get(question) is some(given)
@@ -216,7 +241,8 @@ pub spec fn keeps_advice(was: Book, now: Book) -> Bool {
 pub fn Book.new(take proverb: Proverb, take story: Text) -> Book {
   Book {
     rules: [Rule { exception: none, proverb, in_mind: 0 }],
-    cases: [Case { dilemma: Dilemma { story }, rule: 0 }],
+    cases: [Case { number: 1, dilemma: Dilemma { story }, rule: 0 }],
+    next_number: 2,
   }
 }
 
@@ -229,12 +255,17 @@ spec fn fit_together(rules: [Rule], cases: [Case]) -> Bool {
 }
 
 // Why saved parts don't make a book.
-pub type Flaw = disagreement | told_twice(story: Text) | worded_twice(one: Text, other: Text)
+pub type Flaw =
+  | disagreement
+  | misnumbered
+  | told_twice(story: Text)
+  | worded_twice(one: Text, other: Text)
 
 // Makes a book from saved parts, or fails if they break its rules.
-pub fn Book.restore(take rules: List<Rule>, take cases: List<Case>) -> Book {
+pub fn Book.restore(take rules: List<Rule>, take cases: List<Case>, next_number: Size) -> Book {
   claim if succeeds { result.rules == old rules and result.cases == old cases }
-  claim succeeds == fit_together(old rules, old cases)
+  claim if succeeds { result.next_number == next_number }
+  claim succeeds == (fit_together(old rules, old cases) and is_numbered(old cases, next_number))
 
   is_sound = rules.size > 0
     and every at, rule in rules {
@@ -244,10 +275,23 @@ pub fn Book.restore(take rules: List<Rule>, take cases: List<Case>) -> Book {
     and cases.all(case => next_step(rules, case.dilemma.answers) == :advise(case.rule))
 
   if not is_sound { fail Flaw.disagreement }
+  if not numbers_rise(cases, next_number) { fail Flaw.misnumbered }
   if repeated_story(cases) is some(story) { fail Flaw.told_twice(story) }
   if two_wordings(questions_in(cases)) is some((one, other)) { fail Flaw.worded_twice(one, other) }
   proof questions_are_known(rules, cases)
-  Book { rules, cases }
+  Book { rules, cases, next_number }
+}
+
+fn numbers_rise(cases: [Case], next_number: Size) -> Bool {
+  claim result == is_numbered(cases, next_number)
+
+  var latest: Size = 0
+  for case in cases {
+    if case.number <= latest { return false }
+    latest = case.number
+  }
+
+  latest < next_number
 }
 
 // A case can only reach a rule by answering its question.
@@ -328,7 +372,7 @@ fn repeated_story(cases: [Case]) -> Text? {
 
 // Saving can't lock a family out: every book passes the check that it's given when it's read.
 pub proof fn every_book_can_be_restored(book: Book) {
-  claim not (Book.restore(book.rules, book.cases) fails _)
+  claim not (Book.restore(book.rules, book.cases, book.next_number) fails _)
 }
 
 // Finds the approved case that was told in these words. If an earlier version kept them in two
@@ -392,11 +436,12 @@ pub fn next_step(rules: [Rule], answers: Answers) -> Step {
 // Keeps the case with the advice that it was given.
 pub fn Book.approve(edit self, case: Case) {
   proved require leads_to(@rules, case.dilemma.answers, case.rule)
-  proved require is_new_story(@cases, case.dilemma.story)
+  proved require case.number == @next_number and is_new_story(@cases, case.dilemma.story)
   proved require every question, _ in case.dilemma.answers { is_known_question(@cases, question) }
   claim @cases == old @cases + [case] and @rules == old @rules
 
   @cases.push(case)
+  @next_number += 1
 }
 
 // Whoever gives an approved case's answers gets its advice, whatever else they've been asked.
@@ -410,8 +455,8 @@ pub proof fn more_answers_change_nothing(rules: [Rule], was: Answers, now: Answe
 }
 
 // A better proverb for a dilemma that got the advice of rule `parent`, and the question that's
-// offered as the difference.
-pub data Lesson { dilemma: Dilemma, parent: Size, question: Text, proverb: Proverb }
+// offered as the difference. The dilemma is to be kept as case `number`.
+pub data Lesson { number: Size, dilemma: Dilemma, parent: Size, question: Text, proverb: Proverb }
 
 // A case that was approved for a lesson's parent, and that stops the lesson from being learned.
 pub type Obstacle = shared_with(case: Size) | unanswered_for(case: Size)
@@ -463,7 +508,7 @@ pub fn Book.obstacle_to(self, lesson: Lesson) -> Obstacle? {
 // Learns the lesson as an exception, and approves its dilemma.
 pub fn Book.teach(edit self, lesson: Lesson) {
   proved require leads_to(@rules, lesson.dilemma.answers, lesson.parent)
-  proved require is_new_story(@cases, lesson.dilemma.story)
+  proved require lesson.number == @next_number and is_new_story(@cases, lesson.dilemma.story)
   proved require every question, _ in lesson.dilemma.answers {
     question == lesson.question or is_known_question(@cases, question)
   }
@@ -474,6 +519,7 @@ pub fn Book.teach(edit self, lesson: Lesson) {
   claim @cases.size == (old @cases).size + 1
     and identical(@cases[..(old @cases).size], (old @cases)[..])
     and @cases.last() is some(case)
+    and case.number == lesson.number
     and identical(case.dilemma, lesson.dilemma)
     and case.rule == (old @rules).size
 
@@ -487,7 +533,7 @@ pub fn Book.teach(edit self, lesson: Lesson) {
     and exception.question == lesson.question
     and lesson.dilemma.answers.get(lesson.question) == exception.answer
 
-  Lesson { dilemma, parent, question, proverb } = lesson
+  Lesson { number, dilemma, parent, question, proverb } = lesson
   answer = dilemma.answers.get(question) else panic("the dilemma has answered the question")
 
   // The case in mind has answered the lesson's question, so the new case brings no new wording.
@@ -497,7 +543,8 @@ pub fn Book.teach(edit self, lesson: Lesson) {
   rule = @rules.size
   exception = Exception { parent, question, answer }
   @rules.push(Rule { exception, proverb, in_mind: @cases.size })
-  @cases.push(Case { dilemma, rule })
+  @cases.push(Case { number, dilemma, rule })
+  @next_number += 1
   prove every asked: Text {
     is_known_question(@cases, asked) == is_known_question(old @cases, asked)
   }
@@ -506,9 +553,11 @@ pub fn Book.teach(edit self, lesson: Lesson) {
 // Whether the books are the same, but for this case's answer to this question.
 pub spec fn changes_one_answer(was: Book, now: Book, case: Size, question: Str) -> Bool {
   now.rules == was.rules
+    and now.next_number == was.next_number
     and case < now.cases.size
     and now.cases.size == was.cases.size
     and (every at, kept in was.cases { at == case or identical(now.cases[at], kept) })
+    and now.cases[case].number == was.cases[case].number
     and now.cases[case].rule == was.cases[case].rule
     and differs_only_at(was.cases[case].dilemma, now.cases[case].dilemma, question)
 }

@@ -30,13 +30,13 @@ test "a question that comes up again on the path isn't asked again" {
 
 test "an approved case is kept" {
   var book = Book(proverb("first"), "a choice")
-  book.approve(Case { dilemma: Dilemma { story: "another" }, rule: 0 })
+  book.approve(Case { number: 2, dilemma: Dilemma { story: "another" }, rule: 0 })
   expect book.cases.map(case => case.dilemma.story) == ["a choice", "another"]
 }
 
-fn lesson(parent: Size, question: Str, answers: [(Text, Bool)]) -> Lesson {
+fn Book.lesson(self, parent: Size, question: Str, answers: [(Text, Bool)]) -> Lesson {
   dilemma = Dilemma { story: "about {question}", answers: Map.of(answers, pair => pair) }
-  Lesson { dilemma, parent, question, proverb: proverb(question) }
+  Lesson { number: @next_number, dilemma, parent, question, proverb: proverb(question) }
 }
 
 fn Book.learn(edit self, taught: Lesson) {
@@ -47,7 +47,7 @@ fn Book.learn(edit self, taught: Lesson) {
 test "either answer can be the difference" {
   answer = each(true, false)
   var book = Book(proverb("first"), "a choice")
-  quarrel = lesson(0, "quarrel?", [("quarrel?", answer)])
+  quarrel = book.lesson(0, "quarrel?", [("quarrel?", answer)])
   expect book.obstacle_to(quarrel) == :unanswered_for(0)
 
   book.add_answer(0, "quarrel?", not answer)
@@ -59,23 +59,23 @@ test "either answer can be the difference" {
 test "a difference that the case in mind shares is refused" {
   var book = Book(proverb("first"), "a choice")
   book.add_answer(0, "hard?", true)
-  expect book.obstacle_to(lesson(0, "hard?", [("hard?", true)])) == :shared_with(0)
+  expect book.obstacle_to(book.lesson(0, "hard?", [("hard?", true)])) == :shared_with(0)
   expect book.rules.size == 1 and book.cases.size == 1
 }
 
 test "a difference that a later approved case shares is refused, with no more questions" {
   var book = Book(proverb("first"), "a choice")
-  book.approve(Case { dilemma: Dilemma { story: "another" }, rule: 0 })
+  book.approve(Case { number: 2, dilemma: Dilemma { story: "another" }, rule: 0 })
   book.add_answer(1, "hard?", true)
-  expect book.obstacle_to(lesson(0, "hard?", [("hard?", true)])) == :shared_with(1)
+  expect book.obstacle_to(book.lesson(0, "hard?", [("hard?", true)])) == :shared_with(1)
 }
 
 test "cases that were approved for other rules needn't be asked about" {
   var book = Book(proverb("first"), "a choice")
   book.add_answer(0, "quarrel?", false)
-  book.learn(lesson(0, "quarrel?", [("quarrel?", true)]))
+  book.learn(book.lesson(0, "quarrel?", [("quarrel?", true)]))
 
-  sorry = lesson(1, "sorry?", [("quarrel?", true), ("sorry?", true)])
+  sorry = book.lesson(1, "sorry?", [("quarrel?", true), ("sorry?", true)])
   expect book.obstacle_to(sorry) == :unanswered_for(1)
   book.add_answer(1, "sorry?", false)
   book.learn(sorry)

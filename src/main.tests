@@ -14,8 +14,8 @@ test "the book nests exceptions inside exceptions" with scenarios {
       |   Except: Was it you who did the harm? Yes.
       |   |   "It is not wrong to go back for what you forgot."
       |   |   It isn't too late to return and put things right.
-      |   |   For: Yaw said something cruel to his sister last week, and never took
-      |   |   it back.
+      |   |   Case 3: Yaw said something cruel to his sister last week, and never
+      |   |   took it back.
       |   |
       |   |   Except: Were you trying to help when it happened? Yes.
       |   |   |   "The one who fetches the water is the one who breaks the pot."
@@ -74,7 +74,7 @@ test "a skipped dilemma is forgotten, and a stray yes isn't a dilemma" with scen
   with_tool(() => {
     said = talk("Two jobs;y;skip;yes;Two jobs;n;n;n;y;book")
     expect said.contains("We'll let that one go.") and said.contains("more than a yes or a no")
-    expect said.contains("10 sayings, 11 cases") and said.contains("\nFor: Two jobs\n")
+    expect said.contains("10 sayings, 11 cases") and said.contains("\nCase 11: Two jobs\n")
   })
 }
 
@@ -205,7 +205,7 @@ test "a lesson that would take an approved case's advice is refused" with scenar
   with_tool(() => {
     said = talk("I lost my way;n;n;n;y;{disagree};Is something lost?;y;n;y;An animal?;y;n;n;y;book")
     expect said.contains("this one:\n    I lost my way\nYou approved my advice for it")
-    expect said.contains("to go to.\nFor: I lost my way\n")
+    expect said.contains("to go to.\nCase 11: I lost my way\n")
     expect said.contains("Except: An animal? Yes.") and not said.contains("Except: Is something")
   })
 }
@@ -318,7 +318,8 @@ test "oops turns one approved case's answer, while another's question waits" wit
       Ah, but the answer is yes both for your case and for this one:
           Two jobs
       """)
-    expect said.contains("to go to.\nFor: Two jobs\n") and said.contains("Except: Is it far? Yes.")
+    expect said.contains("to go to.\nCase 11: Two jobs\n")
+      and said.contains("Except: Is it far? Yes.")
   })
 }
 
@@ -349,7 +350,8 @@ test "lessons and approvals are there at the next visit, in their own folder" wi
   with_tool(() => {
     _ = talk("{disagree};Is something lost?;y;n;y")
     expect talk("My hat is gone;n;n;n;y;y").contains("Ask the way.")
-    expect run_command("--book").stdout.contains("For: My goat is lost\n|   For: My hat is gone\n")
+    expect run_command("--book").stdout
+      .contains("Case 11: My goat is lost\n|   Case 12: My hat is gone\n")
     expect run_command("--book neighbors").stdout.contains("10 sayings, 10 cases")
   })
 }
@@ -390,6 +392,20 @@ test "a damaged book is reported and left alone" with scenarios {
   })
 }
 
+test "a book whose numbers could be used twice is refused" with scenarios {
+  with_tool(() => {
+    _ = talk("Two jobs;n;n;n;y")
+    good = read_file(book_file) else panic("the case was saved")
+    damaged = each(
+      good.replace(`"number": 1,`, `"number": 0,`),
+      good.replace(`"number": 9,`, `"number": 8,`),
+      good.replace(`"number": 9,`, `"number": 11,`),
+      good.replace(`"next_number": 12`, `"next_number": 11`),
+    )
+    expect refusal_of(damaged) == "its cases' numbers are out of order\n"
+  })
+}
+
 test "a book that has a dilemma twice is refused, with two sayings or with one" with scenarios {
   with_tool(() => {
     _ = talk("Two jobs;n;n;n;y;Two houses;{each("y;y;n", "n;n;n")};y")
@@ -424,7 +440,7 @@ test "a second visit is turned away until the first ends, but may read the book"
 
     first.type_text("y\nquit\n")
     expect first.wait_for_exit(1s) == 0
-    expect talk("Two houses;n;n;n;y;book").contains("For: Two jobs\nFor: Two houses\n")
+    expect talk("Two houses;n;n;n;y;book").contains("Case 11: Two jobs\nCase 12: Two houses\n")
   })
 }
 
@@ -470,7 +486,8 @@ fn meddle(how: Meddling) -> Text? {
 test "whenever another program writes the book, a visit leaves that alone" with scenarios {
   set_time_limit(120s)
   with_tool(() => {
-    if each(true, false) { _ = talk("Two houses;n;n;n;y") }
+    first = each(11, 12)
+    if first == 12 { _ = talk("Two houses;n;n;n;y") }
 
     // He saves an approval, then an answer in a refused lesson, and then a lesson.
     parts = ["Two jobs;y;y;n;y", "{disagree};Is it hard?;y;y", "Is it near?;n;y;y;y"]
@@ -488,7 +505,8 @@ test "whenever another program writes the book, a visit leaves that alone" with 
     if now is none or now == was {
       // Nobody's work is in the way, so he saves all that he knows.
       book = run_command("--book").stdout
-      expect exit_code == 0 and book.contains("For: Two jobs") and book.contains("For: My goat")
+      expect exit_code == 0 and book.contains("Case {first}: Two jobs")
+      expect book.contains("Case {first + 1}: My goat")
     } else {
       expect read_file(book_file) == now
       expect exit_code == 1 and anansi.stderr() == replaced_message
@@ -565,6 +583,19 @@ test "a book from the first version is still read, with its cases and answers" w
 
     said = talk("My roof leaks;n;n;n;n;n;Mend it.;Now.;isn't it hard;y")
     expect said.count("Isn’t it hard? (yes/no)") == 1 and said.contains("no difference at all")
+  })
+}
+
+test "an earlier version's cases are numbered in the order that they were kept" with scenarios {
+  with_tool(() => {
+    write_file(book_file, earlier_book)
+    before = run_command("--book").stdout
+    expect before.contains("Case 1: Ama") and before.contains("Case 10: Kwesi")
+    expect before.contains("Case 11: Ɔdɔ") and before.contains("Case 12: Two jobs")
+
+    _ = talk("Two houses;n;n;n;n;y")
+    expect run_command("--book").stdout
+      == before.replace("12 cases", "13 cases").replace("jobs\n", "jobs\nCase 13: Two houses\n")
   })
 }
 

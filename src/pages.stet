@@ -29,8 +29,10 @@ pub fn print_book(book: Book) {
     if rule.exception is some(exception) { exceptions[exception.parent].push(at) }
   }
 
-  var stories = List.filled(book.rules.size, List<Text>())
-  for case in book.cases { stories[case.rule].push(case.dilemma.story) }
+  var cases = List.filled(book.rules.size, List<Text>())
+  for case in book.cases {
+    cases[case.rule].push("Case {case.number}: {case.dilemma.story}")
+  }
 
   sayings = book.rules.size.with_noun("saying", "sayings")
   print("THE BOOK OF PROVERBS: {sayings}, {book.cases.size.with_noun("case", "cases")}")
@@ -43,7 +45,7 @@ pub fn print_book(book: Book) {
     if rule.exception is some(exception) { print(heading(exception, depth), margin_at(depth - 1)) }
     print("\"{rule.proverb.saying}\"", margin)
     print(rule.proverb.explanation, margin)
-    for story in stories[at] { print("For: {story}", margin) }
+    for case in cases[at] { print(case, margin) }
     for _, inner in reverse exceptions[at] { waiting.push((inner, depth + 1)) }
   }
 }

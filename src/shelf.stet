@@ -2,11 +2,29 @@
 import file_changes { Snapshot }
 import io
 import json { Json }
-import ./book { Book, Case, Flaw, Rule }
+import ./book { Book, Case, Dilemma, Flaw, Rule }
 import ./tales
 
-data SavedBook { rules: List<Rule>, cases: List<Case> }
-SavedBook is Json { is_saved = true }
+data SavedBook { rules: List<Rule>, cases: List<Case>, next_number: Size }
+
+SavedBook is Json {
+  is_saved = true
+  version = 2
+
+  fn upgrade(take old: SavedBookV1) -> SavedBook {
+    var cases = List<Case>()
+    for at, case in old.cases {
+      cases.push(Case { number: at + 1, dilemma: case.dilemma, rule: case.rule })
+    }
+
+    SavedBook { rules: old.rules, next_number: cases.size + 1, cases }
+  }
+}
+
+// A book from before cases had numbers. They're in the order that they were kept.
+data SavedBookV1 { rules: List<Rule>, cases: List<CaseV1> }
+data CaseV1 { dilemma: Dilemma, rule: Size }
+SavedBookV1 is Json
 
 pub type Problem = in_use | replaced | damaged(why: Text)
 
@@ -40,7 +58,7 @@ pub fn Shelf.save(edit self, book: Book) {
     last Snapshot.replace_if_unchanged(_, _, written, _) returned _ and @seen.bytes == written
   }
 
-  saved = SavedBook { rules: book.rules, cases: book.cases }
+  saved = SavedBook { rules: book.rules, cases: book.cases, next_number: book.next_number }
   bytes = (json.pretty(json.encode(saved)) + "\n").into_bytes()
   path: Path = "{@folder}/book.json"
 
@@ -71,12 +89,15 @@ pub fn load(file: Snapshot) -> Book {
 
   bytes = file.bytes else return tales.first_book()
   saved = json.decode_saved<SavedBook>(bytes) catch e { fail Problem.damaged("{e}") }
-  Book.restore(saved.rules, saved.cases) catch flaw { fail Problem.damaged(describe(flaw)) }
+  Book.restore(saved.rules, saved.cases, saved.next_number) catch flaw {
+    fail Problem.damaged(describe(flaw))
+  }
 }
 
 fn describe(flaw: Flaw) -> Text {
   match flaw {
     :disagreement => "its rules and cases disagree"
+    :misnumbered => "its cases' numbers are out of order"
     :told_twice(story) => "it has this case twice: {story}"
     :worded_twice(one, other) => "it has one question in two wordings: {one} / {other}"
   }

@@ -104,7 +104,8 @@ fn teach_tale(edit book: Book, tale: Tale) {
     match next_step(book.rules, dilemma.answers) {
       :ask(question) => dilemma.answers[question] = tale.yes.has(question)
       :advise(parent) => {
-        lesson = Lesson { dilemma: copy dilemma, parent, question: difference, proverb }
+        number = book.next_number
+        lesson = Lesson { number, dilemma: copy dilemma, parent, question: difference, proverb }
         match book.obstacle_to(lesson) {
           none => return book.teach(lesson)
           some(:unanswered_for(case)) => book.add_answer(case, difference, false)

@@ -199,7 +199,7 @@ fn Visit.consult(edit self, story: Str) -> Verdict {
           last_answered = question
         }
         :advise(rule) => {
-          case = Case { dilemma, rule }
+          case = Case { number: @book.next_number, dilemma, rule }
           return Verdict { fits: @offer(case, can_turn), case }
         }
       }
@@ -250,7 +250,7 @@ fn Visit.offer(edit self, case: Case, can_turn: Bool) -> Bool {
 
 fn Visit.approve(edit self, case: Case) {
   proved require leads_to(@book.rules, case.dilemma.answers, case.rule)
-  proved require is_new_story(@book.cases, case.dilemma.story)
+  proved require case.number == @book.next_number and is_new_story(@book.cases, case.dilemma.story)
   proved require follows_wording(@book, case.dilemma)
   claim if succeeds { is_saved(@book) and @book.cases.last() == case }
 
@@ -261,7 +261,8 @@ fn Visit.approve(edit self, case: Case) {
 // Learns a better proverb for a case whose advice the user has turned down.
 fn Visit.learn_from(edit self, case: Case) {
   proved require leads_to(@book.rules, case.dilemma.answers, case.rule)
-  proved require is_new_story(@book.cases, case.dilemma.story)
+  proved require case.number == @book.next_number
+    and is_new_story(@book.cases, case.dilemma.story)
     and follows_wording(@book, case.dilemma)
 
   // The lesson is about this case, with the proverb and the answers that the user gave.
@@ -298,7 +299,7 @@ fn Visit.learn_from(edit self, case: Case) {
     print("How is yours different?")
 
     question = @hear_difference(can_turn: false)
-    var lesson = Lesson { dilemma, parent: case.rule, question, proverb }
+    var lesson = Lesson { number: case.number, dilemma, parent: case.rule, question, proverb }
     if @try_lesson(edit lesson) {
       @book.teach(lesson)
       @shelf.save(@book)

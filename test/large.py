@@ -2,6 +2,7 @@
 # Runs the built program on a book far larger and deeper than a family would make.
 import json
 import os
+import re
 import subprocess
 
 DEPTH = 500
@@ -53,5 +54,6 @@ assert f'"Saying {DEPTH}"' in said and f"now has {len(rules) + 1} sayings" in sa
 
 book = run(["--book"], [])
 assert f"Except (level {DEPTH + 1}): Deeper still? Yes." in book
-assert book.count("For: ") == len(cases) + 1
+numbers = sorted(int(number) for number in re.findall(r"Case (\d+): ", book))
+assert numbers == list(range(1, len(cases) + 2))
 assert max(len(line) for line in book.splitlines()) <= 78
