@@ -3,6 +3,8 @@
 // Rule 0 fits any dilemma. Every other rule is an exception to an earlier one. A rule's exceptions
 // are tried from the oldest to the newest, and the first that fits takes over. Since an exception
 // always comes after its parent, one pass down the list follows the whole path.
+part revising
+
 import json { Json }
 import ./wording
 
@@ -35,7 +37,7 @@ pub spec fn differs_only_at(was: Dilemma, now: Dilemma, question: Str) -> Bool {
 // A rule takes over from `parent` when a dilemma gives this answer to this question.
 pub data Exception { parent: Size, question: Text, answer: Bool }
 
-// `in_mind` is the case that the rule was learned from.
+// `in_mind` is the case that the rule was learned from, or the one that has taken its place.
 pub data Rule { exception: Exception?, proverb: Proverb, in_mind: Size }
 
 // A dilemma, and the rule whose proverb was approved for it. The family knows a case by its
@@ -75,9 +77,9 @@ pub type Book {
     if rule.exception is some(exception) { is_known_question(@cases, exception.question) }
   }
 
-  // No change loses an approved case or one of its answers, or gives it another proverb. An answer
-  // can only be turned if the case's advice doesn't rest on it.
-  claim every method { keeps_advice(old self, self) }
+  // Unless an approval is taken back, no change loses a case or one of its answers, or gives it
+  // another proverb. An answer can only be turned if the case's advice doesn't rest on it.
+  claim every method except [forget] { keeps_advice(old self, self) }
 
   // No number is used again: a case either had its number before, or has one that's new.
   claim every method {
@@ -104,8 +106,9 @@ pub type Book {
     }
   }
 
-  // No change edits, moves or removes a rule. A new one can only go at the end.
-  claim every method { @rules.starts_with(old @rules) }
+  // Unless an approval is taken back, no rule is edited, moved or removed. A new one goes at the
+  // end.
+  claim every method except [forget] { @rules.starts_with(old @rules) }
 
 spec fn is_tree(rules: [Rule]) -> Bool {
   rules.size > 0 and every at, rule in rules {

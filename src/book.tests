@@ -35,8 +35,8 @@ test "an approved case is kept" {
 }
 
 fn Book.lesson(self, parent: Size, question: Str, answers: [(Text, Bool)]) -> Lesson {
-  dilemma = Dilemma { story: "about {question}", answers: Map.of(answers, pair => pair) }
-  Lesson { number: @next_number, dilemma, parent, question, proverb: proverb(question) }
+  told = dilemma("about {question}", answers)
+  Lesson { number: @next_number, dilemma: told, parent, question, proverb: proverb(question) }
 }
 
 fn Book.learn(edit self, taught: Lesson) {
@@ -81,4 +81,65 @@ test "cases that were approved for other rules needn't be asked about" {
   book.learn(sorry)
   expect book.cases.map(case => next_step(book.rules, case.dilemma.answers))
     == [:advise(0), :advise(1), :advise(2)]
+}
+
+// The first saying has cases 1, 3 and 5. Its exceptions are "quarrel?", with case 2, and "work?",
+// with case 4. That has its own exception, "alone?", with case 6.
+fn small_book() -> Book {
+  var book = Book(proverb("first"), "a choice")
+  book.add_answer(0, "quarrel?", false)
+  book.learn(book.lesson(0, "quarrel?", [("quarrel?", true)]))
+  book.approve(Case { number: 3, dilemma: dilemma("third", [("quarrel?", false)]), rule: 0 })
+  for at in [0, 2] { book.add_answer(at, "work?", false) }
+  book.learn(book.lesson(0, "work?", [("quarrel?", false), ("work?", true)]))
+  book.approve(Case { number: 5, dilemma: dilemma("fifth", neither), rule: 0 })
+  book.add_answer(3, "alone?", false)
+  book.learn(book.lesson(2, "alone?", [("quarrel?", false), ("work?", true), ("alone?", true)]))
+  book
+}
+
+const neither: List<(Text, Bool)> = [("quarrel?", false), ("work?", false)]
+
+fn dilemma(story: Str, answers: [(Text, Bool)]) -> Dilemma {
+  Dilemma { story, answers: Map.of(answers, pair => pair) }
+}
+
+// Each case's number and saying, with a star if it's the one in mind.
+fn Book.summary(self) -> Text {
+  _ = Book.restore(@rules, @cases, @next_number)
+  var entries = List<Text>()
+  for at, case in @cases {
+    rule = @rules[case.rule]
+    entries.push("{case.number}{if rule.in_mind == at { "*" } else { "" }} {rule.proverb.saying}")
+  }
+
+  entries.join(", ")
+}
+
+test "a forgotten case in mind makes way for the lowest-numbered one left" {
+  var book = small_book()
+  book.forget(0)
+  expect book.summary() == "2* quarrel?, 3* first, 4* work?, 5 first, 6* alone?"
+  book.forget(3)
+  expect book.summary() == "2* quarrel?, 3* first, 4* work?, 6* alone?"
+}
+
+test "a saying goes with its only case, and those after it keep their places in the tree" {
+  var book = small_book()
+  expect book.parting_for(1) == :saying_goes
+  book.forget(1)
+  expect book.summary() == "1* first, 3 first, 4* work?, 5 first, 6* alone?"
+  expect book.rules.size == 3 and next_step(book.rules, Map()) == :ask("work?")
+}
+
+test "the first saying, or one with exceptions, can't lose its only case" {
+  var book = small_book()
+  expect book.parting_for(3) == :refused and book.parting_for(0) == :saying_stays
+  for at in [5, 4, 3, 2, 1] {
+    expect book.parting_for(at) != :refused
+    book.forget(at)
+  }
+
+  expect book.summary() == "1* first" and book.parting_for(0) == :refused
+  expect book.next_number == 7
 }

@@ -1,0 +1,116 @@
+// Takes an approval back. These are the only changes that can move or remove a case or a rule.
+part of book
+
+// What becomes of a case's saying if the case leaves it.
+pub type Parting = saying_stays | saying_goes | refused
+
+// Whether the rule is approved for a case other than the one with this number.
+pub spec fn has_other_case(cases: [Case], rule: Size, number: Size) -> Bool {
+  any case in cases { case.rule == rule and case.number != number }
+}
+
+spec fn has_exceptions(rules: [Rule], parent: Size) -> Bool {
+  any rule in rules { rule.exception?.parent == parent }
+}
+
+// Whether the case can leave its saying, and the book still has advice for every dilemma.
+pub spec fn may_leave(book: Book, at: Size) -> Bool {
+  case = book.cases[at]
+  has_other_case(book.cases, case.rule, case.number)
+    or (case.rule != 0 and not has_exceptions(book.rules, case.rule))
+}
+
+// Where an item of a list stands once the one at `gone` has been removed.
+spec fn without(gone: Size, at: Size) -> Int {
+  if at > gone { at - 1 } else { at }
+}
+
+// Whether the case has kept its number, its story, its answers and its proverb.
+spec fn is_untouched(was: Book, case: Case, now: Book, kept: Case) -> Bool {
+  kept.number == case.number
+    and identical(kept.dilemma, case.dilemma)
+    and now.rules[kept.rule].proverb == was.rules[case.rule].proverb
+}
+
+// Whether the book has lost this case, and has every other one as it was.
+pub spec fn loses_only(was: Book, now: Book, gone: Size) -> Bool {
+  now.cases.size == was.cases.size - 1 and every at, case in was.cases {
+    at == gone or is_untouched(was, case, now, now.cases[without(gone, at)])
+  }
+}
+
+// Finds the case that has this number.
+pub fn Book.find(self, number: Int) -> Size? {
+  claim match result {
+    some(at) => at < @cases.size and @cases[at].number == number
+    none => every case in @cases { case.number != number }
+  }
+
+  @cases.find_where(case => case.number == number)
+}
+
+// The case that Anansi has in mind for the rule, if the one with this number doesn't count.
+pub fn Book.in_mind_without(self, rule: Size, number: Size) -> Size? {
+  proved require rule < @rules.size
+  claim (result is not none) == has_other_case(@cases, rule, number)
+  claim if result is some(at) {
+    at < @cases.size and @cases[at].rule == rule and @cases[at].number != number
+  }
+
+  // It stays the same if it can, and is otherwise the lowest-numbered one left.
+  claim if @cases[@rules[rule].in_mind].number != number {
+    result == @rules[rule].in_mind
+  } else {
+    every case in @cases {
+      if result is some(at) and case.rule == rule and case.number != number {
+        @cases[at].number <= case.number
+      }
+    }
+  }
+
+  in_mind = @rules[rule].in_mind
+  if @cases[in_mind].number != number { return in_mind }
+  @cases.find_where(case => case.rule == rule and case.number != number)
+}
+
+pub fn Book.parting_for(self, at: Size) -> Parting {
+  proved require at < @cases.size
+  claim (result is :saying_stays) == has_other_case(@cases, @cases[at].rule, @cases[at].number)
+  claim (result is :refused) == not may_leave(self, at)
+
+  Case { number, rule, .. } = @cases[at]
+  if @in_mind_without(rule, number) is not none { return :saying_stays }
+  is_needed = rule == 0 or @rules.any(inner => inner.exception?.parent == rule)
+  if is_needed { :refused } else { :saying_goes }
+}
+
+// Takes the case out of the book, with its saying if no other case has that.
+pub fn Book.forget(edit self, at: Size) {
+  proved require at < @cases.size and may_leave(self, at)
+  claim loses_only(old self, self, at)
+
+  Case { number, rule, .. } = copy @cases[at]
+  heir = @in_mind_without(rule, number)
+  hand_over(edit @rules, edit @cases, rule, heir)
+  @cases.remove(at)
+  for edit kept in @rules {
+    if kept.in_mind > at { kept.in_mind -= 1 }
+  }
+}
+
+// Gives a rule that a case is leaving its next case in mind, or removes the rule if there's none.
+fn hand_over(edit rules: List<Rule>, edit cases: List<Case>, left: Size, heir: Size?) {
+  if heir is some(at) {
+    rules[left].in_mind = at
+    return
+  }
+
+  rules.remove(left)
+  for edit rule in rules {
+    if edit rule.exception is some(exception) and exception.parent > left { exception.parent -= 1 }
+  }
+
+  for edit case in cases {
+    if case.rule > left { case.rule -= 1 }
+  }
+}
