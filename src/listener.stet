@@ -4,6 +4,7 @@ import ./book { Book }
 import ./pages { print }
 import ./wording
 
+const go_on = "Go on, I am listening."
 const needs_words = "I need more than a yes or a no here. Tell me in your own words."
 
 // The user has left this dilemma, or the program. The end of the input counts as `quit`.
@@ -14,6 +15,12 @@ pub type Leaving = skip | quit
 pub type Oops {}
 
 type Command = book | oops | skip | help | quit
+
+// What the user wants, between dilemmas. A case is given by its place in the book.
+pub type Request = dilemma(story: Text) | revise(how: Revision, at: Size)
+
+// The commands that take a case's number.
+pub type Revision = forget
 
 pub type Listener { input: io.Reader }
 
@@ -26,10 +33,12 @@ pub fn print_help() {
   Console.print("  skip   to drop the dilemma that we're on")
   Console.print("  help   to see this list")
   Console.print("  quit   to go")
+  print("Between dilemmas, with a case's number from the book:")
+  Console.print("  forget 12    to take it out of the book")
 }
 
-// Returns the next line that has something in it and isn't a command.
-fn Listener.reply(edit self, book: Book, can_turn: Bool) -> Text {
+// Returns the next line that has something in it, and isn't a command that works at every prompt.
+fn Listener.next_line(edit self, book: Book, can_turn: Bool) -> Text {
   claim if fails Oops(_) { can_turn }
 
   loop {
@@ -53,7 +62,48 @@ fn Listener.reply(edit self, book: Book, can_turn: Bool) -> Text {
       none => if not key.is_empty() { return text }
     }
 
-    print("Go on, I am listening.")
+    print(go_on)
+  }
+}
+
+// Reads a line such as "forget 12". Its number is none if it's missing, or too large to be a
+// case's.
+fn revision_in(text: Str) -> (Revision, Int?)? {
+  key = wording.key(text)
+  (word, rest) = key.cut(' ')
+  how = try Revision.from_name(word)
+  digits = rest else ""
+  if digits.bytes.all(c => c.is_digit()) { (how, digits.parse_digits(10)) } else { none }
+}
+
+pub fn Listener.request(edit self, book: Book, prompt: Str) -> Request {
+  claim if succeeds and result is :revise(_, at) { at < book.cases.size }
+  claim never (fails Oops(_))
+
+  print(prompt)
+  loop {
+    text = @next_line(book, can_turn: false)
+    if revision_in(text) is some((how, number)) {
+      if number is some(given) and book.find(given) is some(at) { return :revise(how, at) }
+      print("I need the number of a case that is in the book.")
+      print(go_on)
+    } else if is_own_words(text) {
+      return :dilemma(text)
+    } else {
+      print(needs_words)
+    }
+  }
+}
+
+// Returns the next line that has something in it and isn't a command.
+fn Listener.reply(edit self, book: Book, can_turn: Bool) -> Text {
+  claim if fails Oops(_) { can_turn }
+
+  loop {
+    text = @next_line(book, can_turn)
+    if revision_in(text) is none { return text }
+    print("Finish what we are on first, or say skip.")
+    print(go_on)
   }
 }
 
@@ -88,5 +138,8 @@ pub fn Listener.question(edit self, book: Book, prompt: Str, can_turn: Bool) -> 
 // Anything else, such as a stray yes or no, is turned away, so that it doesn't end up in the book.
 fn is_own_words(text: Str) -> Bool {
   key = wording.key(text)
-  not key.is_empty() and Command.from_name(key) is none and wording.answer_in(text) is none
+  not key.is_empty()
+    and Command.from_name(key) is none
+    and revision_in(text) is none
+    and wording.answer_in(text) is none
 }

@@ -27,7 +27,7 @@ test "the book nests exceptions inside exceptions" with scenarios {
 fn talk(lines: Str) -> Text {
   result = run_command("", input: lines.replace(";", "\n"))
   expect result.exit_code == 0 and result.stderr == ""
-  (_, conversation) = result.stdout.cut_text("to go\n\n")
+  (_, conversation) = result.stdout.cut_text("out of the book\n\n")
   conversation else panic("there's always a greeting")
 }
 
@@ -190,7 +190,7 @@ test "a (yes/no) at the end of a new difference isn't part of it" with scenarios
 
 test "a (yes/no) doesn't make a question of nothing, an answer or a command" with scenarios {
   with_tool(() => {
-    said = talk("{disagree};{each("", "?", "yes", "skip")} (yes/no);Is it far")
+    said = talk("{disagree};{each("", "?", "yes", "skip", "forget 2")} (yes/no);Is it far")
     expect said.contains("Tell me in your own words.\nFirst, your own case:\nIs it far? (yes/no)")
   })
 }
@@ -339,6 +339,8 @@ test "oops turns nothing unless the last reply answered a question about a case"
       "{disagree};Is it far;y;y;Are you ashamed to ask;y;n;n",
       "{disagree};Is it far;y;n;n;Ask again.;Go on.;Is it far",
       "{disagree};Is it far;y;n;y",
+      "forget 10",
+      "forget 10;n",
     )
     expect talk("{before};oops").ends_with("{nothing_to_turn}Nante yie. Walk well.\n")
   })
@@ -687,5 +689,57 @@ test "a wrong command line exits with 2, and saves nothing" with scenarios {
   with_tool(() => {
     expect run_command(each("--boook", "one two"), input: "Two jobs\nn\nn\nn\ny\n").exit_code == 2
     expect read_file(book_file) is none
+  })
+}
+
+test "only a yes forgets a case" with scenarios {
+  with_tool(() => {
+    _ = talk("Two jobs;n;n;n;y")
+    before = read_file(book_file)
+    _ = talk("forget {each(10, 11)}{each("", ";n", ";n;y", ";skip;y", ";quit", ";maybe")}")
+    expect read_file(book_file) == before
+    expect talk("forget 11;skip").contains("forget it? (yes/no)\nThen it stays as it was.\n")
+  })
+}
+
+test "a forgotten case leaves no trace, and its number isn't used again" with scenarios {
+  with_tool(() => {
+    _ = talk("{disagree};Is something lost;y;n;y;Forget  011!;y")
+    saved = read_file(book_file) else panic("the book was saved")
+    expect not saved.contains("goat") and not saved.contains("Ask the way")
+
+    said = talk("My goat is lost;n;n;n;y;forget 11;book")
+    expect said.contains("I need the number") and said.contains("\nCase 12: My goat is lost\n")
+  })
+}
+
+test "a number that no case has is turned away" with scenarios {
+  with_tool(() => {
+    said = talk("forget {each("", "0", "11", "99999999999999999999999")};y")
+    expect said.contains("one line.\nI need the number of a case that is in the book.\nGo on,")
+    expect read_file(book_file) is none
+  })
+}
+
+test "a command with a case's number is turned away at every other prompt" with scenarios {
+  with_tool(() => {
+    before = each("Two jobs", "Two jobs;n;n;n", "Two jobs;n;n;n;n", "{disagree}", "forget 10")
+    expect talk("{before};{each("forget", "forget 9", "forget 99")}")
+      .ends_with("first, or say skip.\nGo on, I am listening.\nNante yie. Walk well.\n")
+  })
+}
+
+test "a book can be worn down to its first saying, and still learns" with scenarios {
+  with_tool(() => {
+    said = talk([10, 9, 8, 7, 6, 5, 4, 3, 2].map(number => "forget {number};y").join(";"))
+    expect said.contains("The book now has 1 saying and 1 case.")
+    expect talk("Two jobs;n;Choose.;Now.;Is it work;y;n;y;book").contains("|   Case 11: Two jobs\n")
+  })
+}
+
+test "whatever fails, a case is forgotten whole or not at all" with scenarios {
+  with_tool(() => {
+    _ = talk("Two jobs;n;n;n;y")
+    check_all_or_nothing("", input: "forget {each(1, 4)}\ny\n", reads: ["--book"])
   })
 }

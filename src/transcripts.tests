@@ -15,6 +15,8 @@ fn greeting(sayings: Int) -> Text {
       skip   to drop the dilemma that we're on
       help   to see this list
       quit   to go
+    Between dilemmas, with a case's number from the book:
+      forget 12    to take it out of the book
 
 
     """
@@ -394,6 +396,89 @@ test "each of a book's doubled dilemmas keeps its advice" with scenarios {
           Go and ask.
 
       If this time is different, tell it to me in other words.
+
+      What is troubling you? Tell me in one line.
+      Nante yie. Walk well.
+
+      """
+  })
+}
+
+test "cases are forgotten, and a line with other words is no command" with scenarios {
+  with_tool(() => {
+    said = talk(
+      "forget;forget 11;forget 1;forget 10;no;forget 10;yes;oops;Forget my keys;no;forget 2;"
+        + "oops;oops;no;yes;forget 11;yes;",
+      sayings: 10,
+    )
+    expect said == """
+      What is troubling you? Tell me in one line.
+      I need the number of a case that is in the book.
+      Go on, I am listening.
+      I need the number of a case that is in the book.
+      Go on, I am listening.
+      Here is case 1, and my advice for it:
+          Ama can't decide which of two good schools to go to.
+
+          "One head does not hold a council."
+          You see only one side from where you stand. Talk it over with someone you
+          trust.
+
+      That is my only case for a saying that I cannot do without. Approve another
+      case for that saying first.
+
+      What is troubling you? Tell me in one line.
+      Here is case 10, and my advice for it:
+          Kwesi wants to put all of his savings into a stranger's scheme.
+
+          "No one tests the depth of a river with both feet."
+          Try a small step first, one that you can take back.
+
+      It is my only case for that saying. If it leaves, the saying goes too.
+      Shall I forget it? (yes/no)
+      Then it stays as it was.
+
+      What is troubling you? Tell me in one line.
+      Here is case 10, and my advice for it:
+          Kwesi wants to put all of his savings into a stranger's scheme.
+
+          "No one tests the depth of a river with both feet."
+          Try a small step first, one that you can take back.
+
+      It is my only case for that saying. If it leaves, the saying goes too.
+      Shall I forget it? (yes/no)
+      It is forgotten. The book now has 9 sayings and 9 cases.
+
+      What is troubling you? Tell me in one line.
+      There is no answer that I can turn just now.
+      Go on, I am listening.
+      Is there bad feeling between you and someone else? (yes/no)
+      Is there a long or heavy task ahead of you? (yes/no)
+      Finish what we are on first, or say skip.
+      Go on, I am listening.
+      Then the answer is yes.
+      Was it you who did the harm? (yes/no)
+      Then the answer is no.
+      Is there a long or heavy task ahead of you? (yes/no)
+      Then hear what the elders say:
+
+          "One head does not hold a council."
+          You see only one side from where you stand. Talk it over with someone you
+          trust.
+
+      Does that fit? (yes/no)
+      Good. I have kept your case, and nothing that I learn will change its advice.
+
+      What is troubling you? Tell me in one line.
+      Here is case 11, and my advice for it:
+          Forget my keys
+
+          "One head does not hold a council."
+          You see only one side from where you stand. Talk it over with someone you
+          trust.
+
+      Shall I forget it? (yes/no)
+      It is forgotten. The book now has 9 sayings and 9 cases.
 
       What is troubling you? Tell me in one line.
       Nante yie. Walk well.

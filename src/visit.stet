@@ -1,7 +1,9 @@
 // The conversation with Anansi.
+part second_thoughts
+
 import ./book {
   Book, Case, Dilemma, Lesson, Proverb, is_known_question, is_new_story, is_real_difference,
-  is_spare, changes_one_answer, fits_wording, keeps_answers, keeps_approvals, leads_to,
+  is_spare, changes_one_answer, fits_wording, keeps_answers, keeps_approvals, leads_to, loses_only,
   more_answers_change_nothing, next_step, same_question, strictly_same,
 }
 import ./listener { Leaving, Listener, Oops }
@@ -12,8 +14,9 @@ import ./wording
 const inset = "    "
 
 type Visit { book: Book, shelf: Shelf, listener: Listener }
-  // However the conversation goes, and wherever it's left, approved cases keep their advice.
-  claim every method { keeps_approvals(old @book, @book) }
+  // However the conversation goes, and wherever it's left, approved cases keep their advice,
+  // unless the user asks to take one back.
+  claim every method except [hear_request, forget] { keeps_approvals(old @book, @book) }
 
 // A dilemma with the advice that it got, and whether the user said that it fits.
 data Verdict { case: Case, fits: Bool }
@@ -82,7 +85,7 @@ pub fn run(take book: Book, take shelf: Shelf) {
   print("")
   listener.print_help()
   loop {
-    visit.hear_dilemma() catch e {
+    visit.hear_request() catch e {
       match e {
         Leaving(:skip) => print("We'll let that one go.")
         Leaving(:quit) => return print("Nante yie. Walk well.")
@@ -95,13 +98,19 @@ pub fn run(take book: Book, take shelf: Shelf) {
 
 fn Visit.saying_count(self) -> Text { @book.rules.size.with_noun("saying", "sayings") }
 
-fn Visit.hear_dilemma(edit self) {
-  claim never uses Listener.yes_or_no except [Visit.ask_about, Visit.offer, Visit.read_back]
+fn Visit.hear_request(edit self) {
+  claim never uses Listener.yes_or_no except [
+    Visit.ask_about,
+    Visit.offer,
+    Visit.read_back,
+    Visit.forget,
+  ]
   claim never uses Visit.ask_about except [Visit.ask_about_own, Visit.ask_about_approved]
 
   // The book only changes in functions that save it before they return.
   claim never uses Book.approve except [Visit.approve]
   claim never uses Book.teach except [Visit.learn_from]
+  claim never uses Book.forget except [Visit.forget]
   claim never uses Book.add_answer except [Visit.ask_about_approved]
   claim never uses Book.turn_answer except [turn_and_save]
 
@@ -111,6 +120,20 @@ fn Visit.hear_dilemma(edit self) {
   // `oops` is only passed up to a function that has an answer to turn.
   claim never (fails Oops(_))
 
+  // An approval is only taken back in the way that the user asked, and for the case that they
+  // named.
+  claim before Visit.forget(_, at) {
+    last Listener.request returned request and request == :revise(:forget, at)
+  }
+
+  print("")
+  match @listener.request(@book, "What is troubling you? Tell me in one line.") {
+    :dilemma(story) => @hear_dilemma(story)
+    :revise(:forget, at) => @forget(at) catch Leaving(:skip) { print(stays_as_it_was) }
+  }
+}
+
+fn Visit.hear_dilemma(edit self, story: Str) {
   // The case that the user's answers made is approved only on a yes, and learned from only on a no.
   claim before Book.approve(_, case) {
     last Visit.consult returned verdict and identical(case, verdict.case) and verdict.fits
@@ -120,8 +143,6 @@ fn Visit.hear_dilemma(edit self) {
     last Visit.consult returned verdict and identical(case, verdict.case) and not verdict.fits
   }
 
-  print("")
-  story = @listener.words(@book, "What is troubling you? Tell me in one line.")
   if @book.recall(story) is some(known) {
     print("I remember that one, and my advice stands:")
     print_proverb(@book.rules[@book.cases[known].rule].proverb)
