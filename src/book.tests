@@ -143,3 +143,21 @@ test "the first saying, or one with exceptions, can't lose its only case" {
   expect book.summary() == "1* first" and book.parting_for(0) == :refused
   expect book.next_number == 7
 }
+
+test "a case that joins a saying doesn't take the place of the one in mind" {
+  var book = small_book()
+  book.reapprove(0, dilemma("a choice", [("quarrel?", true)]), 1)
+  expect book.summary() == "1 quarrel?, 2* quarrel?, 3* first, 4* work?, 5 first, 6* alone?"
+
+  // Nor does the one in mind give way while it stays.
+  book.reapprove(1, dilemma("about quarrel?", [("quarrel?", true), ("work?", true)]), 1)
+  expect book.summary() == "1 quarrel?, 2* quarrel?, 3* first, 4* work?, 5 first, 6* alone?"
+}
+
+test "an only case can move to a later saying, while its own goes" {
+  var book = small_book()
+  answers: List<(Text, Bool)> = [("quarrel?", false), ("work?", true), ("alone?", true)]
+  book.reapprove(1, dilemma("about quarrel?", answers), 3)
+  expect book.summary() == "1* first, 2 alone?, 3 first, 4* work?, 5 first, 6* alone?"
+  expect book.questions_for(1) == ["work?", "alone?", "quarrel?"]
+}

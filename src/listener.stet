@@ -20,7 +20,7 @@ type Command = book | oops | skip | help | quit
 pub type Request = dilemma(story: Text) | revise(how: Revision, at: Size)
 
 // The commands that take a case's number.
-pub type Revision = forget
+pub type Revision = rethink | forget
 
 pub type Listener { input: io.Reader }
 
@@ -34,6 +34,7 @@ pub fn print_help() {
   Console.print("  help   to see this list")
   Console.print("  quit   to go")
   print("Between dilemmas, with a case's number from the book:")
+  Console.print("  rethink 12   to put its answers or its advice right")
   Console.print("  forget 12    to take it out of the book")
 }
 
@@ -112,6 +113,20 @@ pub fn Listener.yes_or_no(edit self, book: Book, question: Str, can_turn: Bool) 
   loop {
     if wording.answer_in(@reply(book, can_turn)) is some(answer) { return answer }
     print("Please say yes or no, whichever is nearer the truth.")
+  }
+}
+
+// Returns the place of an item in a list that's numbered from 1, or none if the user says "none".
+pub fn Listener.choice(edit self, book: Book, prompt: Str, count: Size) -> Size? {
+  claim if succeeds and result is some(at) { at < count }
+  claim never (fails Oops(_))
+
+  loop {
+    print(prompt)
+    key = wording.key(@reply(book, can_turn: false))
+    if key == "none" { return none }
+    if key.parse_digits(10) is some(number) and 1 <= number <= count { return number - 1 }
+    print("That is not on the list.")
   }
 }
 

@@ -341,6 +341,9 @@ test "oops turns nothing unless the last reply answered a question about a case"
       "{disagree};Is it far;y;n;y",
       "forget 10",
       "forget 10;n",
+      "rethink 10",
+      "rethink 10;3",
+      "rethink 10;1;none",
     )
     expect talk("{before};oops").ends_with("{nothing_to_turn}Nante yie. Walk well.\n")
   })
@@ -715,7 +718,7 @@ test "a forgotten case leaves no trace, and its number isn't used again" with sc
 
 test "a number that no case has is turned away" with scenarios {
   with_tool(() => {
-    said = talk("forget {each("", "0", "11", "99999999999999999999999")};y")
+    said = talk("{each("forget", "rethink")} {each("", "0", "11", "99999999999999999999999")};y")
     expect said.contains("one line.\nI need the number of a case that is in the book.\nGo on,")
     expect read_file(book_file) is none
   })
@@ -723,8 +726,15 @@ test "a number that no case has is turned away" with scenarios {
 
 test "a command with a case's number is turned away at every other prompt" with scenarios {
   with_tool(() => {
-    before = each("Two jobs", "Two jobs;n;n;n", "Two jobs;n;n;n;n", "{disagree}", "forget 10")
-    expect talk("{before};{each("forget", "forget 9", "forget 99")}")
+    before = each(
+      "Two jobs",
+      "Two jobs;n;n;n",
+      "Two jobs;n;n;n;n",
+      "{disagree}",
+      "forget 10",
+      "rethink 10",
+    )
+    expect talk("{before};{each("forget", "rethink")}{each("", " 9", " 99")}")
       .ends_with("first, or say skip.\nGo on, I am listening.\nNante yie. Walk well.\n")
   })
 }
@@ -741,5 +751,59 @@ test "whatever fails, a case is forgotten whole or not at all" with scenarios {
   with_tool(() => {
     _ = talk("Two jobs;n;n;n;y")
     check_all_or_nothing("", input: "forget {each(1, 4)}\ny\n", reads: ["--book"])
+  })
+}
+
+test "a rethink asks only what's missing, and moves the case on a yes" with scenarios {
+  with_tool(() => {
+    said = talk("Two jobs;n;n;n;y;rethink 11;2;none;y;oops;y")
+    expect said.contains("""
+      Then it is so:
+          2. Is there a long or heavy task ahead of you? Yes.
+      Which answer is wrong? Give its number, or say none.
+      Are you trying to do it with no help? (yes/no)
+      Are you ashamed to ask? (yes/no)
+      Then the answer is no.
+      """)
+    expect run_command("--book").stdout.contains("endless.\n|   Case 11: Two jobs\n")
+  })
+}
+
+test "a rethink that's left before the last yes changes nothing" with scenarios {
+  with_tool(() => {
+    _ = talk("Two jobs;n;n;n;y")
+    (file, pages) = (read_file(book_file), run_command("--book").stdout)
+    so_far = each("", ";2", ";2;none", ";2;none;n", ";2;none;n;n")
+    said = talk("rethink 11{so_far};book{each("", ";quit", ";skip;y;book")}")
+    expect read_file(book_file) == file
+    expect said.count(pages) == said.count("THE BOOK")
+  })
+}
+
+test "only a number from the list turns an answer" with scenarios {
+  with_tool(() => {
+    reply = each("0", "4", "-1", "1 2", "yes", "one", "99999999999999999999999")
+    said = talk("rethink 1;{reply};None.")
+    expect said.contains("That is not on the list.") and said.contains("Does that fit?")
+    expect not said.contains("Then it is so")
+  })
+}
+
+test "a case that can't leave may turn just the answers that its advice doesn't rest on"
+    with scenarios {
+  with_tool(() => {
+    _ = talk("{disagree};Is it far;y;y")
+    said = talk("rethink 1;1;2;3;4;none;y")
+    expect said.count("cannot do without") == 3 and said.count("Then it is so") == 1
+    expect talk("rethink 1").contains("back? No.\n    4. Is it far? No.\n")
+  })
+}
+
+test "whatever fails, a case is rethought whole or not at all" with scenarios {
+  with_tool(() => {
+    _ = talk("Two jobs;n;n;n;y")
+
+    // The case's saying goes too, so a second run turns an answer that no advice rests on.
+    check_all_or_nothing("", input: "rethink 10\n3\nnone\ny\n", reads: ["--book"])
   })
 }

@@ -39,6 +39,29 @@ pub spec fn loses_only(was: Book, now: Book, gone: Size) -> Bool {
   }
 }
 
+// Whether the book has every case but this one as it was, and no new ones.
+pub spec fn changes_only(was: Book, now: Book, changed: Size) -> Bool {
+  now.cases.size == was.cases.size
+    and every at, case in was.cases { at == changed or is_untouched(was, case, now, now.cases[at]) }
+}
+
+// Whether the dilemma is this case's own, with answers that lead to a rule that the case may have.
+pub spec fn is_rethought(book: Book, at: Size, dilemma: Dilemma, rule: Size) -> Bool {
+  at < book.cases.size
+    and dilemma.story == book.cases[at].dilemma.story
+    and leads_to(book.rules, dilemma.answers, rule)
+    and (rule == book.cases[at].rule or may_leave(book, at))
+    and every question, _ in dilemma.answers { is_known_question(book.cases, question) }
+}
+
+// Whether the case has kept its number, and now has this dilemma and this proverb.
+pub spec fn becomes(was: Book, now: Book, at: Size, dilemma: Dilemma, proverb: Proverb) -> Bool {
+  changes_only(was, now, at)
+    and now.cases[at].number == was.cases[at].number
+    and identical(now.cases[at].dilemma, dilemma)
+    and now.rules[now.cases[at].rule].proverb == proverb
+}
+
 // Finds the case that has this number.
 pub fn Book.find(self, number: Int) -> Size? {
   claim match result {
@@ -98,6 +121,17 @@ pub fn Book.forget(edit self, at: Size) {
   }
 }
 
+// Gives the case new answers, and the advice that they lead to.
+pub fn Book.reapprove(edit self, at: Size, dilemma: Dilemma, rule: Size) {
+  proved require is_rethought(self, at, dilemma, rule)
+  claim becomes(old self, self, at, dilemma, (old @rules)[rule].proverb)
+
+  was = copy @cases[at]
+  heir = @in_mind_without(was.rule, was.number)
+  @cases[at] = Case { number: was.number, dilemma, rule }
+  if rule != was.rule { hand_over(edit @rules, edit @cases, was.rule, heir) }
+}
+
 // Gives a rule that a case is leaving its next case in mind, or removes the rule if there's none.
 fn hand_over(edit rules: List<Rule>, edit cases: List<Case>, left: Size, heir: Size?) {
   if heir is some(at) {
@@ -113,4 +147,22 @@ fn hand_over(edit rules: List<Rule>, edit cases: List<Case>, left: Size, heir: S
   for edit case in cases {
     if case.rule > left { case.rule -= 1 }
   }
+}
+
+// The questions that the case has answered: those that its advice rests on, in the order that
+// they're asked, and then the rest, oldest first.
+pub fn Book.questions_for(self, at: Size) -> List<Text> {
+  proved require at < @cases.size
+  claim every question: Text {
+    result.has(question) == @cases[at].dilemma.answers.has(question)
+  }
+
+  answers = @cases[at].dilemma.answers
+  var listed = Map<Text, Bool>()
+  while next_step(@rules, listed) is :ask(question) {
+    listed[question] = answers.get(question) else panic("a case's answers lead to its advice")
+  }
+
+  for question, answer in answers { listed[question] = answer }
+  listed.keys()
 }

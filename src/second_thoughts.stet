@@ -43,3 +43,56 @@ fn Visit.forget(edit self, at: Size) {
   cases = @book.cases.size.with_noun("case", "cases")
   print("It is forgotten. The book now has {@saying_count()} and {cases}.")
 }
+
+fn Visit.rethink(edit self, at: Size) {
+  proved require at < @book.cases.size
+
+  @show_case(at)
+  corrected = @hear_corrections(at)
+  Verdict { case, fits } = @consult(@book.cases[at].number, corrected)
+  if not fits { return print(stays_as_it_was) }
+
+  @book.reapprove(at, case.dilemma, case.rule)
+  @shelf.save(@book)
+  print(kept_with_advice)
+}
+
+// Returns a copy of the case's dilemma, with the answers turned that the user says are wrong.
+fn Visit.hear_corrections(edit self, at: Size) -> Dilemma {
+  proved require at < @book.cases.size
+  claim never (fails Oops(_))
+  claim if succeeds {
+    result.story == @book.cases[at].dilemma.story and follows_wording(@book, result)
+  }
+
+  claim if succeeds {
+    may_leave(@book, at) or leads_to(@book.rules, result.answers, @book.cases[at].rule)
+  }
+
+  case = copy @book.cases[at]
+  must_stay = @book.parting_for(at) is :refused
+  questions = @book.questions_for(at)
+  print("These are its answers:")
+  for place, question in questions { print_listed(place, question, case.dilemma) }
+
+  prompt = "Which answer is wrong? Give its number, or say none."
+  var dilemma = case.dilemma
+  while @listener.choice(@book, prompt, questions.size) is some(place) {
+    var turned = copy dilemma
+    _ = turned.turn(questions[place])
+    if must_stay and next_step(@book.rules, turned.answers) != :advise(case.rule) {
+      print(cannot_do_without)
+    } else {
+      dilemma = turned
+      print("Then it is so:")
+      print_listed(place, questions[place], dilemma)
+    }
+  }
+
+  dilemma
+}
+
+fn print_listed(place: Size, question: Str, dilemma: Dilemma) {
+  answer = dilemma.answers.get(question) else panic("only answered questions are listed")
+  print("{place + 1}. {question} {pages.yes_or_no(answer)}.", inset)
+}

@@ -16,6 +16,7 @@ fn greeting(sayings: Int) -> Text {
       help   to see this list
       quit   to go
     Between dilemmas, with a case's number from the book:
+      rethink 12   to put its answers or its advice right
       forget 12    to take it out of the book
 
 
@@ -404,7 +405,7 @@ test "each of a book's doubled dilemmas keeps its advice" with scenarios {
   })
 }
 
-test "cases are forgotten, and a line with other words is no command" with scenarios {
+test "cases are forgotten, and their numbers aren't used again" with scenarios {
   with_tool(() => {
     said = talk(
       "forget;forget 11;forget 1;forget 10;no;forget 10;yes;oops;Forget my keys;no;forget 2;"
@@ -481,6 +482,57 @@ test "cases are forgotten, and a line with other words is no command" with scena
       It is forgotten. The book now has 9 sayings and 9 cases.
 
       What is troubling you? Tell me in one line.
+      Nante yie. Walk well.
+
+      """
+
+    next = talk(
+      "Forget my keys;no;no;yes;rethink 11;forget 1;yes;Should I sell the farm?;no;no;no;"
+        + "Do not sell the bed to buy a blanket.;Keep what you live by.;quit;",
+      sayings: 9,
+    )
+    expect next == """
+      What is troubling you? Tell me in one line.
+      Is there bad feeling between you and someone else? (yes/no)
+      Is there a long or heavy task ahead of you? (yes/no)
+      Then hear what the elders say:
+
+          "One head does not hold a council."
+          You see only one side from where you stand. Talk it over with someone you
+          trust.
+
+      Does that fit? (yes/no)
+      Good. I have kept your case, and nothing that I learn will change its advice.
+
+      What is troubling you? Tell me in one line.
+      I need the number of a case that is in the book.
+      Go on, I am listening.
+      Here is case 1, and my advice for it:
+          Ama can't decide which of two good schools to go to.
+
+          "One head does not hold a council."
+          You see only one side from where you stand. Talk it over with someone you
+          trust.
+
+      Shall I forget it? (yes/no)
+      It is forgotten. The book now has 9 sayings and 9 cases.
+
+      What is troubling you? Tell me in one line.
+      Is there bad feeling between you and someone else? (yes/no)
+      Is there a long or heavy task ahead of you? (yes/no)
+      Then hear what the elders say:
+
+          "One head does not hold a council."
+          You see only one side from where you stand. Talk it over with someone you
+          trust.
+
+      Does that fit? (yes/no)
+      Then teach me. What saying would be better?
+      And what does it mean, in a few words?
+      When I gave my advice, this is the case that I had in mind:
+          Forget my keys
+      How is yours different?
+      Give me a question that is yes for one and no for the other.
       Nante yie. Walk well.
 
       """

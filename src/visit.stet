@@ -4,7 +4,8 @@ part second_thoughts
 import ./book {
   Book, Case, Dilemma, Lesson, Proverb, is_known_question, is_new_story, is_real_difference,
   is_spare, changes_one_answer, fits_wording, keeps_answers, keeps_approvals, leads_to, loses_only,
-  more_answers_change_nothing, next_step, same_question, strictly_same,
+  becomes, is_rethought, may_leave, more_answers_change_nothing, next_step, same_question,
+  strictly_same,
 }
 import ./listener { Leaving, Listener, Oops }
 import ./pages { print }
@@ -13,10 +14,13 @@ import ./wording
 
 const inset = "    "
 
+const kept_with_advice =
+  "Good. I have kept your case, and nothing that I learn will change its advice."
+
 type Visit { book: Book, shelf: Shelf, listener: Listener }
   // However the conversation goes, and wherever it's left, approved cases keep their advice,
   // unless the user asks to take one back.
-  claim every method except [hear_request, forget] { keeps_approvals(old @book, @book) }
+  claim every method except [hear_request, rethink, forget] { keeps_approvals(old @book, @book) }
 
 // A dilemma with the advice that it got, and whether the user said that it fits.
 data Verdict { case: Case, fits: Bool }
@@ -110,18 +114,24 @@ fn Visit.hear_request(edit self) {
   // The book only changes in functions that save it before they return.
   claim never uses Book.approve except [Visit.approve]
   claim never uses Book.teach except [Visit.learn_from]
+  claim never uses Book.reapprove except [Visit.rethink]
   claim never uses Book.forget except [Visit.forget]
   claim never uses Book.add_answer except [Visit.ask_about_approved]
   claim never uses Book.turn_answer except [turn_and_save]
 
-  // Both of these claim that they turn only the last answer.
-  claim never uses Dilemma.turn except [Visit.consult, Visit.try_lesson]
+  // The first two claim that they turn only the last answer, and the third only the one that's
+  // named.
+  claim never uses Dilemma.turn except [Visit.consult, Visit.try_lesson, Visit.hear_corrections]
 
   // `oops` is only passed up to a function that has an answer to turn.
   claim never (fails Oops(_))
 
   // An approval is only taken back in the way that the user asked, and for the case that they
   // named.
+  claim before Visit.rethink(_, at) {
+    last Listener.request returned request and request == :revise(:rethink, at)
+  }
+
   claim before Visit.forget(_, at) {
     last Listener.request returned request and request == :revise(:forget, at)
   }
@@ -129,6 +139,7 @@ fn Visit.hear_request(edit self) {
   print("")
   match @listener.request(@book, "What is troubling you? Tell me in one line.") {
     :dilemma(story) => @hear_dilemma(story)
+    :revise(:rethink, at) => @rethink(at) catch Leaving(:skip) { print(stays_as_it_was) }
     :revise(:forget, at) => @forget(at) catch Leaving(:skip) { print(stays_as_it_was) }
   }
 }
@@ -149,23 +160,29 @@ fn Visit.hear_dilemma(edit self, story: Str) {
     return print("If this time is different, tell it to me in other words.")
   }
 
-  Verdict { case, fits } = @consult(story)
+  Verdict { case, fits } = @consult(@book.next_number, Dilemma { story })
   if fits {
     @approve(case)
-    print("Good. I have kept your case, and nothing that I learn will change its advice.")
+    print(kept_with_advice)
   } else {
     @learn_from(case)
   }
 }
 
-// Asks about the dilemma until its answers lead to a rule, and offers that rule's advice.
-fn Visit.consult(edit self, story: Str) -> Verdict {
+// Asks about the dilemma until its answers lead to a rule, and offers that rule's advice. It starts
+// with answers only if it's being rethought.
+fn Visit.consult(edit self, number: Size, start: Dilemma) -> Verdict {
+  proved require follows_wording(@book, start)
+  claim if succeeds {
+    result.case.number == number and keeps_answers(start.answers, result.case.dilemma.answers)
+  }
+
   claim if succeeds {
     leads_to(@book.rules, result.case.dilemma.answers, result.case.rule)
   }
 
   claim if succeeds {
-    result.case.dilemma.story == story and follows_wording(@book, result.case.dilemma)
+    result.case.dilemma.story == start.story and follows_wording(@book, result.case.dilemma)
   }
 
   claim if succeeds {
@@ -192,15 +209,17 @@ fn Visit.consult(edit self, story: Str) -> Verdict {
 
   claim if succeeds {
     every question, _ in result.case.dilemma.answers {
-      Listener.yes_or_no(question: question) called
+      start.answers.has(question) or Listener.yes_or_no(question: question) called
     }
   }
 
-  var dilemma = Dilemma { story }, last_answered: Text? = none
+  var dilemma = start, last_answered: Text? = none
   loop {
-    invariant follows_wording(@book, dilemma)
+    invariant follows_wording(@book, dilemma) and keeps_answers(start.answers, dilemma.answers)
     invariant if last_answered is some(question) {
-      dilemma.answers.has(question) and is_last_answer(dilemma, question)
+      dilemma.answers.has(question)
+        and not start.answers.has(question)
+        and is_last_answer(dilemma, question)
     }
 
     invariant every Visit.ask_about(_, _, question, _) returned answer {
@@ -220,7 +239,7 @@ fn Visit.consult(edit self, story: Str) -> Verdict {
           last_answered = question
         }
         :advise(rule) => {
-          case = Case { number: @book.next_number, dilemma, rule }
+          case = Case { number, dilemma, rule }
           return Verdict { fits: @offer(case, can_turn), case }
         }
       }
