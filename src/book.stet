@@ -79,7 +79,7 @@ pub type Book {
 
   // Unless an approval is taken back, no change loses a case or one of its answers, or gives it
   // another proverb. An answer can only be turned if the case's advice doesn't rest on it.
-  claim every method except [forget, reapprove] { keeps_advice(old self, self) }
+  claim every method except [forget, reapprove, reteach] { keeps_advice(old self, self) }
 
   // No number is used again: a case either had its number before, or has one that's new.
   claim every method {
@@ -108,7 +108,7 @@ pub type Book {
 
   // Unless an approval is taken back, no rule is edited, moved or removed. A new one goes at the
   // end.
-  claim every method except [forget, reapprove] { @rules.starts_with(old @rules) }
+  claim every method except [forget, reapprove, reteach] { @rules.starts_with(old @rules) }
 
 spec fn is_tree(rules: [Rule]) -> Bool {
   rules.size > 0 and every at, rule in rules {
@@ -469,10 +469,20 @@ spec fn separates(question: Text, one: Dilemma, other: Dilemma) -> Bool {
   one.answers.get(question) is some(answer) and other.answers.get(question) == (not answer)
 }
 
-// Whether the lesson's question separates its dilemma from every case approved for its parent.
+// Whether the case is approved for the lesson's parent, and isn't the one that's being rethought.
+fn Lesson.could_disturb(self, case: Case) -> Bool {
+  claim result == (case.rule == @parent and case.number != @number)
+
+  case.rule == @parent and case.number != @number
+}
+
+// Whether the lesson's question separates its dilemma from every other case approved for its
+// parent.
 pub spec fn is_real_difference(cases: [Case], lesson: Lesson) -> Bool {
   every case in cases {
-    if case.rule == lesson.parent { separates(lesson.question, lesson.dilemma, case.dilemma) }
+    if case.rule == lesson.parent and case.number != lesson.number {
+      separates(lesson.question, lesson.dilemma, case.dilemma)
+    }
   }
 }
 
@@ -480,31 +490,38 @@ pub spec fn is_real_difference(cases: [Case], lesson: Lesson) -> Bool {
 // way too, since the answer might be the same.
 pub fn Book.obstacle_to(self, lesson: Lesson) -> Obstacle? {
   proved require lesson.parent < @rules.size
+    and has_other_case(@cases, lesson.parent, lesson.number)
   require lesson.dilemma.answers.has(lesson.question)
   claim (result is none) == is_real_difference(@cases, lesson)
   claim match result {
     some(:shared_with(at)) => at < @cases.size
-      and @cases[at].rule == lesson.parent
+      and lesson.could_disturb(@cases[at])
       and @cases[at].dilemma.answers.get(lesson.question)
         == lesson.dilemma.answers.get(lesson.question)
     some(:unanswered_for(at)) => at < @cases.size
-      and @cases[at].rule == lesson.parent
+      and lesson.could_disturb(@cases[at])
       and not @cases[at].dilemma.answers.has(lesson.question)
-    none => {
-      in_mind = @cases[@rules[lesson.parent].in_mind]
-      separates(lesson.question, lesson.dilemma, in_mind.dilemma)
-    }
+    none => @in_mind_without(lesson.parent, lesson.number) is some(in_mind)
+      and separates(lesson.question, lesson.dilemma, @cases[in_mind].dilemma)
   }
 
-  Lesson { dilemma, parent, question, .. } = lesson
+  Lesson { number, dilemma, parent, question, .. } = lesson
   answer = dilemma.answers.get(question) else panic("the dilemma has answered the question")
+  in_mind = @in_mind_without(parent, number) else panic("the parent has another case")
+  in_mind_answer = @cases[in_mind].dilemma.answers.get(question)
 
   // A known clash comes first, so that nobody answers questions for a lesson that can't be learned.
-  clash =
-    @cases.find_where(case => case.rule == parent and case.dilemma.answers.get(question) == answer)
+  // Within each kind, the case in mind comes first, though it may not have the lowest number.
+  if in_mind_answer == answer { return :shared_with(in_mind) }
+  clash = @cases.find_where(
+    case => lesson.could_disturb(case) and case.dilemma.answers.get(question) == answer
+  )
   if clash is some(at) { return :shared_with(at) }
 
-  gap = @cases.find_where(case => case.rule == parent and not case.dilemma.answers.has(question))
+  if in_mind_answer is none { return :unanswered_for(in_mind) }
+  gap = @cases.find_where(
+    case => lesson.could_disturb(case) and not case.dilemma.answers.has(question)
+  )
   :unanswered_for(try gap)
 }
 

@@ -807,3 +807,61 @@ test "whatever fails, a case is rethought whole or not at all" with scenarios {
     check_all_or_nothing("", input: "rethink 10\n3\nnone\ny\n", reads: ["--book"])
   })
 }
+
+test "a lesson about the case in mind names the next one, and asks about all but itself"
+    with scenarios {
+  with_tool(() => {
+    _ = talk("Two jobs;n;n;n;y;Two houses;n;n;n;y")
+    said = talk("rethink 1;none;n;Choose.;Now.;Is it school;y;n;n;y;book")
+    expect said.contains("""
+      When I gave my advice, this is the case that I had in mind:
+          Two jobs
+      How is yours different?
+      Give me a question that is yes for one and no for the other.
+      First, your own case:
+      Is it school? (yes/no)
+      Now, the case that I had in mind:
+          Two jobs
+      Is it school? (yes/no)
+      You approved my old saying for this case too, so I must be sure of it:
+          Two houses
+      Is it school? (yes/no)
+      Here is what I have heard:
+      """)
+    expect said.contains("|   \"Choose.\"\n|   Now.\n|   Case 1: Ama")
+    expect talk("My goat is lost;n;n;n;n;n;Ask.;Go.").contains("had in mind:\n    Two jobs\n")
+  })
+}
+
+test "the case in mind comes first, though a lower number has joined its saying" with scenarios {
+  with_tool(() => {
+    _ = talk("Two jobs;n;n;n;y;forget 1;y;rethink 10;3;none;y")
+    said = talk("My goat is lost;n;n;n;Ask.;Go.;Is it far;y;n;oops;Are you ashamed to ask;n;y;n")
+    expect said.contains("far? (yes/no)\nNow, the case that I had in mind:\n    Two jobs\n")
+    expect said.contains("this case too, so I must be sure of it:\n    Kwesi")
+    expect talk("My goat is lost;n;n;n;Ask.;Go.;Is there a long or heavy task ahead of you")
+      .contains("for this one:\n    Two jobs\nSo that is no difference at all.")
+  })
+}
+
+test "an only case that learns a lesson elsewhere takes its old saying away" with scenarios {
+  with_tool(() => {
+    said = talk("rethink 10;3;none;n;Count first.;Know your sum.;Is it money;y;n;y;book")
+    expect said.contains("the book now has 10 sayings")
+      and not said.contains("Except: Are you thinking")
+    expect said.contains(
+      "Except: Is it money? Yes.\n|   \"Count first.\"\n|   Know your sum.\n|   Case 10"
+    )
+  })
+}
+
+test "a lesson that's left in a rethink keeps only the answers about other cases" with scenarios {
+  with_tool(() => {
+    _ = talk("Two jobs;n;n;n;y")
+    before = talk("rethink 11")
+    _ = talk(
+      "rethink 11;none;n;Choose.;Now.;Is it work;y;{each("y", "n", "n;n")}{each("", ";skip")}"
+    )
+    expect talk("rethink 11") == before and talk("rethink 1").contains("4. Is it work?")
+  })
+}

@@ -132,6 +132,23 @@ pub fn Book.reapprove(edit self, at: Size, dilemma: Dilemma, rule: Size) {
   if rule != was.rule { hand_over(edit @rules, edit @cases, was.rule, heir) }
 }
 
+// Learns the lesson as an exception, and moves the case to it.
+pub fn Book.reteach(edit self, at: Size, lesson: Lesson) {
+  proved require is_rethought(self, at, lesson.dilemma, lesson.parent)
+  proved require lesson.number == @cases[at].number
+  proved require has_other_case(@cases, lesson.parent, lesson.number)
+  proved require is_real_difference(@cases, lesson)
+  claim becomes(old self, self, at, lesson.dilemma, lesson.proverb)
+
+  Lesson { number, dilemma, parent, question, proverb } = lesson
+  answer = dilemma.answers.get(question) else panic("the dilemma has answered the question")
+  left = @cases[at].rule
+  heir = @in_mind_without(left, number)
+  @cases[at] = Case { number, dilemma, rule: @rules.size }
+  @rules.push(Rule { exception: Exception { parent, question, answer }, proverb, in_mind: at })
+  hand_over(edit @rules, edit @cases, left, heir)
+}
+
 // Gives a rule that a case is leaving its next case in mind, or removes the rule if there's none.
 fn hand_over(edit rules: List<Rule>, edit cases: List<Case>, left: Size, heir: Size?) {
   if heir is some(at) {

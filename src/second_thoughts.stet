@@ -50,11 +50,17 @@ fn Visit.rethink(edit self, at: Size) {
   @show_case(at)
   corrected = @hear_corrections(at)
   Verdict { case, fits } = @consult(@book.cases[at].number, corrected)
-  if not fits { return print(stays_as_it_was) }
+  if fits {
+    @book.reapprove(at, case.dilemma, case.rule)
+  } else if @book.in_mind_without(case.rule, case.number) is not none {
+    lesson = @hear_lesson(case)
+    @book.reteach(at, lesson)
+  } else {
+    return print(stays_as_it_was)
+  }
 
-  @book.reapprove(at, case.dilemma, case.rule)
   @shelf.save(@book)
-  print(kept_with_advice)
+  if fits { print(kept_with_advice) } else { @give_thanks() }
 }
 
 // Returns a copy of the case's dilemma, with the answers turned that the user says are wrong.

@@ -4,8 +4,8 @@ part second_thoughts
 import ./book {
   Book, Case, Dilemma, Lesson, Proverb, is_known_question, is_new_story, is_real_difference,
   is_spare, changes_one_answer, fits_wording, keeps_answers, keeps_approvals, leads_to, loses_only,
-  becomes, is_rethought, may_leave, more_answers_change_nothing, next_step, same_question,
-  strictly_same,
+  becomes, is_rethought, has_other_case, may_leave, more_answers_change_nothing, next_step,
+  same_question, strictly_same,
 }
 import ./listener { Leaving, Listener, Oops }
 import ./pages { print }
@@ -115,6 +115,7 @@ fn Visit.hear_request(edit self) {
   claim never uses Book.approve except [Visit.approve]
   claim never uses Book.teach except [Visit.learn_from]
   claim never uses Book.reapprove except [Visit.rethink]
+  claim never uses Book.reteach except [Visit.rethink]
   claim never uses Book.forget except [Visit.forget]
   claim never uses Book.add_answer except [Visit.ask_about_approved]
   claim never uses Book.turn_answer except [turn_and_save]
@@ -305,20 +306,13 @@ fn Visit.learn_from(edit self, case: Case) {
     and is_new_story(@book.cases, case.dilemma.story)
     and follows_wording(@book, case.dilemma)
 
-  // The lesson is about this case, with the proverb and the answers that the user gave.
-  claim before Book.teach(_, lesson) {
-    lesson.parent == case.rule
-      and lesson.dilemma.story == case.dilemma.story
-      and keeps_answers(case.dilemma.answers, lesson.dilemma.answers)
-      and last Visit.hear_proverb returned proverb
-      and lesson.proverb == proverb
-  }
-
   claim never (fails Oops(_))
 
-  // It's only learned as it was read back, and on the user's yes.
+  // It's only learned as it was heard.
   claim before Book.teach(_, lesson) {
-    last Visit.read_back(_, heard, _) returned true and identical(heard, lesson)
+    last Visit.hear_lesson(_, about) returned heard
+      and identical(about, case)
+      and identical(heard, lesson)
   }
 
   claim if succeeds {
@@ -327,26 +321,54 @@ fn Visit.learn_from(edit self, case: Case) {
       and @book.cases.last()?.dilemma == lesson.dilemma
   }
 
-  rule = copy @book.rules[case.rule]
+  lesson = @hear_lesson(case)
+  @book.teach(lesson)
+  @shelf.save(@book)
+  @give_thanks()
+}
+
+fn Visit.give_thanks(self) {
+  print("Medaase, I thank you. Into the pot it goes.")
+  print("I have kept your case, and the book now has {@saying_count()}.")
+}
+
+// Returns a lesson that the user wants kept, for a case whose advice they have turned down.
+fn Visit.hear_lesson(edit self, case: Case) -> Lesson {
+  proved require leads_to(@book.rules, case.dilemma.answers, case.rule)
+  proved require has_other_case(@book.cases, case.rule, case.number)
+  proved require follows_wording(@book, case.dilemma)
+  claim never (fails Oops(_))
+
+  // The lesson is about this case, with the proverb and the answers that the user gave.
+  claim if succeeds {
+    result.parent == case.rule
+      and result.number == case.number
+      and result.dilemma.story == case.dilemma.story
+      and keeps_answers(case.dilemma.answers, result.dilemma.answers)
+      and last Visit.hear_proverb returned proverb
+      and result.proverb == proverb
+  }
+
+  // It's as it was read back, and has the user's yes.
+  claim if succeeds {
+    last Visit.read_back(_, heard, _) returned true and identical(heard, result)
+  }
+
+  offered = copy @book.rules[case.rule].proverb
+  in_mind = @book.in_mind_without(case.rule, case.number) else panic("the rule has another case")
   var dilemma = case.dilemma
   loop {
     invariant keeps_approvals(old @book, @book) and @book.rules == old @book.rules
     invariant keeps_answers(case.dilemma.answers, dilemma.answers)
 
-    proverb = @hear_proverb(rule.proverb)
+    proverb = @hear_proverb(offered)
     print("When I gave my advice, this is the case that I had in mind:")
-    print(@book.cases[rule.in_mind].dilemma.story, inset)
+    print(@book.cases[in_mind].dilemma.story, inset)
     print("How is yours different?")
 
     question = @hear_difference(can_turn: false)
     var lesson = Lesson { number: case.number, dilemma, parent: case.rule, question, proverb }
-    if @try_lesson(edit lesson) {
-      @book.teach(lesson)
-      @shelf.save(@book)
-      print("Medaase, I thank you. Into the pot it goes.")
-      return print("I have kept your case, and the book now has {@saying_count()}.")
-    }
-
+    if @try_lesson(edit lesson) { return lesson }
     dilemma = lesson.dilemma
   }
 }
@@ -375,15 +397,15 @@ fn Visit.hear_difference(edit self, can_turn: Bool) -> Text {
 // hears another if it's refused. Once one is good, returns whether the user wants the lesson kept.
 fn Visit.try_lesson(edit self, edit lesson: Lesson) -> Bool {
   proved require leads_to(@book.rules, lesson.dilemma.answers, lesson.parent)
-  proved require is_new_story(@book.cases, lesson.dilemma.story)
+  proved require has_other_case(@book.cases, lesson.parent, lesson.number)
   proved require lesson_follows_wording(@book, lesson)
   claim @book.rules == old @book.rules
   claim if succeeds { is_real_difference(@book.cases, lesson) }
-  claim if succeeds { is_new_story(@book.cases, lesson.dilemma.story) }
   claim if succeeds { follows_wording(@book, lesson.dilemma) }
   claim if succeeds { leads_to(@book.rules, lesson.dilemma.answers, lesson.parent) }
   claim keeps_answers((old lesson).dilemma.answers, lesson.dilemma.answers)
   claim lesson.parent == old lesson.parent
+    and lesson.number == old lesson.number
     and lesson.proverb == old lesson.proverb
     and lesson.dilemma.story == old lesson.dilemma.story
 
@@ -402,7 +424,6 @@ fn Visit.try_lesson(edit self, edit lesson: Lesson) -> Bool {
     invariant lesson_follows_wording(@book, lesson)
     invariant keeps_approvals(old @book, @book)
     invariant @book.cases.size == (old @book).cases.size
-    invariant is_new_story(@book.cases, lesson.dilemma.story)
     invariant keeps_answers(first_answers, lesson.dilemma.answers)
     invariant if last_answered is some(subject) {
       is_fresh(subject, old lesson, old @book, lesson, @book)
@@ -424,13 +445,13 @@ fn Visit.try_lesson(edit self, edit lesson: Lesson) -> Bool {
 
       match @book.obstacle_to(lesson) {
         none => {
-          // The case in mind has answered the lesson's question, so that's now in the book.
-          prove @book.cases[@book.rules[lesson.parent].in_mind].dilemma.answers.has(lesson.question)
+          // Another case has answered the lesson's question, so that's now in the book.
+          prove is_known_question(@book.cases, lesson.question)
           proof more_answers_change_nothing(@book.rules, first_answers, lesson.dilemma.answers)
           return @read_back(lesson, can_turn)
         }
         some(:unanswered_for(case)) => {
-          @ask_about_approved(case, lesson.question, can_turn)
+          @ask_about_approved(case, lesson.question, @is_in_mind(case, lesson), can_turn)
           last_answered = :approved(case)
         }
         some(:shared_with(case)) => {
@@ -483,7 +504,13 @@ fn Visit.read_back(edit self, lesson: Lesson, can_turn: Bool) -> Bool {
   @listener.yes_or_no(@book, "Shall I put it in the pot?", can_turn)
 }
 
-fn Visit.ask_about_approved(edit self, case: Size, question: Str, can_turn: Bool) {
+fn Visit.ask_about_approved(
+  edit self,
+  case: Size,
+  question: Str,
+  is_in_mind: Bool,
+  can_turn: Bool,
+) {
   proved require case < @book.cases.size and not @book.cases[case].dilemma.answers.has(question)
   proved require fits_wording(@book.cases, question)
   claim if succeeds {
@@ -509,7 +536,7 @@ fn Visit.ask_about_approved(edit self, case: Size, question: Str, can_turn: Bool
   }
 
   dilemma = copy @book.cases[case].dilemma
-  if @is_in_mind(case) {
+  if is_in_mind {
     print("Now, the case that I had in mind:")
   } else {
     print("You approved my old saying for this case too, so I must be sure of it:")
@@ -523,15 +550,19 @@ fn Visit.ask_about_approved(edit self, case: Size, question: Str, can_turn: Bool
   @shelf.save(@book)
 }
 
-fn Visit.is_in_mind(self, case: Size) -> Bool {
-  @book.rules[@book.cases[case].rule].in_mind == case
+fn Visit.is_in_mind(self, case: Size, lesson: Lesson) -> Bool {
+  proved require lesson.parent < @book.rules.size
+
+  @book.in_mind_without(lesson.parent, lesson.number) == case
 }
 
 fn Visit.explain_refusal(self, lesson: Lesson, case: Size) {
+  proved require lesson.parent < @book.rules.size
+
   answer = lesson.dilemma.answers.get(lesson.question) else panic("both cases have an answer")
   print("Ah, but the answer is {spoken(answer)} both for your case and for this one:")
   print(@book.cases[case].dilemma.story, inset)
-  if @is_in_mind(case) {
+  if @is_in_mind(case, lesson) {
     print("So that is no difference at all. Look for another, or say skip.")
   } else {
     print("You approved my advice for it, and I will not take that back.")
