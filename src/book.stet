@@ -79,7 +79,9 @@ pub type Book {
 
   // Unless an approval is taken back, no change loses a case or one of its answers, or gives it
   // another proverb. An answer can only be turned if the case's advice doesn't rest on it.
-  claim every method except [forget, reapprove, reteach] { keeps_advice(old self, self) }
+  claim every method except [forget, reapprove, reteach, replace_proverb] {
+    keeps_advice(old self, self)
+  }
 
   // No number is used again: a case either had its number before, or has one that's new.
   claim every method {
@@ -108,7 +110,9 @@ pub type Book {
 
   // Unless an approval is taken back, no rule is edited, moved or removed. A new one goes at the
   // end.
-  claim every method except [forget, reapprove, reteach] { @rules.starts_with(old @rules) }
+  claim every method except [forget, reapprove, reteach, replace_proverb] {
+    @rules.starts_with(old @rules)
+  }
 
 spec fn is_tree(rules: [Rule]) -> Bool {
   rules.size > 0 and every at, rule in rules {

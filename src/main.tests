@@ -344,6 +344,7 @@ test "oops turns nothing unless the last reply answered a question about a case"
       "rethink 10",
       "rethink 10;3",
       "rethink 10;1;none",
+      "rethink 10;none;n;Look first.;Go slowly.",
     )
     expect talk("{before};oops").ends_with("{nothing_to_turn}Nante yie. Walk well.\n")
   })
@@ -863,5 +864,40 @@ test "a lesson that's left in a rethink keeps only the answers about other cases
       "rethink 11;none;n;Choose.;Now.;Is it work;y;{each("y", "n", "n;n")}{each("", ";skip")}"
     )
     expect talk("rethink 11") == before and talk("rethink 1").contains("4. Is it work?")
+  })
+}
+
+test "a saying that takes another's place keeps its exceptions" with scenarios {
+  with_tool(() => {
+    before = run_command("--book").stdout
+    _ = talk("rethink 3;none;n;Go back.;Put it right.;y")
+    expect run_command("--book").stdout
+      == before
+        .replace("It is not wrong to go back for what you forgot.", "Go back.")
+        .replace("It isn't too late to return and put things right.", "Put it right.")
+  })
+}
+
+test "only a yes lets a saying take another's place" with scenarios {
+  with_tool(() => {
+    _ = talk("rethink 3;none;n;Go back.;Put it right.{each("", ";n", ";n;y", ";skip;y", ";quit")}")
+    expect read_file(book_file) is none
+  })
+}
+
+test "a rethink can't give the same saying again while another case has it" with scenarios {
+  with_tool(() => {
+    said = talk("Two jobs;n;n;n;y;rethink {each(1, 11)};none;n;One head does not hold a council")
+    expect said.contains("the very one")
+  })
+}
+
+test "a saying that stands in two places counts as two" with scenarios {
+  with_tool(() => {
+    _ = talk("Two jobs;n;n;n;n;Let no one bite another.;Be kind.;Is it work;y;n;y")
+    said = talk("rethink 11;none;n;Choose.;Now.;y;forget 5;y;book")
+    expect said.count("It is my only case for that saying.") == 2
+    expect said.contains("tear one of hers.\n\n    \"Let no one bite another.\"\n    Two fish")
+    expect said.contains("10 sayings, 10 cases") and said.contains("|   \"Choose.\"\n")
   })
 }

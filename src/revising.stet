@@ -149,6 +149,16 @@ pub fn Book.reteach(edit self, at: Size, lesson: Lesson) {
   hand_over(edit @rules, edit @cases, left, heir)
 }
 
+// Gives a saying's only case new answers, and puts another proverb in that saying's place.
+pub fn Book.replace_proverb(edit self, at: Size, dilemma: Dilemma, proverb: Proverb) {
+  proved require at < @cases.size and is_rethought(self, at, dilemma, @cases[at].rule)
+  proved require not has_other_case(@cases, @cases[at].rule, @cases[at].number)
+  claim becomes(old self, self, at, dilemma, proverb)
+
+  @cases[at].dilemma = dilemma
+  @rules[@cases[at].rule].proverb = proverb
+}
+
 // Gives a rule that a case is leaving its next case in mind, or removes the rule if there's none.
 fn hand_over(edit rules: List<Rule>, edit cases: List<Case>, left: Size, heir: Size?) {
   if heir is some(at) {

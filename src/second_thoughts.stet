@@ -56,7 +56,8 @@ fn Visit.rethink(edit self, at: Size) {
     lesson = @hear_lesson(case)
     @book.reteach(at, lesson)
   } else {
-    return print(stays_as_it_was)
+    proverb = @hear_replacement()
+    @book.replace_proverb(at, case.dilemma, proverb)
   }
 
   @shelf.save(@book)
@@ -101,4 +102,20 @@ fn Visit.hear_corrections(edit self, at: Size) -> Dilemma {
 fn print_listed(place: Size, question: Str, dilemma: Dilemma) {
   answer = dilemma.answers.get(question) else panic("only answered questions are listed")
   print("{place + 1}. {question} {pages.yes_or_no(answer)}.", inset)
+}
+
+// Returns a proverb that the user wants in place of one that no other case has. It may be the same
+// saying, with another meaning.
+fn Visit.hear_replacement(edit self) -> Proverb {
+  claim never (fails Oops(_))
+  claim if succeeds { last Visit.hear_proverb returned heard and heard == result }
+  claim if succeeds { last Listener.yes_or_no returned true }
+
+  loop {
+    proverb = @hear_proverb(other_than: none)
+    print("Here is what I have heard:")
+    print_proverb(proverb)
+    print("No other case has the old saying, so this one will take its place.")
+    if @listener.yes_or_no(@book, "Shall I put it in the pot?", can_turn: false) { return proverb }
+  }
 }

@@ -538,3 +538,74 @@ test "cases are forgotten, and their numbers aren't used again" with scenarios {
       """
   })
 }
+
+test "a saying that no other case has is mended in its place" with scenarios {
+  with_tool(() => {
+    said = talk(
+      "rethink 2;1;none;no;Even the teeth and the tongue fall out.;Frends quarrel.;no;"
+        + "Even the teeth and the tongue fall out.;Friends quarrel, and stay friends.;yes;"
+        + "rethink 3;quit;",
+      sayings: 10,
+    )
+    expect said == """
+      What is troubling you? Tell me in one line.
+      Here is case 2, and my advice for it:
+          Kofi's best friend snapped at him, and he wonders if they're still
+          friends.
+
+          "Even the teeth and the tongue fall out."
+          People who are close will sometimes hurt each other. It needn't part you.
+
+      These are its answers:
+          1. Is there bad feeling between you and someone else? Yes.
+          2. Was it you who did the harm? No.
+          3. Are you tempted to get even? No.
+          4. Are you quarreling over something that you share? No.
+      Which answer is wrong? Give its number, or say none.
+      That is my only case for a saying that I cannot do without. Approve another
+      case for that saying first.
+      Which answer is wrong? Give its number, or say none.
+      Then hear what the elders say:
+
+          "Even the teeth and the tongue fall out."
+          People who are close will sometimes hurt each other. It needn't part you.
+
+      Does that fit? (yes/no)
+      Then teach me. What saying would be better?
+      And what does it mean, in a few words?
+      Here is what I have heard:
+
+          "Even the teeth and the tongue fall out."
+          Frends quarrel.
+
+      No other case has the old saying, so this one will take its place.
+      Shall I put it in the pot? (yes/no)
+      Then teach me. What saying would be better?
+      And what does it mean, in a few words?
+      Here is what I have heard:
+
+          "Even the teeth and the tongue fall out."
+          Friends quarrel, and stay friends.
+
+      No other case has the old saying, so this one will take its place.
+      Shall I put it in the pot? (yes/no)
+      Medaase, I thank you. Into the pot it goes.
+      I have kept your case, and the book now has 10 sayings.
+
+      What is troubling you? Tell me in one line.
+      Here is case 3, and my advice for it:
+          Yaw said something cruel to his sister last week, and never took it back.
+
+          "It is not wrong to go back for what you forgot."
+          It isn't too late to return and put things right.
+
+      These are its answers:
+          1. Is there bad feeling between you and someone else? Yes.
+          2. Was it you who did the harm? Yes.
+          3. Were you trying to help when it happened? No.
+      Which answer is wrong? Give its number, or say none.
+      Nante yie. Walk well.
+
+      """
+  })
+}

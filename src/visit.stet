@@ -107,6 +107,7 @@ fn Visit.hear_request(edit self) {
     Visit.ask_about,
     Visit.offer,
     Visit.read_back,
+    Visit.hear_replacement,
     Visit.forget,
   ]
   claim never uses Visit.ask_about except [Visit.ask_about_own, Visit.ask_about_approved]
@@ -116,6 +117,7 @@ fn Visit.hear_request(edit self) {
   claim never uses Book.teach except [Visit.learn_from]
   claim never uses Book.reapprove except [Visit.rethink]
   claim never uses Book.reteach except [Visit.rethink]
+  claim never uses Book.replace_proverb except [Visit.rethink]
   claim never uses Book.forget except [Visit.forget]
   claim never uses Book.add_answer except [Visit.ask_about_approved]
   claim never uses Book.turn_answer except [turn_and_save]
@@ -361,7 +363,7 @@ fn Visit.hear_lesson(edit self, case: Case) -> Lesson {
     invariant keeps_approvals(old @book, @book) and @book.rules == old @book.rules
     invariant keeps_answers(case.dilemma.answers, dilemma.answers)
 
-    proverb = @hear_proverb(offered)
+    proverb = @hear_proverb(other_than: offered)
     print("When I gave my advice, this is the case that I had in mind:")
     print(@book.cases[in_mind].dilemma.story, inset)
     print("How is yours different?")
@@ -373,9 +375,9 @@ fn Visit.hear_lesson(edit self, case: Case) -> Lesson {
   }
 }
 
-fn Visit.hear_proverb(edit self, offered: Proverb) -> Proverb {
+fn Visit.hear_proverb(edit self, other_than: Proverb?) -> Proverb {
   var saying = @listener.words(@book, "Then teach me. What saying would be better?")
-  while wording.key(saying) == wording.key(offered.saying) {
+  while other_than is some(offered) and wording.key(saying) == wording.key(offered.saying) {
     saying = @listener.words(@book, "That is the very one that I offered. What other saying fits?")
   }
 
