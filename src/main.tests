@@ -116,7 +116,7 @@ test "a lesson is learned, and then used for the next dilemma" with scenarios {
 test "a difference that isn't one is refused, and isn't asked about again" with scenarios {
   with_tool(() => {
     said = talk("{disagree};Is it hard?;y;y;is it  HARD;Is it about school?;n;y;y;book")
-    expect said.count("So that is no difference at all.") == 2
+    expect said.count("So that is no difference at all.") == 2 and not said.contains("rethink")
     expect said.count("Is it hard? (yes/no)") == 2 and not said.contains("HARD")
     expect said.contains("Except: Is it about school? No.\n|   \"Ask the way.\"")
   })
@@ -205,6 +205,7 @@ test "a lesson that would take an approved case's advice is refused" with scenar
   with_tool(() => {
     said = talk("I lost my way;n;n;n;y;{disagree};Is something lost?;y;n;y;An animal?;y;n;n;y;book")
     expect said.contains("this one:\n    I lost my way\nYou approved my advice for it")
+    expect said.contains("If that advice was wrong, say skip, and then rethink 11.\n")
     expect said.contains("to go to.\nCase 11: I lost my way\n")
     expect said.contains("Except: An animal? Yes.") and not said.contains("Except: Is something")
   })

@@ -123,6 +123,7 @@ test "a dilemma is remembered despite a space before its comma" with scenarios {
           trust.
 
       If this time is different, tell it to me in other words.
+      If my advice was wrong, say rethink 11.
 
       What is troubling you? Tell me in one line.
       Nante yie. Walk well.
@@ -175,6 +176,7 @@ test "oops while a dilemma is being described" with scenarios {
           Try a small step first, one that you can take back.
 
       If this time is different, tell it to me in other words.
+      If my advice was wrong, say rethink 11.
 
       What is troubling you? Tell me in one line.
       Nante yie. Walk well.
@@ -293,6 +295,7 @@ test "a turned answer outlasts the visit, and a misspelled saying is put right" 
           Go and ask.
 
       If this time is different, tell it to me in other words.
+      If my advice was wrong, say rethink 11.
 
       What is troubling you? Tell me in one line.
       Nante yie. Walk well.
@@ -389,6 +392,7 @@ test "each of a book's doubled dilemmas keeps its advice" with scenarios {
           trust.
 
       If this time is different, tell it to me in other words.
+      If my advice was wrong, say rethink 11.
 
       What is troubling you? Tell me in one line.
       I remember that one, and my advice stands:
@@ -397,6 +401,7 @@ test "each of a book's doubled dilemmas keeps its advice" with scenarios {
           Go and ask.
 
       If this time is different, tell it to me in other words.
+      If my advice was wrong, say rethink 12.
 
       What is troubling you? Tell me in one line.
       Nante yie. Walk well.
@@ -604,6 +609,136 @@ test "a saying that no other case has is mended in its place" with scenarios {
           2. Was it you who did the harm? Yes.
           3. Were you trying to help when it happened? No.
       Which answer is wrong? Give its number, or say none.
+      Nante yie. Walk well.
+
+      """
+  })
+}
+
+test "a rethink turns answers, and is dropped or approved" with scenarios {
+  with_tool(() => {
+    said = talk(
+      "The roof leaks;no;no;no;yes;Rethink 11.;4;2;oops;1;1;none;yes;oops;skip;"
+        + "The roof leaks;rethink 11;2;none;no;yes;The roof leaks;rethink 11;none;yes;",
+      sayings: 10,
+    )
+    expect said == """
+      What is troubling you? Tell me in one line.
+      Is there bad feeling between you and someone else? (yes/no)
+      Is there a long or heavy task ahead of you? (yes/no)
+      Are you thinking of risking something that you can't get back? (yes/no)
+      Then hear what the elders say:
+
+          "One head does not hold a council."
+          You see only one side from where you stand. Talk it over with someone you
+          trust.
+
+      Does that fit? (yes/no)
+      Good. I have kept your case, and nothing that I learn will change its advice.
+
+      What is troubling you? Tell me in one line.
+      Here is case 11, and my advice for it:
+          The roof leaks
+
+          "One head does not hold a council."
+          You see only one side from where you stand. Talk it over with someone you
+          trust.
+
+      These are its answers:
+          1. Is there bad feeling between you and someone else? No.
+          2. Is there a long or heavy task ahead of you? No.
+          3. Are you thinking of risking something that you can't get back? No.
+      Which answer is wrong? Give its number, or say none.
+      That is not on the list.
+      Which answer is wrong? Give its number, or say none.
+      Then it is so:
+          2. Is there a long or heavy task ahead of you? Yes.
+      Which answer is wrong? Give its number, or say none.
+      There is no answer that I can turn just now.
+      Go on, I am listening.
+      Then it is so:
+          1. Is there bad feeling between you and someone else? Yes.
+      Which answer is wrong? Give its number, or say none.
+      Then it is so:
+          1. Is there bad feeling between you and someone else? No.
+      Which answer is wrong? Give its number, or say none.
+      Are you trying to do it with no help? (yes/no)
+      Are you ashamed to ask? (yes/no)
+      Then the answer is no.
+      Then hear what the elders say:
+
+          "Little by little, the chicken drinks water."
+          Never mind the whole of it. Do one small part today, and another tomorrow.
+
+      Does that fit? (yes/no)
+      Then it stays as it was.
+
+      What is troubling you? Tell me in one line.
+      I remember that one, and my advice stands:
+
+          "One head does not hold a council."
+          You see only one side from where you stand. Talk it over with someone you
+          trust.
+
+      If this time is different, tell it to me in other words.
+      If my advice was wrong, say rethink 11.
+
+      What is troubling you? Tell me in one line.
+      Here is case 11, and my advice for it:
+          The roof leaks
+
+          "One head does not hold a council."
+          You see only one side from where you stand. Talk it over with someone you
+          trust.
+
+      These are its answers:
+          1. Is there bad feeling between you and someone else? No.
+          2. Is there a long or heavy task ahead of you? No.
+          3. Are you thinking of risking something that you can't get back? No.
+      Which answer is wrong? Give its number, or say none.
+      Then it is so:
+          2. Is there a long or heavy task ahead of you? Yes.
+      Which answer is wrong? Give its number, or say none.
+      Are you trying to do it with no help? (yes/no)
+      Then hear what the elders say:
+
+          "Little by little, the chicken drinks water."
+          Never mind the whole of it. Do one small part today, and another tomorrow.
+
+      Does that fit? (yes/no)
+      Good. I have kept your case, and nothing that I learn will change its advice.
+
+      What is troubling you? Tell me in one line.
+      I remember that one, and my advice stands:
+
+          "Little by little, the chicken drinks water."
+          Never mind the whole of it. Do one small part today, and another tomorrow.
+
+      If this time is different, tell it to me in other words.
+      If my advice was wrong, say rethink 11.
+
+      What is troubling you? Tell me in one line.
+      Here is case 11, and my advice for it:
+          The roof leaks
+
+          "Little by little, the chicken drinks water."
+          Never mind the whole of it. Do one small part today, and another tomorrow.
+
+      These are its answers:
+          1. Is there bad feeling between you and someone else? No.
+          2. Is there a long or heavy task ahead of you? Yes.
+          3. Are you trying to do it with no help? No.
+          4. Are you thinking of risking something that you can't get back? No.
+      Which answer is wrong? Give its number, or say none.
+      Then hear what the elders say:
+
+          "Little by little, the chicken drinks water."
+          Never mind the whole of it. Do one small part today, and another tomorrow.
+
+      Does that fit? (yes/no)
+      Good. I have kept your case, and nothing that I learn will change its advice.
+
+      What is troubling you? Tell me in one line.
       Nante yie. Walk well.
 
       """

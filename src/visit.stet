@@ -160,7 +160,8 @@ fn Visit.hear_dilemma(edit self, story: Str) {
   if @book.recall(story) is some(known) {
     print("I remember that one, and my advice stands:")
     print_proverb(@book.rules[@book.cases[known].rule].proverb)
-    return print("If this time is different, tell it to me in other words.")
+    print("If this time is different, tell it to me in other words.")
+    return print("If my advice was wrong, say rethink {@book.cases[known].number}.")
   }
 
   Verdict { case, fits } = @consult(@book.next_number, Dilemma { story })
@@ -569,6 +570,7 @@ fn Visit.explain_refusal(self, lesson: Lesson, case: Size) {
   } else {
     print("You approved my advice for it, and I will not take that back.")
     print("Look for a narrower difference, or say skip.")
+    print("If that advice was wrong, say skip, and then rethink {@book.cases[case].number}.")
   }
 }
 
