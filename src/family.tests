@@ -1,7 +1,9 @@
 // A made-up family talks with the real program. It knows the truth about each of its dilemmas,
 // answers whatever it's asked, and holds Anansi to the spec by what he prints.
 import random
-import server/scenarios { HostProcess, becomes_true, power_loss, run_command, start_command }
+import server/scenarios {
+  HostProcess, becomes_true, power_loss, read_file, run_command, start_command,
+}
 import ./main
 import ./memory { Approval, Memory, Question, Truth, tales }
 
@@ -18,7 +20,12 @@ data Trouble {
   departure: Departure,     // How it leaves a lesson that isn't learned.
   left_before: Departure?,  // How it leaves beforehand, if it does.
   retells: Size?,           // Which approved dilemma it tells again first, counting back.
+  forgets: Size?,           // Which it asks him to forget first.
+  rethinks: Rethink?,       // What it rethinks, in place of telling a new dilemma.
 }
+
+// Which approved case, counting back, and the answers that the family now sees were wrong.
+data Rethink { how_far_back: Size, turns: Differences }
 
 type Patience = Int where 0 <= it <= 3
 type Departure = skip | quit | end_of_input | kill | power_cut
@@ -58,6 +65,12 @@ type Event =
   | left_at_read_back
   | left_at_own_case
   | left_at_approved_case(Departure)
+  | forgot(saying_went: Bool)
+  | refused_to_forget
+  | refused_to_turn
+  | rethought(is_lesson: Bool, saying_went: Bool)
+  | replaced_saying
+  | left_rethink(Departure)
 
 type Dropped {}
 
@@ -72,7 +85,9 @@ type Family {
   events: List<Event> = [],
 }
 
-const prompt_endings = ["(yes/no)\n", "one line.\n", "better?\n", "words?\n", "the other.\n"]
+const prompt_endings = [
+  "(yes/no)\n", "one line.\n", "better?\n", "words?\n", "the other.\n", "none.\n",
+]
 
 fn start_visit() -> HostProcess {
   anansi = start_command("")
@@ -115,8 +130,10 @@ fn Family.named_case(self) -> Approval {
     else panic("he only names approved cases")
 }
 
-fn Family.question_heard(self) -> Question {
-  said = @heard
+fn Family.question_heard(self) -> Question { question_in(@heard) }
+
+fn question_in(text: Str) -> Question {
+  said = text
     .replace("\n", " ")
     .replace("’", "'")
     .replace("´", "'")
@@ -136,9 +153,8 @@ fn Family.answer_about(edit self, story: Str, truth: Truth) {
   if @slips { @say("oops") }
 }
 
-// Returns the saying that's offered.
+// Answers his questions, and returns the saying that's offered.
 fn Family.consult(edit self, story: Str, truth: Truth) -> Text {
-  @say(story)
   while not @heard.contains("Does that fit?") { @answer_about(story, truth) }
   (@quoted() else panic("advice has a saying")).trim_chars("\"")
 }
@@ -148,8 +164,7 @@ fn Family.is_at_read_back(self) -> Bool {
 }
 
 // Returns whether Anansi accepted the difference.
-fn Family.offer(edit self, story: Str, trouble: Trouble, question: Question) -> Bool {
-  truth = trouble.truth()
+fn Family.offer(edit self, case: Approval, trouble: Trouble, question: Question) -> Bool {
   @say(@somehow(question.words) + ["", " (yes/no)", "(YES/No)?"][@lines_typed % 3])
   while @heard.ends_with("(yes/no)\n") {
     if @patience == 0 {
@@ -169,24 +184,26 @@ fn Family.offer(edit self, story: Str, trouble: Trouble, question: Question) -> 
     @patience = @patience.map(left => left - 1)
     if @quoted() is not none {
       other = @named_case()
-      expect other.saying == @memory.advice(truth)
+      expect @memory.others(case).has(other)
       if @heard.contains("this case too") { @events.push(:asked_about_second_case) }
       @answer_about(other.story, other.truth)
     } else {
-      @answer_about(story, truth)
+      @answer_about(case.story, case.truth)
     }
   }
 
   false
 }
 
-fn Family.begin_lesson(edit self, offered: Str, saying: Str) {
+fn Family.turn_down(edit self, saying: Str) {
   @say("no")
   @say(if @lines_typed % 2 == 0 { "“{saying}”" } else { copy saying })
   @say("It means something.")
+}
 
-  // The case that he had in mind is the one that the saying was learned from.
-  expect @memory.approved.first_where(case => case.saying == offered) == @named_case()
+fn Family.begin_lesson(edit self, case: Approval, saying: Str) {
+  @turn_down(saying)
+  expect @memory.in_mind_against(case) == @named_case()
 }
 
 fn Family.check_read_back(self, saying: Str, question: Question, truth: Truth) {
@@ -200,28 +217,40 @@ fn Family.check_read_back(self, saying: Str, question: Question, truth: Truth) {
   expect @heard.contains("It means something.") and @heard.contains(answers)
 }
 
-fn Family.bring(edit self, story: Str, trouble: Trouble) {
-  truth = trouble.truth()
+// Goes on from a dilemma's story, or from "none" in a rethink, until the case is kept.
+fn Family.bring(edit self, number: Size, story: Str, truth: Truth, trouble: Trouble) {
   offered = @consult(story, truth)
   expect offered == @memory.advice(truth)
+  case = Approval { number, story, truth, saying: offered }
   if trouble.differences.is_empty() {
     @say("yes")
-    return @memory.approve(Approval { story, truth, saying: offered })
+    return @memory.approve(case)
   }
 
-  saying = "Saying for {story}"
-  typed = if trouble.misspells { "Sayign for {story}" } else { copy saying }
-  @begin_lesson(offered, typed)
+  saying = "Saying at line {@lines_typed}"
+  typed = if trouble.misspells { saying.replace("Saying", "Sayign") } else { copy saying }
+  if @memory.others(case).is_empty() {
+    if trouble.misspells { @turn_down(typed) }
+    @turn_down(saying)
+    expect @quoted() == "\"{saying}\"" and @heard.contains("this one will take its place")
+    if @patience == 0 { fail Dropped {} }
+
+    @say("yes")
+    @events.push(:replaced_saying)
+    return @memory.replace_saying(Approval { ..case, saying })
+  }
+
+  @begin_lesson(case, typed)
   for difference in trouble.differences {
     question = difference.question()
-    is_accepted = @offer(story, trouble, question)
-    expect is_accepted == @memory.separates(truth, question)
+    is_accepted = @offer(case, trouble, question)
+    expect is_accepted == @memory.separates(case, question)
 
     is_his_question = difference is :his(_)
     if is_accepted {
       @check_read_back(typed, question, truth)
       if trouble.misspells {
-        @begin_lesson(offered, saying)
+        @begin_lesson(case, saying)
         @say(@somehow(question.words))
         @check_read_back(saying, question, truth)
         @events.push(:began_again)
@@ -230,25 +259,103 @@ fn Family.bring(edit self, story: Str, trouble: Trouble) {
       @say("yes")
       expect @heard.contains("Into the pot")
       @events.push(:learned(is_his_question, truth.has(question)))
-      return @memory.learn(Approval { story, truth, saying }, question)
+      return @memory.learn(Approval { ..case, saying }, question)
     }
 
     // A refusal names a case that really is in the way.
     rival = @named_case()
-    expect rival.saying == offered and rival.truth.has(question) == truth.has(question)
+    expect @memory.others(case).has(rival) and rival.truth.has(question) == truth.has(question)
+    expect @heard.contains("rethink {rival.number}.") == (@memory.in_mind_against(case) != rival)
     @events.push(:refused(is_his_question))
   }
 
   fail Dropped {}
 }
 
+fn Family.case_back(self, how_far_back: Size) -> Approval {
+  @memory.approved[@memory.approved.size - 1 - how_far_back % @memory.approved.size]
+}
+
 // Tells an approved dilemma in its own words. Its advice must come straight back.
-fn Family.retell(edit self, how_far_back: Size) {
-  at = @memory.approved.size - 1 - how_far_back % @memory.approved.size
-  case = copy @memory.approved[at]
+fn Family.retell(edit self, case: Approval) {
   @say(@somehow(case.story))
   expect @quoted() == "\"{case.saying}\"" and @heard.ends_with("one line.\n")
-  @events.push(:retold(at < tales.size))
+  expect @heard.contains("say rethink {case.number}.")
+  @events.push(:retold(case.number <= tales.size))
+}
+
+// Gives `rethink` or `forget`. Returns whether the case's saying would go if the case left.
+fn Family.call_up(edit self, command: Str, case: Approval) -> Bool {
+  @say(@somehow("{command} {case.number}"))
+  expect @named_case() == case and @heard.contains("\"{case.saying}\"")
+
+  would_go = @memory.others(case).is_empty() and not @memory.must_stay(case)
+  expect @heard.contains("the saying goes too") == would_go
+  would_go
+}
+
+fn Family.forget(edit self, case: Approval) {
+  saying_goes = @call_up("forget", case)
+  expect @heard.contains("cannot do without") == @memory.must_stay(case)
+  if @memory.must_stay(case) { return @events.push(:refused_to_forget) }
+
+  @say("yes")
+  @memory.forget(case)
+  @events.push(:forgot(saying_goes))
+  expect read_file("wisdom-pot/book.json")?.contains(case.story) == false
+
+  @asked.retain(((about, _)) => about != case.story)
+  @say(case.story)
+  expect @consult(case.story, case.truth) == @memory.advice(case.truth)
+  @say("skip")
+}
+
+// Returns the questions in the list of a case's answers. It must have all that the family has
+// given.
+fn Family.read_list(edit self, case: Approval) -> List<Question> {
+  (_, some(list)) = @heard.cut_text("answers:\n") else panic("he lists the answers")
+  var listed = List<Question>()
+  for line in list.lines().filter(line => line.starts_with("    ")) {
+    question = question_in(line)
+    expect line.ends_with(if case.truth.has(question) { " Yes." } else { " No." })
+    listed.push(question)
+    @asked.add((case.story, question))
+  }
+
+  expect listed.starts_with(@memory.path(case.truth))
+  expect @asked.count(((about, _)) => about == case.story) == listed.size
+  listed
+}
+
+fn Family.rethink(edit self, case: Approval, turns: Differences, trouble: Trouble) {
+  _ = @call_up("rethink", case)
+  listed = @read_list(case)
+  var truth = copy case.truth
+  for turn in turns {
+    question = turn.question()
+    if listed.find(question) is some(at) {
+      @say("{at + 1}")
+      is_refused = @memory.must_stay(case) and @memory.path(case.truth).has(question)
+      expect @heard.contains("cannot do without") == is_refused
+      if is_refused {
+        @events.push(:refused_to_turn)
+        continue
+      }
+    }
+
+    if truth.find(question) is some(at) { truth.remove(at) } else { truth.push(question) }
+  }
+
+  @say("none")
+  was_only = @memory.others(case).is_empty()
+  moves = @memory.advice(truth) != case.saying
+  @bring(case.number, case.story, truth, trouble) catch Dropped(_) {
+    @leave(trouble.departure)
+    @asked.retain(((about, question)) => about != case.story or listed.has(question))
+    return @events.push(:left_rethink(trouble.departure))
+  }
+
+  @events.push(:rethought(not trouble.differences.is_empty(), was_only and moves))
 }
 
 fn Family.leave(edit self, how: Departure) {
@@ -269,26 +376,40 @@ fn live_through(troubles: [Trouble]) -> List<Event> {
   var family = Family { anansi: start_visit() }
   for trouble in troubles {
     if trouble.left_before is some(how) { family.leave(how) }
-    if trouble.retells is some(how_far_back) { family.retell(how_far_back) }
+    if trouble.retells is some(how_far_back) { family.retell(family.case_back(how_far_back)) }
 
-    // A story that's dropped is told again next time, and may then have other answers.
-    story = "Case {family.memory.approved.size}, as it happened."
     family.patience = trouble.patience
     family.slips = trouble.slips
-    family.bring(story, trouble) catch Dropped(_) {
+    if trouble.forgets is some(how_far_back) { family.forget(family.case_back(how_far_back)) }
+    if trouble.rethinks is some(Rethink { how_far_back, turns }) {
+      family.rethink(family.case_back(how_far_back), turns, trouble)
+      continue
+    }
+
+    // A story that's dropped is told again next time, and may then have other answers.
+    number = family.memory.next_number
+    story = "Case {number}, as it happened."
+    family.say(story)
+    family.bring(number, story, trouble.truth(), trouble) catch Dropped(_) {
       family.leave(trouble.departure)
       family.asked.retain(((about, _)) => about != story)
     }
   }
 
   // The book has just the cases that were approved.
-  count = family.memory.approved.size
-  expect run_command("--book").stdout.contains(" sayings, {count} cases\n")
+  sayings = family.memory.saying_count().with_noun("saying", "sayings")
+  cases = family.memory.approved.size.with_noun("case", "cases")
+  expect run_command("--book").stdout.contains(": {sayings}, {cases}\n")
 
   // Each is told in new words, so that Anansi has to work out the advice and can't recall it.
   events = copy family.events
   for case in copy family.memory.approved {
+    family.say("Again: {case.story}")
     expect family.consult("Again: {case.story}", case.truth) == case.saying
+    family.say("skip")
+
+    _ = family.call_up("rethink", case)
+    _ = family.read_list(case)
     family.say("skip")
   }
 
@@ -323,6 +444,8 @@ fn some_trouble(edit rng: random.Rng) -> Trouble {
     departure: rng.choice(Departure.all) else panic("there are departures"),
     left_before: if rng.chance(0.2) { rng.choice(Departure.all) } else { none },
     retells: if rng.chance(0.3) { rng.below(100) } else { none },
+    forgets: none,
+    rethinks: none,
   }
 }
 
@@ -342,6 +465,8 @@ test "he keeps them to a long-lived family, which meets every turn of events" wi
     departure: :skip,
     left_before: none,
     retells: none,
+    forgets: none,
+    rethinks: none,
   }
 
   var troubles: List<Trouble> = [
@@ -364,5 +489,37 @@ test "he keeps them to a long-lived family, which meets every turn of events" wi
     expect events.has(:began_again) and events.has(:left_at_read_back)
     expect events.has(:retold(true)) and events.has(:retold(false))
     for how in Departure.all { expect events.has(:left_at_approved_case(how)) }
+  })
+}
+
+fn some_second_thought(edit rng: random.Rng) -> Trouble {
+  var trouble = some_trouble(edit rng), turns = List<Difference>()
+  for _ in 0..rng.below(4) {
+    turns.push(if rng.chance(0.6) { :his(rng.below(9)) } else { :fact(rng.below(3)) })
+  }
+
+  if rng.chance(0.15) { trouble.forgets = rng.below(100) }
+  if rng.chance(0.6) {
+    trouble.rethinks = Rethink { how_far_back: rng.below(100), turns }
+  }
+
+  trouble
+}
+
+test "he keeps them to a long-lived family that often changes its mind" with scenarios {
+  set_time_limit(120s)
+  var rng = random.new(1), troubles = List<Trouble>()
+  for _ in 0..300 { troubles.push(some_second_thought(edit rng)) }
+
+  scenarios.run(main.main, autostart: false, () => {
+    events = live_through(troubles)
+    for saying_went in [true, false] {
+      expect events.has(:forgot(saying_went))
+      for is_lesson in [true, false] { expect events.has(:rethought(is_lesson, saying_went)) }
+    }
+
+    expect events.has(:refused_to_forget) and events.has(:refused_to_turn)
+    expect events.has(:replaced_saying)
+    for how in Departure.all { expect events.has(:left_rethink(how)) }
   })
 }
