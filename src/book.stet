@@ -310,7 +310,9 @@ proof fn answered_on_the_way(rules: [Rule], answers: Answers, at: Size) {
 }
 
 proof fn questions_are_known(rules: [Rule], cases: [Case]) {
-  require fit_together(rules, cases)
+  require is_tree(rules)
+    and every case in cases { leads_to(rules, case.dilemma.answers, case.rule) }
+  require every at, rule in rules { cases.get(rule.in_mind)?.rule == at }
   claim every at, rule in rules {
     if rule.exception is some(exception) { is_known_question(cases, exception.question) }
   } by {
@@ -438,6 +440,14 @@ pub fn next_step(rules: [Rule], answers: Answers) -> Step {
   }
 
   :advise(current)
+}
+
+// A new case always has another to be told apart from.
+pub proof fn every_rule_has_a_case(book: Book, rule: Size) {
+  require rule < book.rules.size
+  claim has_other_case(book.cases, rule, book.next_number)
+
+  prove book.cases[book.rules[rule].in_mind].number != book.next_number
 }
 
 // Keeps the case with the advice that it was given.

@@ -6,6 +6,18 @@ const stays_as_it_was = "Then it stays as it was."
 const cannot_do_without = "That is my only case for a saying that I cannot do without. "
   + "Approve another case for that saying first."
 
+// Whether every case but this one still has its number, its proverb and the answers that it had.
+spec fn keeps_others(was: Book, now: Book, rethought: Size) -> Bool {
+  now.cases.size == was.cases.size and every at, case in was.cases {
+    kept = now.cases[at]
+    at == rethought
+      or (kept.number == case.number
+        and kept.dilemma.story == case.dilemma.story
+        and keeps_answers(case.dilemma.answers, kept.dilemma.answers)
+        and now.rules[kept.rule].proverb == was.rules[case.rule].proverb)
+  }
+}
+
 fn Visit.show_case(self, at: Size) {
   proved require at < @book.cases.size
 
@@ -46,16 +58,67 @@ fn Visit.forget(edit self, at: Size) {
 
 fn Visit.rethink(edit self, at: Size) {
   proved require at < @book.cases.size
+  claim never (fails Oops(_))
+  claim keeps_others(old @book, @book, at)
+
+  // If the user leaves, the case is just as it was. If not, it's saved.
+  claim if fails Leaving(_) {
+    only_adds_answers(old @book, @book, (old @book).cases[at].number)
+  }
+
+  claim if succeeds { is_saved(@book) }
+
+  // Whatever is saved before the last yes has the case as it was, so a kill leaves it that way too.
+  claim before Shelf.save(_, saved) {
+    only_adds_answers(old @book, saved, (old @book).cases[at].number)
+      or Book.reapprove returned _
+      or Book.reteach returned _
+      or Book.replace_proverb returned _
+  }
+
+  // It starts from the user's corrections, and changes only to what they have said yes to.
+  claim before Visit.consult(_, _, start) {
+    last Visit.hear_corrections(_, place) returned corrected
+      and place == at
+      and identical(start, corrected)
+  }
+
+  claim before Book.reapprove(_, place, dilemma, rule) {
+    last Visit.consult returned verdict
+      and verdict.fits
+      and place == at
+      and identical(dilemma, verdict.case.dilemma)
+      and rule == verdict.case.rule
+  }
+
+  claim before Visit.hear_lesson(_, case) {
+    last Visit.consult returned verdict and not verdict.fits and identical(case, verdict.case)
+  }
+
+  claim before Book.reteach(_, place, lesson) {
+    last Visit.hear_lesson returned heard and place == at and identical(lesson, heard)
+  }
+
+  claim before Book.replace_proverb(_, place, dilemma, proverb) {
+    place == at
+      and (last Visit.consult returned verdict
+        and not verdict.fits
+        and identical(dilemma, verdict.case.dilemma))
+      and (last Visit.hear_replacement returned heard and proverb == heard)
+  }
 
   @show_case(at)
   corrected = @hear_corrections(at)
   Verdict { case, fits } = @consult(@book.cases[at].number, corrected)
+  proof more_answers_change_nothing(@book.rules, corrected.answers, case.dilemma.answers)
   if fits {
     @book.reapprove(at, case.dilemma, case.rule)
   } else if @book.in_mind_without(case.rule, case.number) is not none {
     lesson = @hear_lesson(case)
     @book.reteach(at, lesson)
   } else {
+    // The offered saying has a case in mind, and that can only be this one.
+    prove @book.rules[case.rule].in_mind == at
     proverb = @hear_replacement()
     @book.replace_proverb(at, case.dilemma, proverb)
   }
@@ -74,6 +137,13 @@ fn Visit.hear_corrections(edit self, at: Size) -> Dilemma {
 
   claim if succeeds {
     may_leave(@book, at) or leads_to(@book.rules, result.answers, @book.cases[at].rule)
+  }
+
+  // Only the answer whose number was just given is turned.
+  claim before Dilemma.turn(_, question) {
+    last Book.questions_for returned listed
+      and last Listener.choice returned some(place)
+      and listed.get(place) == question
   }
 
   case = copy @book.cases[at]

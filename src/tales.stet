@@ -1,5 +1,5 @@
 // The Akan proverbs that were left in the pot, and the tales that Anansi has in mind for them.
-import ./book { Book, Dilemma, Lesson, Proverb, next_step }
+import ./book { Book, Dilemma, Lesson, Proverb, every_rule_has_a_case, next_step }
 
 const quarrel = "Is there bad feeling between you and someone else?"
 const at_fault = "Was it you who did the harm?"
@@ -104,6 +104,7 @@ fn teach_tale(edit book: Book, tale: Tale) {
     match next_step(book.rules, dilemma.answers) {
       :ask(question) => dilemma.answers[question] = tale.yes.has(question)
       :advise(parent) => {
+        proof every_rule_has_a_case(book, parent)
         number = book.next_number
         lesson = Lesson { number, dilemma: copy dilemma, parent, question: difference, proverb }
         match book.obstacle_to(lesson) {

@@ -4,8 +4,8 @@ part second_thoughts
 import ./book {
   Book, Case, Dilemma, Lesson, Proverb, is_known_question, is_new_story, is_real_difference,
   is_spare, changes_one_answer, fits_wording, keeps_answers, keeps_approvals, leads_to, loses_only,
-  becomes, is_rethought, has_other_case, may_leave, more_answers_change_nothing, next_step,
-  same_question, strictly_same,
+  becomes, is_rethought, every_rule_has_a_case, has_other_case, may_leave,
+  more_answers_change_nothing, next_step, same_question, strictly_same,
 }
 import ./listener { Leaving, Listener, Oops }
 import ./pages { print }
@@ -60,10 +60,25 @@ spec fn is_fresh(subject: Subject, first: Lesson, was: Book, lesson: Lesson, boo
       lesson.dilemma.answers.has(lesson.question) and not first.dilemma.answers.has(lesson.question)
     :approved(case) => case < was.cases.size
       and case < book.cases.size
+      and was.cases[case].number != first.number
       and book.cases[case].dilemma.answers.has(lesson.question)
       and not was.cases[case].dilemma.answers.has(lesson.question)
       and is_spare(book.rules, book.cases[case], lesson.question)
   }
+}
+
+// Whether the book has the same rules and cases, and only answers about cases other than the one
+// with this number have been added.
+spec fn only_adds_answers(was: Book, now: Book, number: Size) -> Bool {
+  identical(now.rules, was.rules)
+    and now.next_number == was.next_number
+    and now.cases.size == was.cases.size
+    and every at, case in was.cases {
+      kept = now.cases[at]
+      kept.number == case.number
+        and kept.rule == case.rule
+        and (case.number != number or identical(kept, case))
+    }
 }
 
 spec fn is_saved(book: Book) -> Bool {
@@ -324,6 +339,7 @@ fn Visit.learn_from(edit self, case: Case) {
       and @book.cases.last()?.dilemma == lesson.dilemma
   }
 
+  proof every_rule_has_a_case(@book, case.rule)
   lesson = @hear_lesson(case)
   @book.teach(lesson)
   @shelf.save(@book)
@@ -342,6 +358,10 @@ fn Visit.hear_lesson(edit self, case: Case) -> Lesson {
   proved require follows_wording(@book, case.dilemma)
   claim never (fails Oops(_))
 
+  // Until it's learned, nothing that's said about the case itself goes in the book.
+  claim only_adds_answers(old @book, @book, case.number)
+  claim before Shelf.save(_, saved) { only_adds_answers(old @book, saved, case.number) }
+
   // The lesson is about this case, with the proverb and the answers that the user gave.
   claim if succeeds {
     result.parent == case.rule
@@ -350,6 +370,12 @@ fn Visit.hear_lesson(edit self, case: Case) -> Lesson {
       and keeps_answers(case.dilemma.answers, result.dilemma.answers)
       and last Visit.hear_proverb returned proverb
       and result.proverb == proverb
+  }
+
+  claim if succeeds {
+    is_real_difference(@book.cases, result)
+      and follows_wording(@book, result.dilemma)
+      and leads_to(@book.rules, result.dilemma.answers, result.parent)
   }
 
   // It's as it was read back, and has the user's yes.
@@ -361,7 +387,7 @@ fn Visit.hear_lesson(edit self, case: Case) -> Lesson {
   in_mind = @book.in_mind_without(case.rule, case.number) else panic("the rule has another case")
   var dilemma = case.dilemma
   loop {
-    invariant keeps_approvals(old @book, @book) and @book.rules == old @book.rules
+    invariant keeps_approvals(old @book, @book) and only_adds_answers(old @book, @book, case.number)
     invariant keeps_answers(case.dilemma.answers, dilemma.answers)
 
     proverb = @hear_proverb(other_than: offered)
@@ -402,7 +428,8 @@ fn Visit.try_lesson(edit self, edit lesson: Lesson) -> Bool {
   proved require leads_to(@book.rules, lesson.dilemma.answers, lesson.parent)
   proved require has_other_case(@book.cases, lesson.parent, lesson.number)
   proved require lesson_follows_wording(@book, lesson)
-  claim @book.rules == old @book.rules
+  claim only_adds_answers(old @book, @book, old lesson.number)
+  claim before Shelf.save(_, saved) { only_adds_answers(old @book, saved, old lesson.number) }
   claim if succeeds { is_real_difference(@book.cases, lesson) }
   claim if succeeds { follows_wording(@book, lesson.dilemma) }
   claim if succeeds { leads_to(@book.rules, lesson.dilemma.answers, lesson.parent) }
@@ -426,7 +453,7 @@ fn Visit.try_lesson(edit self, edit lesson: Lesson) -> Bool {
   loop {
     invariant lesson_follows_wording(@book, lesson)
     invariant keeps_approvals(old @book, @book)
-    invariant @book.cases.size == (old @book).cases.size
+    invariant only_adds_answers(old @book, @book, lesson.number)
     invariant keeps_answers(first_answers, lesson.dilemma.answers)
     invariant if last_answered is some(subject) {
       is_fresh(subject, old lesson, old @book, lesson, @book)
@@ -454,7 +481,10 @@ fn Visit.try_lesson(edit self, edit lesson: Lesson) -> Bool {
           return @read_back(lesson, can_turn)
         }
         some(:unanswered_for(case)) => {
+          prove not (old @book).cases[case].dilemma.answers.has(lesson.question)
+          prove (old @book).cases[case].number != old lesson.number
           @ask_about_approved(case, lesson.question, @is_in_mind(case, lesson), can_turn)
+          prove is_fresh(:approved(case), old lesson, old @book, lesson, @book)
           last_answered = :approved(case)
         }
         some(:shared_with(case)) => {
@@ -470,6 +500,7 @@ fn Visit.try_lesson(edit self, edit lesson: Lesson) -> Bool {
           // The answer was given in this lesson, so no advice rests on it.
           prove is_fresh(:approved(case), old lesson, old @book, lesson, @book)
           print_turned(turn_and_save(edit @book, edit @shelf, case, lesson.question))
+          prove is_fresh(:approved(case), old lesson, old @book, lesson, @book)
         }
       }
     }
@@ -482,6 +513,8 @@ fn turn_and_save(edit book: Book, edit shelf: Shelf, case: Size, question: Str) 
   proved require case < book.cases.size and book.cases[case].dilemma.answers.has(question)
   proved require is_spare(book.rules, book.cases[case], question)
   claim if succeeds { is_saved(book) }
+  claim book.cases[case].dilemma.answers.has(question)
+    and is_spare(book.rules, book.cases[case], question)
   claim changes_one_answer(old book, book, case, question)
   claim every other: Text {
     is_known_question(book.cases, other) == is_known_question((old book).cases, other)
