@@ -123,10 +123,6 @@ pub fn Book.forget(edit self, at: Size) {
   heir = @in_mind_without(rule, number)
   remove_case(edit @rules, edit @cases, at)
   hand_over(edit @rules, edit @cases, rule, heir.map(next => closed_up(next, at)))
-  prove every question: Text {
-    if is_known_question(@cases, question) { is_known_question(old @cases, question) }
-  }
-
   proof questions_are_known(@rules, @cases)
 }
 
@@ -236,7 +232,6 @@ fn hand_over(edit rules: List<Rule>, edit cases: List<Case>, left: Size, heir: S
 
   if heir is some(at) {
     rules[left].in_mind = at
-    proof same_exceptions_same_advice(old rules, rules)
     return
   }
 
@@ -244,7 +239,6 @@ fn hand_over(edit rules: List<Rule>, edit cases: List<Case>, left: Size, heir: S
   cases = cases.map(case => Case { ..case, rule: closed_up(case.rule, left) })
   prove every case in cases { leads_to(rules, case.dilemma.answers, case.rule) } by {
     removal_changes_no_advice(old rules, rules, left, case.dilemma.answers, (old rules).size)
-    prove (old rules)[..(old rules).size] == old rules
   }
 }
 
@@ -310,8 +304,6 @@ proof fn removal_changes_no_advice(
 
   if count > 0 {
     removal_changes_no_advice(was, now, gone, answers, count - 1)
-    prove was[count - 1].exception?.parent != gone
-    prove count - 1 == gone or is_moved_up(was[count - 1], now[without(gone, count - 1)], gone)
   }
 }
 

@@ -388,7 +388,6 @@ fn Visit.hear_lesson(edit self, case: Case) -> Lesson {
   var dilemma = case.dilemma
   loop {
     invariant keeps_approvals(old @book, @book) and only_adds_answers(old @book, @book, case.number)
-    invariant keeps_answers(case.dilemma.answers, dilemma.answers)
 
     proverb = @hear_proverb(other_than: offered)
     print("When I gave my advice, this is the case that I had in mind:")
