@@ -67,10 +67,9 @@ fn Listener.next_line(edit self, book: Book, can_turn: Bool) -> Text {
   }
 }
 
-// Reads a line such as "forget 12". Its number is none if it's missing, or too large to be a
-// case's.
-fn revision_in(text: Str) -> (Revision, Int?)? {
-  key = wording.key(text)
+// Reads the key of a line such as "forget 12". The number is none if it's missing, or too large to
+// be a case's.
+fn revision_in(key: Str) -> (Revision, Int?)? {
   (word, rest) = key.cut(' ')
   how = try Revision.from_name(word)
   digits = rest else ""
@@ -84,7 +83,7 @@ pub fn Listener.request(edit self, book: Book, prompt: Str) -> Request {
   print(prompt)
   loop {
     text = @next_line(book, can_turn: false)
-    if revision_in(text) is some((how, number)) {
+    if revision_in(wording.key(text)) is some((how, number)) {
       if number is some(given) and book.find(given) is some(at) { return :revise(how, at) }
       print("I need the number of a case that is in the book.")
       print(go_on)
@@ -102,7 +101,7 @@ fn Listener.reply(edit self, book: Book, can_turn: Bool) -> Text {
 
   loop {
     text = @next_line(book, can_turn)
-    if revision_in(text) is none { return text }
+    if revision_in(wording.key(text)) is none { return text }
     print("Finish what we are on first, or say skip.")
     print(go_on)
   }
@@ -155,6 +154,6 @@ fn is_own_words(text: Str) -> Bool {
   key = wording.key(text)
   not key.is_empty()
     and Command.from_name(key) is none
-    and revision_in(text) is none
+    and revision_in(key) is none
     and wording.answer_in(text) is none
 }
