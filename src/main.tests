@@ -902,3 +902,48 @@ test "a saying that stands in two places counts as two" with scenarios {
     expect said.contains("10 sayings, 10 cases") and said.contains("|   \"Choose.\"\n")
   })
 }
+
+test "whatever fails, a rethink's lesson is saved whole or not at all" with scenarios {
+  with_tool(() => {
+    _ = talk("Two jobs;n;n;n;y")
+
+    // A second run isn't asked for answers that were saved, and any yes that's left over is
+    // harmless.
+    lines = "rethink 10;3;none;n;Count first.;Know your sum.;Is it near;n;y;y;y"
+    check_all_or_nothing("", input: lines.replace(";", "\n"), reads: ["--book"])
+  })
+}
+
+test "Anansi doesn't say that he forgot or rethought what he couldn't save" with scenarios {
+  with_tool(() => {
+    _ = talk("Two jobs;n;n;n;y")
+    before = read_file(book_file)
+    set_disk_fault(:full)
+    lines = each("forget 11;y", "rethink 11;3;none;y", "rethink 10;none;n;Look.;First.;y")
+    result = run_command("", input: lines.replace(";", "\n"))
+    expect result.exit_code == 1 and read_file(book_file) == before
+    expect result.stdout.ends_with("? (yes/no)\n")
+  })
+}
+
+test "a visit that forgets and one that approves don't undo each other" with scenarios {
+  with_tool(() => {
+    _ = talk("Two jobs;n;n;n;y")
+    check_concurrent(
+      "",
+      "",
+      reads: ["--book"],
+      busy: ["someone else is using this book"],
+      first_input: "forget 11\ny\n",
+      second_input: "Two houses\nn\nn\nn\ny\n",
+    )
+  })
+}
+
+test "an old dilemma in a command's words is reached by its number" with scenarios {
+  with_tool(() => {
+    write_file(book_file, earlier_book.utf8_lossy().replace("Two jobs", "Forget 12"))
+    said = talk("Forget 12;y")
+    expect said.contains("for it:\n    Forget 12\n") and said.contains("It is forgotten.")
+  })
+}

@@ -1099,3 +1099,14 @@ test "an old book's bad lesson is undone, and then its first case is rethought" 
       """
   })
 }
+
+test "each of a book's doubled dilemmas is rethought or forgotten by itself" with scenarios {
+  with_tool(() => {
+    write_file("wisdom-pot/book.json", doubled_book)
+    said = talk("rethink 12;none;no;Ask again.;Go on.;yes;My goat is lost, again;", sayings: 11)
+    expect said.contains("Into the pot") and said.contains("stands:\n\n    \"One head")
+
+    next = talk("forget 11;yes;My goat is lost, again;", sayings: 11)
+    expect next.contains("stands:\n\n    \"Ask again.") and next.contains("say rethink 12.")
+  })
+}

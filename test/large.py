@@ -57,3 +57,20 @@ assert f"Except (level {DEPTH + 1}): Deeper still? Yes." in book
 numbers = sorted(int(number) for number in re.findall(r"Case (\d+): ", book))
 assert numbers == list(range(1, len(cases) + 2))
 assert max(len(line) for line in book.splitlines()) <= 78
+
+# The deepest case turns each of its answers twice, and then its last, and takes its saying away.
+newest = len(cases) + 1
+places = [str(place) for place in range(1, DEPTH + 2)]
+said = run([], [f"rethink {newest}", *places, *places, places[-1], "none", "yes"])
+assert said.count("Then it is so:") == 2 * len(places) + 1 and "I have kept your case" in said
+
+# A case in mind leaves its thousands of fellows, a saying is mended, and another is forgotten.
+leave = ["rethink 6", "1", "none"] + ["no"] * SIDE_BY_SIDE + ["yes"]
+mend = ["rethink 2", "none", "no", "Saying 1", "It means another thing.", "yes"]
+said = run([], leave + mend + [f"forget {DEPTH + 2}", "yes", "forget " + "9" * 100_000])
+assert f"now has {len(rules) - 1} sayings and {len(cases):,} cases" in said
+assert "I need the number" in said
+
+book = run(["--book"], [])
+assert "\nCase 1: Case 0\nCase 6: Case 5\n" in book and "It means another thing." in book
+assert "Deeper still?" not in book and "Wide 0?" not in book
