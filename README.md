@@ -55,7 +55,20 @@ you say no to what he reads back, the lesson begins again from the saying, with 
 
 `oops` works while your last reply is a yes or a no about a case, your own or an approved one, and
 he goes on as if you had typed the other. A second `oops` turns it back. It can't take back an
-approval or a lesson.
+approval or a lesson. `rethink` and `forget` do that.
+
+Every case has a number, which the book's pages show. Between dilemmas:
+- `rethink 11` shows case 11 and lists its answers. Give the number of each one that's wrong, and
+  then say `none`. He asks what's missing and offers advice, which you approve or turn down as
+  usual. If no other case has that saying, yours simply takes its place, and may be the same saying
+  with a better meaning. Nothing about the case changes until your last yes.
+- `forget 11` asks first, and then takes the case out of the book.
+
+A saying goes when its only case leaves it. But the first saying, or one that has exceptions, can't
+lose its only case, so approve another case for it first.
+
+A book from an earlier version is numbered as it's read. Once this version has saved it, earlier
+ones can't read it.
 
 Anansi knows a dilemma or a question again despite capitals, extra spaces, a space before a comma,
 or another style of quote, and he leaves a pasted "(yes/no)" out of a question. Other spellings are
@@ -67,36 +80,48 @@ Below, "the same words" means that `key` in src/wording.stet gives two texts the
 questions, that `question_key` does. That they ignore just what NOTES.md says, such as case,
 spacing, stops and a "(yes/no)", is only tested.
 
-Of every book, new or read from a file (src/book.stet):
-- No lesson or turned answer loses an approved case or changes its proverb. Any dilemma that has all
-  of that case's answers gets the same advice.
-- A difference is found good exactly when your case answers it one way, and every case approved for
-  the old rule answers it the other way. The case that Anansi had in mind is always one of those.
-  Only a good one can be learned, and a refusal itself changes nothing in the book.
-- A learned lesson adds one case, and one exception with the lesson's question, answer, parent and
-  proverb. The case is approved with that proverb. The old rules and cases stay as they were.
-- Adding or turning an approved case's answer changes that answer, and nothing else. One that the
-  case's advice rests on is never turned.
+Of every book, new or read from a file (src/book.stet and src/revising.stet):
+- Unless it's rethought or forgotten, no approved case is lost or gets another proverb. Any dilemma
+  that has all of that case's answers gets the same advice.
+- Forgetting a case removes it, and rethinking one gives it the new answers and proverb. Either way,
+  every other case keeps its number, its answers and its proverb. The book loses a saying exactly
+  when that saying's only case leaves it, and never the first saying or one with exceptions.
+- A saying that takes another's place changes no exception.
+- No two cases have the same number, and a new case always gets one that's higher than any before.
+- A difference is found good exactly when your case answers it one way, and every other case
+  approved for the old rule answers it the other way. The case that Anansi had in mind is always one
+  of those. Only a good one can be learned, and a refusal itself changes nothing in the book.
+- A lesson about a new dilemma adds one case, and one exception with the lesson's question, answer,
+  parent and proverb. The case is approved with that proverb. The old rules and cases stay as they
+  were.
+- When a lesson adds or turns another case's answer, it changes that answer, and nothing else. One
+  that the case's advice rests on is never turned there.
 - No story or question is ever added if the book has it in the same words. An earlier version may
   have kept one in two styles, such as `isn't` and `isn´t`. Those stay, and each of the two stories
   finds its own case.
 - Saved rules and cases are accepted exactly when they form a tree in which each case gets its
-  advice, each rule has its case in mind, and no story or wording is doubled, other than in those
-  two styles. That's checked each time that a book is read, and no book that Anansi can make is
-  refused by it.
+  advice, each rule has its case in mind, the numbers rise and are below the next to be given, and
+  no story or wording is doubled, other than in those two styles. That's checked each time that a
+  book is read, and no book that Anansi can make is refused by it.
 
-Of the conversation (src/visit.stet):
-- However a dilemma goes, and wherever you leave it, every approved case keeps its proverb and the
+Of the conversation (src/visit.stet and src/second_thoughts.stet):
+- However a new dilemma goes, and wherever you leave it, every approved case keeps its proverb and the
   answers that it had before that dilemma.
+- However a rethink goes, every other case keeps its number, its proverb and the answers that it
+  had. The case itself changes only on your yes to the advice or the read-back. It's as it was in
+  every save before that, and if you leave.
+- A case is forgotten only on your yes, and then just that case goes.
 - Anansi never asks a question if the dilemma has an answer to one in the same words, whether it's
   your new dilemma or an approved one, unless an earlier version kept that question in two styles.
-  A dilemma that you leave unapproved and tell again counts as new.
-- Each yes or no is recorded as he understood it, and no answer but the last is ever turned.
+  A dilemma that you leave unapproved or forget counts as new if you tell it again, and what you
+  said in a rethink that you left may be asked again.
+- Each yes or no is recorded as he understood it. No answer is ever turned but the last, or the one
+  whose number you have just given from a rethink's list.
 - He offers the proverb that your answers lead to, and approves it only on your yes. A lesson is
   about that same case and rule, keeps those answers, and has the proverb that he heard.
 - A lesson is learned only on your yes to its read-back, and is the one that he read back.
-- The step that approves a case, learns a lesson, or adds or turns an approved case's answer saves
-  the book before it returns.
+- The step that approves, rethinks or forgets a case, learns a lesson, or adds or turns another
+  case's answer in a lesson saves the book before it returns.
 
 Of the files (src/main.stet and src/shelf.stet):
 - Nothing is saved unless the book was read first, or its file was missing. A visit takes the
@@ -109,18 +134,23 @@ The proofs say nothing of a call that panics, as when memory runs out.
 ## What's only tested, or checked at run time
 
 - Reading your lines, and what's printed: the proverb, the case that he names, the advice for a
-  retold dilemma, the read-back, and the book's pages.
+  retold dilemma, the read-back, the number to rethink, the order of a rethink's list, and the
+  book's pages.
+- That a rethink starts from the answers as you turned them, and refuses no turn that it should
+  allow. That its lesson's exception has the question that was read back, and that the next case in
+  mind is the one that he named. That a `forget` he should allow gets as far as asking.
+- That an earlier version's cases are numbered in order, and keep their advice.
 - That he goes on asking until a good difference is read back, remembers your answers if you turn
   that down, and says "kept" or "Then the answer is" only after any save.
-- When `oops` works, that nothing else turns an answer, and that all then goes as if you had typed
+- When `oops` works, that nothing else turns the last answer, and that all then goes as if you had typed
   the other one. src/oops.tests compares a visit full of slips with one that has none.
 - Generated families talk with the real program, and compare it with a plain model of the book
   (src/family.tests). They answer and offer his own questions as well as theirs, retype and paste
-  questions, retell approved dilemmas in other ways, slip and say `oops`, misspell sayings, and
-  leave in the middle of a lesson by `skip`, `quit`, the end of the input, a kill or a power cut.
-  One long-lived family does all of that.
+  questions, retell approved dilemmas in other ways, slip and say `oops`, misspell sayings, rethink
+  and forget cases, and leave in the middle of a lesson by `skip`, `quit`, the end of the input, a
+  kill or a power cut. Two long-lived families do all of that between them.
 - That what's saved reads back the same: with odd text, from the first version of the program, with
   two visits at once, on a full disk, and through a kill, a power cut or a failing disk during an
-  approval or a lesson.
+  approval, a lesson, a rethink or a `forget`.
 - That he stops and tells you when another program has changed the file.
 - That the first ten proverbs can be taught is checked each time that the first book is made.
