@@ -105,8 +105,8 @@ Of every book, new or read from a file (src/book.stet and src/revising.stet):
   book is read, and no book that Anansi can make is refused by it.
 
 Of the conversation (src/visit.stet and src/second_thoughts.stet):
-- However a new dilemma goes, and wherever you leave it, every approved case keeps its proverb and the
-  answers that it had before that dilemma.
+- However a new dilemma goes, and wherever you leave it, every approved case keeps its proverb and
+  the answers that it had before that dilemma.
 - However a rethink goes, every other case keeps its number, its proverb and the answers that it
   had. The case itself changes only on your yes to the advice or the read-back. It's as it was in
   every save before that, and if you leave.
@@ -142,8 +142,8 @@ The proofs say nothing of a call that panics, as when memory runs out.
 - That an earlier version's cases are numbered in order, and keep their advice.
 - That he goes on asking until a good difference is read back, remembers your answers if you turn
   that down, and says "kept" or "Then the answer is" only after any save.
-- When `oops` works, that nothing else turns the last answer, and that all then goes as if you had typed
-  the other one. src/oops.tests compares a visit full of slips with one that has none.
+- When `oops` works, that nothing else turns the last answer, and that all then goes as if you
+  had typed the other one. src/oops.tests compares a visit full of slips with one that has none.
 - Generated families talk with the real program, and compare it with a plain model of the book
   (src/family.tests). They answer and offer his own questions as well as theirs, retype and paste
   questions, retell approved dilemmas in other ways, slip and say `oops`, misspell sayings, rethink
