@@ -1,7 +1,9 @@
 # Notes
 
 ## Open questions
-None.
+- Should rewording a question as another one that's in the book merge the two? For now he turns that
+  line away. A case may have answered them differently, so a merge could lose an answer or change
+  its advice (rules 1 and 14), and keeping both would have him ask one question twice (3 and 7).
 
 ## Rules that must always hold
 1. An approval stands until we rethink or forget that very case. Outside its rethink, neither a
@@ -15,8 +17,8 @@ None.
 5. What he says he has kept is still there next time, and a book that he hasn't read, or can't, is
    never written over.
 6. No dilemma is added to a book that has it already, so none gains a second saying.
-7. A question keeps the first wording that the book kept an answer to, and gains no other, for as
-   long as any case has an answer to it.
+7. A question keeps the first wording that the book kept an answer to, until we reword it. It gains
+   no second wording, for as long as any case has an answer to it.
 8. `oops` changes no answer but our last.
 9. Only our yes to a lesson that he has read back puts it in the book.
 10. Every book that an earlier version saved still opens, and each of its cases keeps its advice,
@@ -26,6 +28,9 @@ None.
 12. A case changes all at once, on our last yes, or not at all, however the visit ends. A forgotten
     case is gone from the saved book.
 13. A case keeps its number, and no number is used again.
+14. A question is reworded everywhere at once, on our yes, or not at all, however the visit ends.
+    The saved book then has its new wording only. Each case keeps its advice, and each of its
+    answers at the same place in its list.
 
 ## Other rules
 - The tales that come with the first ten proverbs count as approved cases, and so does the case that
@@ -55,18 +60,19 @@ None.
   the other answer had been typed. A second `oops` turns it back. `book`, `help`, and lines that he
   turns away or ignores aren't replies. There's nothing to turn at the start of a visit, or after
   `skip`, words of your own, a reply to "Which answer is wrong?", or an answer to "Does that fit?",
-  "Shall I put it in the pot?" or "Shall I forget it?".
-- "Oops" by itself is always the command, and so is "rethink" or "forget", by itself or with just
-  digits after it. If an earlier version kept a dilemma in just those words, it keeps its advice and
-  can be reached by its number, but it can't be told again.
+  "Shall I put it in the pot?" or "Shall I forget it?", or anywhere in a rewording.
+- "Oops" by itself is always the command, and so is "rethink", "forget" or "reword", by itself or
+  with just digits after it. If an earlier version kept a dilemma in just those words, it keeps its
+  advice and can be reached by its number, but it can't be told again.
 - An answer about an approved case is kept even if the lesson is refused or dropped. Once it's too
   late for `oops`, a mistaken one is put right by rethinking that case.
 - A question that's left with no answer may be put again, in a later lesson.
 - The better saying can't be the one that he just offered, unless it's to take that one's place.
-- `rethink N` and `forget N` work only between dilemmas, and with the number of a case that's in the
-  book. `skip` during either leaves the case as it was.
-- A rethink lists the answers that the case's advice rests on, in the order that he asks them, and
-  then the rest, oldest first. Turning an answer doesn't make it newer, or reorder the list.
+- `rethink N`, `forget N` and `reword N` work only between dilemmas, and with the number of a case
+  that's in the book. `skip` during any of them leaves the case, or the question, as it was.
+- A rethink or a rewording lists the answers that the case's advice rests on, in the order that he
+  asks them, and then the rest, oldest first. Turning an answer doesn't make it newer, or reorder
+  the list.
 - After `none`, a rethink goes on as a new dilemma with those answers would. If you turn down a
   saying that no other case has, yours takes its place with no difference, and keeps its exceptions.
 - If you leave a rethink before your last yes, what you said about that case is dropped, and may be
@@ -80,13 +86,21 @@ None.
 - A saying that stands in two places in the book counts as two sayings.
 - A forgotten dilemma is asked afresh if it's told again, and gets a new number. Other cases keep
   their answers to the questions that it brought.
+- A new wording is tidied or turned away as a difference is. It may differ from the old by just a
+  capital, or not at all. After a no to the read-back, he asks again how it should read.
+- A new wording is also turned away if it's the same words as another question that any case has
+  answered, even one that no exception uses. He shows that question, and asks again.
+- An old wording isn't remembered. Offered as a difference, it's a new question, unless it's the
+  same words as the new wording.
+- If an earlier version kept a question in two styles, each is reworded by itself. Its capitals can
+  be mended, though it stays the same words as the other.
 - `y`, `n`, and the Twi `aane` and `daabi` are answers too. A bare yes or no, a command, or a line
   with control characters is never taken as a dilemma, a saying, an explanation or a question.
 - The end of the input is the same as `quit`.
 - The book is book.json in its folder. It's saved at each approval, each lesson, each case that's
-  forgotten, and each answer about an approved case that's given or turned in a lesson. A folder
-  with no book has the first ten proverbs, even for `--book`. Once this version has saved a book,
-  earlier versions refuse it, and leave it alone.
+  forgotten, each question that's reworded, and each answer about an approved case that's given or
+  turned in a lesson. A folder with no book has the first ten proverbs, even for `--book`. Once this
+  version has saved a book, versions from before cases had numbers refuse it, and leave it alone.
 - A book that has a dilemma twice, or a question in two wordings, counts as damaged. Anansi names
   the words, and doesn't choose between them. But earlier versions kept both if they differed in
   invisible marks, in rarer quotes and stops, in spaces before a stop, or in a question's
