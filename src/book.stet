@@ -3,7 +3,7 @@
 // Rule 0 fits any dilemma. Every other rule is an exception to an earlier one. A rule's exceptions
 // are tried from the oldest to the newest, and the first that fits takes over. Since an exception
 // always comes after its parent, one pass down the list follows the whole path.
-part revising
+part revising, rewording
 
 import json { Json }
 import ./wording
@@ -77,9 +77,10 @@ pub type Book {
     if rule.exception is some(exception) { is_known_question(@cases, exception.question) }
   }
 
-  // Unless an approval is taken back, no change loses a case or one of its answers, or gives it
-  // another proverb. An answer can only be turned if the case's advice doesn't rest on it.
-  claim every method except [forget, reapprove, reteach, replace_proverb] {
+  // Unless an approval is taken back or a question is reworded, no change loses a case or one of
+  // its answers, or gives it another proverb. An answer can only be turned if the case's advice
+  // doesn't rest on it.
+  claim every method except [forget, reapprove, reteach, replace_proverb, reword] {
     keeps_advice(old self, self)
   }
 
@@ -100,7 +101,8 @@ pub type Book {
     }
   }
 
-  claim every method {
+  // `reword` claims this for itself, since it may mend the capitals of one of those two styles.
+  claim every method except [reword] {
     every question: Text {
       if is_known_question(@cases, question) {
         is_known_question(old @cases, question) or is_only_wording(@cases, question)
@@ -108,9 +110,9 @@ pub type Book {
     }
   }
 
-  // Unless an approval is taken back, no rule is edited, moved or removed. A new one goes at the
-  // end.
-  claim every method except [forget, reapprove, reteach, replace_proverb] {
+  // Unless an approval is taken back or a question is reworded, no rule is edited, moved or
+  // removed. A new one goes at the end.
+  claim every method except [forget, reapprove, reteach, replace_proverb, reword] {
     @rules.starts_with(old @rules)
   }
 

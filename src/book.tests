@@ -161,3 +161,34 @@ test "an only case can move to a later saying, while its own goes" {
   expect book.summary() == "1* first, 2 alone?, 3 first, 4* work?, 5 first, 6* alone?"
   expect book.questions_for(1) == ["work?", "alone?", "quarrel?"]
 }
+
+test "a reworded question keeps each answer, and its place" {
+  var book = small_book()
+  for question in ["far?", "wet?"] { book.add_answer(0, question, question == "wet?") }
+  before = copy book
+  was = each("quarrel?", "work?", "alone?", "far?", "wet?")
+  now = each("mended?", was.upper_ascii(), was)
+  expect book.clash_with(was, now) is none
+
+  book.reword(was, now)
+  expect book.summary() == before.summary()
+  for at, case in book.cases {
+    expect book.questions_for(at) == before.questions_for(at).map(asked => asked.replace(was, now))
+    expect case.dilemma.answers.values() == before.cases[at].dilemma.answers.values()
+  }
+}
+
+test "a new wording clashes with any other question, even one that no exception uses" {
+  var book = small_book()
+  book.add_answer(4, "far?", true)
+  other = each("work?", "alone?", "far?")
+  now = each(other, other.upper_ascii(), "« {other} »", "{other} (yes/no)")
+  expect book.clash_with("quarrel?", now) == other
+}
+
+test "an old wording is free for another question to take" {
+  var book = small_book()
+  book.reword("quarrel?", "feud?")
+  expect book.wording_of("Quarrel") == "Quarrel" and book.wording_of("Feud") == "feud?"
+  expect book.clash_with("work?", "quarrel?") is none
+}
