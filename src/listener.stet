@@ -20,7 +20,7 @@ type Command = book | oops | skip | help | quit
 pub type Request = dilemma(story: Text) | revise(how: Revision, at: Size)
 
 // The commands that take a case's number.
-pub type Revision = rethink | forget
+pub type Revision = rethink | forget | reword
 
 pub type Listener { input: io.Reader }
 
@@ -36,6 +36,7 @@ pub fn print_help() {
   print("Between dilemmas, with a case's number from the book:")
   Console.print("  rethink 12   to put its answers or its advice right")
   Console.print("  forget 12    to take it out of the book")
+  Console.print("  reword 12    to mend the words of one of its questions")
 }
 
 // Returns the next line that has something in it, and isn't a command that works at every prompt.

@@ -27,7 +27,7 @@ test "the book nests exceptions inside exceptions" with scenarios {
 fn talk(lines: Str) -> Text {
   result = run_command("", input: lines.replace(";", "\n"))
   expect result.exit_code == 0 and result.stderr == ""
-  (_, conversation) = result.stdout.cut_text("out of the book\n\n")
+  (_, conversation) = result.stdout.cut_text("one of its questions\n\n")
   conversation else panic("there's always a greeting")
 }
 
@@ -190,7 +190,8 @@ test "a (yes/no) at the end of a new difference isn't part of it" with scenarios
 
 test "a (yes/no) doesn't make a question of nothing, an answer or a command" with scenarios {
   with_tool(() => {
-    said = talk("{disagree};{each("", "?", "yes", "skip", "forget 2")} (yes/no);Is it far")
+    said =
+      talk("{disagree};{each("", "?", "yes", "skip", "forget 2", "reword")} (yes/no);Is it far")
     expect said.contains("Tell me in your own words.\nFirst, your own case:\nIs it far? (yes/no)")
   })
 }
@@ -346,6 +347,11 @@ test "oops turns nothing unless the last reply answered a question about a case"
       "rethink 10;3",
       "rethink 10;1;none",
       "rethink 10;none;n;Look first.;Go slowly.",
+      "reword 10",
+      "reword 10;3",
+      "reword 10;3;Is it a gamble",
+      "reword 10;3;Is it a gamble;n",
+      "reword 10;3;Is it a gamble;y",
     )
     expect talk("{before};oops").ends_with("{nothing_to_turn}Nante yie. Walk well.\n")
   })
@@ -720,7 +726,8 @@ test "a forgotten case leaves no trace, and its number isn't used again" with sc
 
 test "a number that no case has is turned away" with scenarios {
   with_tool(() => {
-    said = talk("{each("forget", "rethink")} {each("", "0", "11", "99999999999999999999999")};y")
+    command = each("forget", "rethink", "reword")
+    said = talk("{command} {each("", "0", "11", "99999999999999999999999")};y")
     expect said.contains("one line.\nI need the number of a case that is in the book.\nGo on,")
     expect read_file(book_file) is none
   })
@@ -735,8 +742,11 @@ test "a command with a case's number is turned away at every other prompt" with 
       "{disagree}",
       "forget 10",
       "rethink 10",
+      "reword 10",
+      "reword 10;3",
+      "reword 10;3;Is it a gamble",
     )
-    expect talk("{before};{each("forget", "rethink")}{each("", " 9", " 99")}")
+    expect talk("{before};{each("forget", "rethink", "reword")}{each("", " 9", " 99")}")
       .ends_with("first, or say skip.\nGo on, I am listening.\nNante yie. Walk well.\n")
   })
 }
@@ -945,5 +955,71 @@ test "an old dilemma in a command's words is reached by its number" with scenari
     write_file(book_file, earlier_book.utf8_lossy().replace("Two jobs", "Forget 12"))
     said = talk("Forget 12;y")
     expect said.contains("for it:\n    Forget 12\n") and said.contains("It is forgotten.")
+  })
+}
+
+const risk = "Are you thinking of risking something that you can't get back?"
+
+test "a reworded question takes the old one's place in the saved book, and nothing else changes"
+    with scenarios {
+  with_tool(() => {
+    _ = talk("{disagree};Is it far;y;n;y;Two jobs;n;n;n;n;n;Mend it.;Now.;Wet?;y;y")
+    before = read_file(book_file) else panic("the lesson was saved")
+
+    // One is his own, one is the family's, and no exception uses the last.
+    (place, was) = each((3, risk), (4, "Is it far?"), (5, "Wet?"))
+    _ = talk("reword 1;{place};{each("Is it so", "“Is it so?”", "Is it so? (yes/no)")};y")
+    expect read_file(book_file) == before.replace(was, "Is it so?")
+  })
+}
+
+test "only a yes rewords a question" with scenarios {
+  with_tool(() => {
+    so_far = each("", ";none", ";3", ";3;Is it so", ";3;Is it so;n", ";3;Is it so;maybe")
+    said = talk("reword 10{so_far}{each("", ";quit", ";skip;y")}")
+    expect read_file(book_file) is none and not said.contains("It is reworded")
+  })
+}
+
+test "a new wording may be the old one, or differ by a capital" with scenarios {
+  with_tool(() => {
+    before = run_command("--book").stdout
+    now = each(risk, risk.replace("you", "You"), risk.replace("'", "´"))
+    expect talk("reword 10;3;{now};y").contains("It is reworded")
+    expect run_command("--book").stdout == before.replace(risk, now)
+  })
+}
+
+test "a question can't be reworded as another that the book has, in any style" with scenarios {
+  with_tool(() => {
+    _ = talk("{disagree};Isn't it far;y;y")
+    before = read_file(book_file)
+
+    // Case 10 has answered only the first of these, and no exception uses the last.
+    other = each(
+      "Is there a long or heavy task ahead of you?",
+      "Are you ashamed to ask?",
+      "Isn't it far?",
+    )
+    typed = each(other, other.upper_ascii(), "« {other.replace("'", "´")} » (yes/no)")
+    expect talk("reword 10;3;{typed};y").contains("""
+      How should it read?
+      Ah, but I have another question in those words:
+          {other}
+      I could not tell the two apart. Look for other words, or say skip.
+      How should it read?
+      I need more than a yes or a no here. Tell me in your own words.
+      """)
+    expect read_file(book_file) == before
+    expect talk("reword 10;3;{typed};Is it so;y").contains("It is reworded")
+  })
+}
+
+test "as a difference, the new wording is known and the old one is a new question" with scenarios {
+  with_tool(() => {
+    said = talk("reword 10;3;Is it a gamble;y;{disagree};is it a GAMBLE;{risk};y;n;y;book")
+    expect said.count("Is it a gamble? (yes/no)") == 1 and said.count("no difference at all") == 1
+    expect said.contains("First, your own case:\n{risk} (yes/no)\nNow, the case that I had in mind")
+    expect said.contains("Except: Is it a gamble? Yes.") and said.contains("Except: {risk} Yes.")
   })
 }

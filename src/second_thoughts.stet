@@ -1,4 +1,4 @@
-// The conversations in which the family takes an approval back.
+// The conversations in which the family takes an approval back, or rewords a question.
 part of visit
 
 const stays_as_it_was = "Then it stays as it was."
@@ -149,8 +149,7 @@ fn Visit.hear_corrections(edit self, at: Size) -> Dilemma {
   case = copy @book.cases[at]
   must_stay = @book.parting_for(at) is :refused
   questions = @book.questions_for(at)
-  print("These are its answers:")
-  for place, question in questions { print_listed(place, question, case.dilemma) }
+  print_answers(questions, case.dilemma)
 
   prompt = "Which answer is wrong? Give its number, or say none."
   var dilemma = case.dilemma
@@ -167,6 +166,11 @@ fn Visit.hear_corrections(edit self, at: Size) -> Dilemma {
   }
 
   dilemma
+}
+
+fn print_answers(questions: [Text], dilemma: Dilemma) {
+  print("These are its answers:")
+  for place, question in questions { print_listed(place, question, dilemma) }
 }
 
 fn print_listed(place: Size, question: Str, dilemma: Dilemma) {
@@ -187,5 +191,47 @@ fn Visit.hear_replacement(edit self) -> Proverb {
     print_proverb(proverb)
     print("No other case has the old saying, so this one will take its place.")
     if @listener.yes_or_no(@book, "Shall I put it in the pot?", can_turn: false) { return proverb }
+  }
+}
+
+// Rewords whichever of the case's questions the user chooses.
+fn Visit.reword(edit self, at: Size) {
+  proved require at < @book.cases.size
+
+  case = @book.cases[at]
+  print("Here is case {case.number}:")
+  print(case.dilemma.story, inset)
+  questions = @book.questions_for(at)
+  print_answers(questions, case.dilemma)
+
+  prompt = "Which question shall I reword? Give its number, or say none."
+  place = @listener.choice(@book, prompt, questions.size) else return print(stays_as_it_was)
+  was = questions[place]
+  now = @hear_wording(was)
+  @book.reword(was, now)
+  @shelf.save(@book)
+  print("It is reworded, wherever it stands in the book.")
+}
+
+// Returns a wording that the user wants in place of `was`.
+fn Visit.hear_wording(edit self, was: Str) -> Text {
+  claim if succeeds { may_reword(@book.cases, was, result) }
+
+  loop {
+    now = @listener.question(@book, "How should it read?", can_turn: false)
+    if @book.clash_with(was, now) is some(other) {
+      print("Ah, but I have another question in those words:")
+      print(other, inset)
+      print("I could not tell the two apart. Look for other words, or say skip.")
+      continue
+    }
+
+    print("Here is what I have heard:")
+    print("")
+    print("Was: {was}", inset)
+    print("Now: {now}", inset)
+    print("")
+    print("Every answer to it stays, so it must mean the same.")
+    if @listener.yes_or_no(@book, "Shall I reword it?", can_turn: false) { return now }
   }
 }

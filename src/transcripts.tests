@@ -18,6 +18,7 @@ fn greeting(sayings: Int) -> Text {
     Between dilemmas, with a case's number from the book:
       rethink 12   to put its answers or its advice right
       forget 12    to take it out of the book
+      reword 12    to mend the words of one of its questions
 
 
     """

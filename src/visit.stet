@@ -4,7 +4,7 @@ part second_thoughts
 import ./book {
   Book, Case, Dilemma, Lesson, Proverb, is_known_question, is_new_story, is_real_difference,
   is_spare, changes_one_answer, fits_wording, keeps_answers, keeps_approvals, leads_to, loses_only,
-  becomes, is_rethought, every_rule_has_a_case, has_other_case, may_leave,
+  becomes, is_rethought, every_rule_has_a_case, has_other_case, may_leave, may_reword,
   more_answers_change_nothing, next_step, same_question, strictly_same,
 }
 import ./listener { Leaving, Listener, Oops }
@@ -19,8 +19,10 @@ const kept_with_advice =
 
 type Visit { book: Book, shelf: Shelf, listener: Listener }
   // However the conversation goes, and wherever it's left, approved cases keep their advice,
-  // unless the user asks to take one back.
-  claim every method except [hear_request, rethink, forget] { keeps_approvals(old @book, @book) }
+  // unless the user asks to take one back. A rewording changes what their answers are kept under.
+  claim every method except [hear_request, rethink, forget, reword] {
+    keeps_approvals(old @book, @book)
+  }
 
 // A dilemma with the advice that it got, and whether the user said that it fits.
 data Verdict { case: Case, fits: Bool }
@@ -124,6 +126,7 @@ fn Visit.hear_request(edit self) {
     Visit.read_back,
     Visit.hear_replacement,
     Visit.forget,
+    Visit.hear_wording,
   ]
   claim never uses Visit.ask_about except [Visit.ask_about_own, Visit.ask_about_approved]
 
@@ -134,6 +137,7 @@ fn Visit.hear_request(edit self) {
   claim never uses Book.reteach except [Visit.rethink]
   claim never uses Book.replace_proverb except [Visit.rethink]
   claim never uses Book.forget except [Visit.forget]
+  claim never uses Book.reword except [Visit.reword]
   claim never uses Book.add_answer except [Visit.ask_about_approved]
   claim never uses Book.turn_answer except [turn_and_save]
 
@@ -159,6 +163,7 @@ fn Visit.hear_request(edit self) {
     :dilemma(story) => @hear_dilemma(story)
     :revise(:rethink, at) => @rethink(at) catch Leaving(:skip) { print(stays_as_it_was) }
     :revise(:forget, at) => @forget(at) catch Leaving(:skip) { print(stays_as_it_was) }
+    :revise(:reword, at) => @reword(at) catch Leaving(:skip) { print(stays_as_it_was) }
   }
 }
 
