@@ -21,11 +21,16 @@ data Trouble {
   left_before: Departure?,  // How it leaves beforehand, if it does.
   retells: Size?,           // Which approved dilemma it tells again first, counting back.
   forgets: Size?,           // Which it asks him to forget first.
+  rewords: Reword?,         // Which question it rewords first.
   rethinks: Rethink?,       // What it rethinks, in place of telling a new dilemma.
 }
 
 // Which approved case, counting back, and the answers that the family now sees were wrong.
 data Rethink { how_far_back: Size, turns: Differences }
+
+// Which approved case, counting back, which question on its list, and which one's words are tried
+// first.
+data Reword { how_far_back: Size, place: Size, taken: Size }
 
 type Patience = Int where 0 <= it <= 3
 type Departure = skip | quit | end_of_input | kill | power_cut
@@ -71,6 +76,9 @@ type Event =
   | rethought(is_lesson: Bool, saying_went: Bool)
   | replaced_saying
   | left_rethink(Departure)
+  | reworded(Question)
+  | refused_wording
+  | left_rewording(Departure)
 
 type Dropped {}
 
@@ -86,7 +94,7 @@ type Family {
 }
 
 const prompt_endings = [
-  "(yes/no)\n", "one line.\n", "better?\n", "words?\n", "the other.\n", "none.\n",
+  "(yes/no)\n", "one line.\n", "better?\n", "words?\n", "the other.\n", "none.\n", "read?\n",
 ]
 
 fn start_visit() -> HostProcess {
@@ -130,16 +138,16 @@ fn Family.named_case(self) -> Approval {
     else panic("he only names approved cases")
 }
 
-fn Family.question_heard(self) -> Question { question_in(@heard) }
+fn Family.question_heard(self) -> Question { @question_in(@heard) }
 
-fn question_in(text: Str) -> Question {
+fn Family.question_in(self, text: Str) -> Question {
   said = text
     .replace("\n", " ")
     .replace("’", "'")
     .replace("´", "'")
     .replace("\u{200c}", "")
     .lower_ascii()
-  Question.all.first_where(known => said.contains(known.words.lower_ascii()))
+  Question.all.first_where(known => said.contains(@memory.words_of(known).lower_ascii()))
     else panic("Anansi only asks his own questions and the family's")
 }
 
@@ -165,7 +173,7 @@ fn Family.is_at_read_back(self) -> Bool {
 
 // Returns whether Anansi accepted the difference.
 fn Family.offer(edit self, case: Approval, trouble: Trouble, question: Question) -> Bool {
-  @say(@somehow(question.words) + ["", " (yes/no)", "(YES/No)?"][@lines_typed % 3])
+  @say(@somehow(@memory.words_of(question)) + ["", " (yes/no)", "(YES/No)?"][@lines_typed % 3])
   while @heard.ends_with("(yes/no)\n") {
     if @patience == 0 {
       @events.push(
@@ -251,7 +259,7 @@ fn Family.bring(edit self, number: Size, story: Str, truth: Truth, trouble: Trou
       @check_read_back(typed, question, truth)
       if trouble.misspells {
         @begin_lesson(case, saying)
-        @say(@somehow(question.words))
+        @say(@somehow(@memory.words_of(question)))
         @check_read_back(saying, question, truth)
         @events.push(:began_again)
       }
@@ -316,7 +324,7 @@ fn Family.read_list(edit self, case: Approval) -> List<Question> {
   (_, some(list)) = @heard.cut_text("answers:\n") else panic("he lists the answers")
   var listed = List<Question>()
   for line in list.lines().filter(line => line.starts_with("    ")) {
-    question = question_in(line)
+    question = @question_in(line)
     expect line.ends_with(if case.truth.has(question) { " Yes." } else { " No." })
     listed.push(question)
     @asked.add((case.story, question))
@@ -358,6 +366,44 @@ fn Family.rethink(edit self, case: Approval, turns: Differences, trouble: Troubl
   @events.push(:rethought(not trouble.differences.is_empty(), was_only and moves))
 }
 
+fn Family.reword(edit self, plan: Reword, trouble: Trouble) {
+  case = @case_back(plan.how_far_back)
+  @say(@somehow("reword {case.number}"))
+  expect @named_case() == case
+  listed = @read_list(case)
+  if listed.is_empty() { return @say("none") }
+
+  (question, taken) = (listed[plan.place % listed.size], listed[plan.taken % listed.size])
+  @say("{plan.place % listed.size + 1}")
+  if taken != question {
+    @say(@somehow(@memory.words_of(taken)))
+    expect @heard.contains("I have another question") and @question_heard() == taken
+    @events.push(:refused_wording)
+  }
+
+  (was, now) = (@memory.words_of(question), "Is riddle {@lines_typed} so")
+  if trouble.misspells {
+    @say("Is ridlde so")
+    @say("no")
+  }
+
+  @say(now)
+  expect @question_heard() == question and @heard.contains("Now: {now}?\n")
+  if @patience == 0 {
+    @leave(trouble.departure)
+    @events.push(:left_rewording(trouble.departure))
+  } else {
+    @say("yes")
+    @memory.reword(question, now)
+    @events.push(:reworded(question))
+    expect read_file("wisdom-pot/book.json")?.contains(was) == false
+  }
+
+  @say("reword {case.number}")
+  expect @read_list(case) == listed
+  @say("none")
+}
+
 fn Family.leave(edit self, how: Departure) {
   match how {
     :skip => return @say("skip")
@@ -381,6 +427,7 @@ fn live_through(troubles: [Trouble]) -> List<Event> {
     family.patience = trouble.patience
     family.slips = trouble.slips
     if trouble.forgets is some(how_far_back) { family.forget(family.case_back(how_far_back)) }
+    if trouble.rewords is some(plan) { family.reword(plan, trouble) }
     if trouble.rethinks is some(Rethink { how_far_back, turns }) {
       family.rethink(family.case_back(how_far_back), turns, trouble)
       continue
@@ -445,6 +492,7 @@ fn some_trouble(edit rng: random.Rng) -> Trouble {
     left_before: if rng.chance(0.2) { rng.choice(Departure.all) } else { none },
     retells: if rng.chance(0.3) { rng.below(100) } else { none },
     forgets: none,
+    rewords: none,
     rethinks: none,
   }
 }
@@ -466,6 +514,7 @@ test "he keeps them to a long-lived family, which meets every turn of events" wi
     left_before: none,
     retells: none,
     forgets: none,
+    rewords: none,
     rethinks: none,
   }
 
@@ -521,5 +570,21 @@ test "he keeps them to a long-lived family that often changes its mind" with sce
     expect events.has(:refused_to_forget) and events.has(:refused_to_turn)
     expect events.has(:replaced_saying)
     for how in Departure.all { expect events.has(:left_rethink(how)) }
+  })
+}
+
+test "he keeps them to a long-lived family that often rewords its questions" with scenarios {
+  set_time_limit(120s)
+  var rng = random.new(1), troubles = List<Trouble>()
+  for _ in 0..200 {
+    rewords = Reword { how_far_back: rng.below(100), place: rng.below(100), taken: rng.below(100) }
+    troubles.push(Trouble { ..some_second_thought(edit rng), rewords })
+  }
+
+  scenarios.run(main.main, autostart: false, () => {
+    events = live_through(troubles)
+    expect events.has(:refused_wording)
+    for question in Question.all { expect events.has(:reworded(question)) }
+    for how in Departure.all { expect events.has(:left_rewording(how)) }
   })
 }

@@ -100,6 +100,7 @@ pub type Memory {
   first_saying: Text,
   exceptions: List<Exception> = [],
   in_mind: Map<Text, Size> = Map(),  // The number of each saying's case in mind.
+  reworded: Map<Question, Text> = Map(),
 }
 
 pub fn Memory.new() -> Memory {
@@ -119,6 +120,13 @@ pub fn Memory.advice(self, truth: Truth) -> Text {
 
   saying
 }
+
+pub fn Memory.words_of(self, question: Question) -> Text {
+  @reworded.get(question) else question.words
+}
+
+// It's still the same question, so no answer or exception changes.
+pub fn Memory.reword(edit self, question: Question, words: Str) { @reworded[question] = words }
 
 pub fn Memory.saying_count(self) -> Size { @exceptions.size + 1 }
 
