@@ -1023,3 +1023,64 @@ test "as a difference, the new wording is known and the old one is a new questio
     expect said.contains("Except: Is it a gamble? Yes.") and said.contains("Except: {risk} Yes.")
   })
 }
+
+test "whatever fails, a question is reworded everywhere or not at all" with scenarios {
+  with_tool(() => {
+    if each(true, false) { write_file(book_file, earlier_book) }
+    check_all_or_nothing("", input: "reword 4\n1\nIs there a quarrel\ny\n", reads: ["--book"])
+  })
+}
+
+test "Anansi doesn't say that he reworded what he couldn't save" with scenarios {
+  with_tool(() => {
+    anansi = start_command("")
+    anansi.type_text("reword 10\n3\nIs it a gamble\n")
+    expect becomes_true(1s, () => anansi.stdout().contains("Shall I reword it?"))
+
+    if each(true, false) { set_disk_fault(:full) } else { _ = meddle(:another_book) }
+    before = read_file(book_file)
+    anansi.type_text("y\n")
+    expect anansi.wait_for_exit(1s) == 1 and anansi.stderr().contains("book.json")
+    expect not anansi.stdout().contains("It is reworded") and read_file(book_file) == before
+  })
+}
+
+test "a visit that rewords and one that approves don't undo each other" with scenarios {
+  with_tool(() => {
+    check_concurrent(
+      "",
+      "",
+      reads: ["--book"],
+      busy: ["someone else is using this book"],
+      first_input: "reword 10\n3\nIs it a gamble\ny\n",
+      second_input: "Two houses\nn\nn\nn\ny\n",
+    )
+  })
+}
+
+test "whatever a question is reworded as, the book still opens" (text: Text) with scenarios {
+  with_tool(() => {
+    expect run_command("", input: "reword 10\n3\n{text}\ny\n").exit_code == 0
+    expect run_command("--book").exit_code == 0
+  })
+}
+
+test "an old book may have a dilemma and a question in the new command's words" with scenarios {
+  with_tool(() => {
+    write_file(
+      book_file,
+      earlier_book.utf8_lossy().replace("Two jobs", "Reword 12").replace(risk, "Reword?"),
+    )
+    said = talk("Reword 12;3;Is it a gamble;y;book")
+    expect said.contains("Here is case 12:\n    Reword 12\n") and said.contains("Was: Reword?\n")
+    expect said.contains("Except: Is it a gamble? Yes.") and said.contains("Case 12: Reword 12\n")
+  })
+}
+
+test "an old question can lose the (yes/no) that it was kept with" with scenarios {
+  with_tool(() => {
+    write_file(book_file, earlier_book.utf8_lossy().replace(risk, "{risk} (yes/no)?"))
+    _ = talk("reword 10;3;{risk};y")
+    expect run_command("--book").stdout.contains("Except: {risk} Yes.")
+  })
+}

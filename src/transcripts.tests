@@ -1613,3 +1613,23 @@ test "a question that outlived its case is reworded" with scenarios {
       """
   })
 }
+
+test "each style of a book's doubled question is reworded by itself, and they aren't merged"
+    with scenarios {
+  with_tool(() => {
+    write_file("wisdom-pot/book.json", doubled_book)
+    before = run_command("--book").stdout
+
+    // Case 12 answered no to the first style, and yes to the second.
+    first = "Is there bad feeling between you and someone else?"
+    said = talk("reword 12;4;{first};skip;", sayings: 11)
+    expect said.contains("I have another question in those words:\n    {first}\n")
+
+    capitals = first.replace("bad", "BAD")
+    _ = talk("reword 12;1;{capitals};yes;reword 12;4;Is it lost again;yes;", sayings: 11)
+    expect run_command("--book").stdout
+      == before.replace("{first} (yes/no)?", "Is it lost again?").replace(first, capitals)
+    listed = talk("reword 12;", sayings: 11)
+    expect listed.contains("1. {capitals} No.\n") and listed.contains("4. Is it lost again? Yes.\n")
+  })
+}

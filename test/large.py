@@ -74,3 +74,13 @@ assert "I need the number" in said
 book = run(["--book"], [])
 assert "\nCase 1: Case 0\nCase 6: Case 5\n" in book and "It means another thing." in book
 assert "Deeper still?" not in book and "Wide 0?" not in book
+
+# Every case has answered the first question. It can't take another's words, but can take long ones.
+long_question = "Is it " + "very " * 100 + "deep?"
+with open("wisdom-pot/book.json") as file:
+    before = file.read()
+said = run([], ["reword 1", "1", f"wide {SIDE_BY_SIDE - 1}", long_story, "no", long_question, "yes"])
+assert "I have another question" in said and "It is reworded" in said
+with open("wisdom-pot/book.json") as file:
+    assert file.read() == before.replace('"Deep 0?"', f'"{long_question}"') != before
+assert "Except: Is it very very" in run(["--book"], [])
