@@ -412,13 +412,21 @@ pub fn Book.wording_of(self, question: Str) -> Text {
   claim same_question(result, question) and fits_wording(@cases, result)
   claim is_known_question(@cases, result) or result == question
 
+  find_question(questions_in(@cases).keys(), question) else question
+}
+
+// Finds the question among these. If it's there in two styles, the nearer one is found.
+fn find_question(questions: [Text], question: Str) -> Text? {
+  claim match result {
+    some(found) => questions.has(found) and same_question(found, question)
+    none => every known in questions { not same_question(known, question) }
+  }
+
   (strict_key, spaced_key) = (wording.strict_key(question), wording.spaced_key(question))
   question_key = wording.question_key(question)
-  questions = questions_in(@cases).keys()
   questions.first_where(known => wording.strict_key(known) == strict_key)
     else questions.first_where(known => wording.spaced_key(known) == spaced_key)
     else questions.first_where(known => wording.question_key(known) == question_key)
-    else question
 }
 
 // Returns the next question to ask, or the advice once there's no need to ask more.

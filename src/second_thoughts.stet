@@ -197,6 +197,30 @@ fn Visit.hear_replacement(edit self) -> Proverb {
 // Rewords whichever of the case's questions the user chooses.
 fn Visit.reword(edit self, at: Size) {
   proved require at < @book.cases.size
+  claim never (fails Oops(_))
+
+  // The question is the one whose number was given, and its wording is the one that had the yes.
+  claim before Book.reword(_, was, now) {
+    (last Book.questions_for(_, place) returned listed
+        and place == at
+        and last Listener.choice returned some(chosen)
+        and listed.get(chosen) == was)
+      and (last Visit.hear_wording(_, asked) returned heard and asked == was and heard == now)
+  }
+
+  // Only that yes changes the book. Then it changes everywhere, and is saved.
+  claim if last Visit.hear_wording(_, was) returned now {
+    rewords_only(old @book, @book, was, now)
+  } else {
+    identical(@book, old @book)
+  }
+
+  claim fails or identical(@book, old @book) or is_saved(@book)
+
+  // Nothing is saved partway, so a kill leaves one wording or the other.
+  claim before Shelf.save(_, saved) {
+    last Book.reword(_, was, now) returned _ and rewords_only(old @book, saved, was, now)
+  }
 
   case = @book.cases[at]
   print("Here is case {case.number}:")
@@ -215,7 +239,10 @@ fn Visit.reword(edit self, at: Size) {
 
 // Returns a wording that the user wants in place of `was`.
 fn Visit.hear_wording(edit self, was: Str) -> Text {
+  claim never (fails Oops(_))
   claim if succeeds { may_reword(@book.cases, was, result) }
+  claim if succeeds { last Listener.question returned heard and heard == result }
+  claim if succeeds { last Listener.yes_or_no returned true }
 
   loop {
     now = @listener.question(@book, "How should it read?", can_turn: false)

@@ -5,7 +5,7 @@ import ./book {
   Book, Case, Dilemma, Lesson, Proverb, is_known_question, is_new_story, is_real_difference,
   is_spare, changes_one_answer, fits_wording, keeps_answers, keeps_approvals, leads_to, loses_only,
   becomes, is_rethought, every_rule_has_a_case, has_other_case, may_leave, may_reword,
-  more_answers_change_nothing, next_step, same_question, strictly_same,
+  more_answers_change_nothing, next_step, rewords_only, same_question, strictly_same,
 }
 import ./listener { Leaving, Listener, Oops }
 import ./pages { print }
@@ -148,14 +148,18 @@ fn Visit.hear_request(edit self) {
   // `oops` is only passed up to a function that has an answer to turn.
   claim never (fails Oops(_))
 
-  // An approval is only taken back in the way that the user asked, and for the case that they
-  // named.
+  // An approval is only taken back, or a question reworded, in the way that the user asked, and for
+  // the case that they named.
   claim before Visit.rethink(_, at) {
     last Listener.request returned request and request == :revise(:rethink, at)
   }
 
   claim before Visit.forget(_, at) {
     last Listener.request returned request and request == :revise(:forget, at)
+  }
+
+  claim before Visit.reword(_, at) {
+    last Listener.request returned request and request == :revise(:reword, at)
   }
 
   print("")
