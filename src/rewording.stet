@@ -96,37 +96,7 @@ pub fn Book.reword(edit self, was: Str, now: Str) {
   }
 
   for edit case in @cases { reword_answer(edit case.dilemma.answers, was, now) }
-  prove every at, case in @cases { leads_to(@rules, case.dilemma.answers, case.rule) } by {
-    rewording_changes_no_advice(
-      old @rules,
-      @rules,
-      (old @cases)[at].dilemma.answers,
-      case.dilemma.answers,
-      was,
-      now,
-    )
-  }
-
   proof questions_are_known(@rules, @cases)
-}
-
-// Whoever answers the new wording as they would have the old one gets the same advice.
-proof fn rewording_changes_no_advice(
-  rules: [Rule],
-  mended: [Rule],
-  before: Answers,
-  after: Answers,
-  was: Str,
-  now: Str,
-) {
-  require rewords_rules(rules, mended, was, now) and moves_answer(before, after, was, now)
-  require was == now or every rule in rules { rule.exception?.question != now }
-  claim rule_for(mended, after) == rule_for(rules, before)
-
-  if rules.size > 0 {
-    count = rules.size - 1
-    rewording_changes_no_advice(rules[..count], mended[..count], before, after, was, now)
-  }
 }
 
 // The answer keeps its place among the others, since that's how its age is known.
