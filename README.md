@@ -63,12 +63,16 @@ Every case has a number, which the book's pages show. Between dilemmas:
   usual. If no other case has that saying, yours simply takes its place, and may be the same saying
   with a better meaning. Nothing about the case changes until your last yes.
 - `forget 11` asks first, and then takes the case out of the book.
+- `reword 11` lists case 11's answers. Give the number of a question, and then how it should read.
+  On your yes, the new wording takes the old one's place throughout the book, and every answer to it
+  stays. Anansi can't tell whether the meaning is the same, so that's up to you. He turns away a
+  wording that another of his questions has.
 
 A saying goes when its only case leaves it. But the first saying, or one that has exceptions, can't
 lose its only case, so approve another case for it first.
 
-A book from an earlier version is numbered as it's read. Once this version has saved it, earlier
-ones can't read it.
+A book from before cases had numbers is numbered as it's read. Once this version has saved it, the
+versions from that time can't read it.
 
 Anansi knows a dilemma or a question again despite capitals, extra spaces, a space before a comma,
 or another style of quote, and he leaves a pasted "(yes/no)" out of a question. Other spellings are
@@ -80,13 +84,19 @@ Below, "the same words" means that `key` in src/wording.stet gives two texts the
 questions, that `question_key` does. That they ignore just what NOTES.md says, such as case,
 spacing, stops and a "(yes/no)", is only tested.
 
-Of every book, new or read from a file (src/book.stet and src/revising.stet):
+Of every book, new or read from a file (src/book.stet, src/revising.stet and src/rewording.stet):
 - Unless it's rethought or forgotten, no approved case is lost or gets another proverb. Any dilemma
   that has all of that case's answers gets the same advice.
 - Forgetting a case removes it, and rethinking one gives it the new answers and proverb. Either way,
   every other case keeps its number, its answers and its proverb. The book loses a saying exactly
   when that saying's only case leaves it, and never the first saying or one with exceptions.
 - A saying that takes another's place changes no exception.
+- Rewording a question changes its words in every exception and every case, and nothing else. Each
+  case keeps its advice, and its answers in the order that they were kept. No exception or answer is
+  left with the old wording.
+- A new wording is found to clash exactly when another question has the same words, unless it
+  differs from the old one only in what `strict_key` ignores, such as capitals. One that clashes is
+  never put in the book.
 - No two cases have the same number, and a new case always gets one that's higher than any before.
 - A difference is found good exactly when your case answers it one way, and every other case
   approved for the old rule answers it the other way. The case that Anansi had in mind is always one
@@ -97,8 +107,8 @@ Of every book, new or read from a file (src/book.stet and src/revising.stet):
 - When a lesson adds or turns another case's answer, it changes that answer, and nothing else. One
   that the case's advice rests on is never turned there.
 - No story or question is ever added if the book has it in the same words. An earlier version may
-  have kept one in two styles, such as `isn't` and `isn´t`. Those stay, and each of the two stories
-  finds its own case.
+  have kept one in two styles, such as `isn't` and `isn´t`. They aren't merged, and each of the two
+  stories finds its own case.
 - Saved rules and cases are accepted exactly when they form a tree in which each case gets its
   advice, each rule has its case in mind, the numbers rise and are below the next to be given, and
   no story or wording is doubled, other than in those two styles. That's checked each time that a
@@ -111,6 +121,8 @@ Of the conversation (src/visit.stet and src/second_thoughts.stet):
   had. The case itself changes only on your yes to the advice or the read-back. It's as it was in
   every save before that, and if you leave.
 - A case is forgotten only on your yes, and then just that case goes.
+- A question is reworded only on your yes. It's the one whose number you gave, and it gets the last
+  wording that he heard. Nothing is saved before that, and what's saved has the whole change.
 - Anansi never asks a question if the dilemma has an answer to one in the same words, whether it's
   your new dilemma or an approved one, unless an earlier version kept that question in two styles.
   A dilemma that you leave unapproved or forget counts as new if you tell it again, and what you
@@ -120,8 +132,8 @@ Of the conversation (src/visit.stet and src/second_thoughts.stet):
 - He offers the proverb that your answers lead to, and approves it only on your yes. A lesson is
   about that same case and rule, keeps those answers, and has the proverb that he heard.
 - A lesson is learned only on your yes to its read-back, and is the one that he read back.
-- The step that approves, rethinks or forgets a case, learns a lesson, or adds or turns another
-  case's answer in a lesson saves the book before it returns.
+- The step that approves, rethinks or forgets a case, learns a lesson, rewords a question, or adds
+  or turns another case's answer in a lesson saves the book before it returns.
 
 Of the files (src/main.stet and src/shelf.stet):
 - Nothing is saved unless the book was read first, or its file was missing. A visit takes the
@@ -139,18 +151,21 @@ The proofs say nothing of a call that panics, as when memory runs out.
 - That a rethink starts from the answers as you turned them, and refuses no turn that it should
   allow. That its lesson's exception has the question that was read back, and that the next case in
   mind is the one that he named. That a `forget` he should allow gets as far as asking.
+- That a case's list is in the same order after a rewording, and that he reads back every new
+  wording that doesn't clash.
 - That an earlier version's cases are numbered in order, and keep their advice.
 - That he goes on asking until a good difference is read back, remembers your answers if you turn
-  that down, and says "kept" or "Then the answer is" only after any save.
+  that down, and says "kept", "reworded" or "Then the answer is" only after any save.
 - When `oops` works, that nothing else turns the last answer, and that all then goes as if you
   had typed the other one. src/oops.tests compares a visit full of slips with one that has none.
 - Generated families talk with the real program, and compare it with a plain model of the book
   (src/family.tests). They answer and offer his own questions as well as theirs, retype and paste
   questions, retell approved dilemmas in other ways, slip and say `oops`, misspell sayings, rethink
-  and forget cases, and leave in the middle of a lesson by `skip`, `quit`, the end of the input, a
-  kill or a power cut. Two long-lived families do all of that between them.
+  and forget cases, reword questions, and leave in the middle of a lesson or a rewording by `skip`,
+  `quit`, the end of the input, a kill or a power cut. Three long-lived families do all of that
+  between them.
 - That what's saved reads back the same: with odd text, from the first version of the program, with
   two visits at once, on a full disk, and through a kill, a power cut or a failing disk during an
-  approval, a lesson, a rethink or a `forget`.
+  approval, a lesson, a rethink, a `forget` or a rewording.
 - That he stops and tells you when another program has changed the file.
 - That the first ten proverbs can be taught is checked each time that the first book is made.
