@@ -1,0 +1,51 @@
+# Reviews
+
+## 2027-01-09, at d87ebd7 (after "Reword a question")
+
+Two small bugs, both only in books that an earlier version saved. I found none in a book made today.
+
+### What I tried
+- 6,000 random visits to the built program, on 240 books, against a separate model written from
+  NOTES.md. They teach, rethink, forget, reword, say `oops`, skip and leave midway. Every question,
+  saying and saved book matched. The books were begun by this version and five earlier ones.
+- The cases in ticket.jsonl and turns.jsonl, which all match.
+- Odd wordings and numbers, text that looks like a command or like JSON, a 20 MB line, and a book
+  forgotten down to one saying and one case with no answers.
+- A book that's cut short, from a newer version, reached by a link, or removed or replaced during a
+  visit. Two visits at once, and the program piped into itself. Kills during a save, whose leftover
+  file is gone after a rewording, so it doesn't keep the old words.
+
+### Bugs
+1. **An old dilemma with an invisible mark gets another case's saying.** `<ZWSP>` below is U+200B,
+   which pasted text may bring. U+00AD and U+200E do the same.
+   - Input: with the first version (a2eff21), in a new folder, type `My goat is lost`, `no`, `no`,
+     `no`, `yes`, and then `My<ZWSP> goat is lost`, `no`, `yes`, `no`, `yes`. Those are cases 11 and
+     12. With today's version, type the second dilemma again, exactly.
+   - Right answer: case 12's "Little by little, the chicken drinks water.", as the first version
+     gives. NOTES.md says that each of two such dilemmas keeps its advice (rule 10, and the line on
+     doubled books), and README.md called it proved that each finds its own case.
+   - What he did: "I remember that one, and my advice stands", with case 11's "One head does not
+     hold a council.", and "say rethink 11". Nothing is lost: the book's pages still show case 12.
+2. **One style of a doubled question can't have its capitals mended.** It does no harm, since other
+   words are accepted.
+   - Input: with a2eff21, in a new folder, type these lines, which are split here by `/ `:
+     `A/ no/ no/ no/ no/ S/ M/ Is it far?/ yes/ no`, and then
+     `B/ no/ no/ no/ no/ no/ S2/ M/ Is it far? (yes/no)/ yes/ no`. With today's version, type
+     `reword 1`, `5` and `IS IT FAR? (yes/no)`.
+   - Right answer: a read-back. NOTES.md says of each style that "its capitals can be mended, though
+     it stays the same words as the other". The owner may prefer to narrow that line.
+   - What he did: "Ah, but I have another question in those words: Is it far?"
+
+### Known gaps, for the owner to decide
+- **A typo can't be mended once someone has typed the question correctly.** With both "Is somthing
+  lots?" and "Is something lost?" in the book, rewording the first as the second is turned away, and
+  a dilemma may be asked both. This is the open question in NOTES.md, and the likeliest to be met.
+- **A rewording that changes the meaning misleads from then on.** I reworded the first question as
+  "Is all well between you and everyone?", and a yes then led to the saying for a quarrel. He does
+  warn before the yes, as the ticket asks, and rewording it back puts it right.
+- **A mistyped folder looks like a lost book.** `--book` with a folder that doesn't exist prints the
+  first ten proverbs, and doesn't say that it found no book.
+- **"The same words" can be too wide or too narrow.** After `Is he over 6'` is approved,
+  `Is he over 6"` gets its advice with no questions. "IŞIK" and "Işık" are two dilemmas.
+- A change to book.json in the instant of a save may be lost, says README.md. I couldn't make that
+  happen: 40 backups restored in the middle of a save were all noticed, and left alone.
