@@ -80,9 +80,12 @@ other words to him. That includes Turkish ı for I, so "IŞIK" and "Işık" diff
 
 ## What's proved
 
-Below, "the same words" means that `key` in src/wording.stet gives two texts the same key, or for
-questions, that `question_key` does. That they ignore just what NOTES.md says, such as case,
-spacing, stops and a "(yes/no)", is only tested.
+The rules below rely on three things that are only tested:
+- That Anansi understands a line rightly, such as a yes, or which case or question a number picks,
+  and that he prints what he means to.
+- That he takes the right texts for "the same words", ignoring just what NOTES.md says, such as
+  capitals, spacing, stops and a "(yes/no)".
+- That when he saves, the file gets his whole book, and reads back the same.
 
 Of every book, new or read from a file (src/book.stet, src/revising.stet and src/rewording.stet):
 - Unless it's rethought or forgotten, no approved case is lost or gets another proverb. Any dilemma
@@ -94,25 +97,26 @@ Of every book, new or read from a file (src/book.stet, src/revising.stet and src
 - Rewording a question changes its words in every exception and every case, and nothing else. Each
   case keeps its advice, and its answers in the order that they were kept. No exception or answer is
   left with the old wording.
-- A new wording is found to clash exactly when another question has the same words, unless it
-  differs from the old one only in what `strict_key` ignores, such as capitals. One that clashes is
-  never put in the book.
+- A new wording clashes exactly when another question has the same words, and one that clashes is
+  never put in the book. But a slight mend of the old wording, such as a change of capitals, never
+  counts as a clash.
 - No two cases have the same number, and a new case always gets one that's higher than any before.
 - A difference is found good exactly when your case answers it one way, and every other case
-  approved for the old rule answers it the other way. The case that Anansi had in mind is always one
-  of those. Only a good one can be learned, and a refusal itself changes nothing in the book.
-- A lesson about a new dilemma adds one case, and one exception with the lesson's question, answer,
-  parent and proverb. The case is approved with that proverb. The old rules and cases stay as they
-  were.
+  approved for the old saying answers it the other way. The case that Anansi had in mind is always
+  one of those. Only a good one can be learned, and a refusal itself changes nothing in the book.
+- A lesson about a new dilemma adds one exception under the old saying, with the lesson's question,
+  answer and proverb, and one case that's approved with that proverb. The old sayings and cases stay
+  as they were.
 - When a lesson adds or turns another case's answer, it changes that answer, and nothing else. One
   that the case's advice rests on is never turned there.
-- No story or question is ever added if the book has it in the same words. An earlier version may
+- No dilemma or question is ever added if the book has it in the same words. An earlier version may
   have kept one in two styles, such as `isn't` and `isn´t`. They aren't merged, and each of the two
-  stories finds its own case.
-- Saved rules and cases are accepted exactly when they form a tree in which each case gets its
-  advice, each rule has its case in mind, the numbers rise and are below the next to be given, and
-  no story or wording is doubled, other than in those two styles. That's checked each time that a
-  book is read, and no book that Anansi can make is refused by it.
+  dilemmas finds its own case when it's told again. That doesn't cover an invisible mark, which is
+  dropped from your line first, so you may get the other one's advice (see REVIEWS.md).
+- A book is checked each time that it's read, and every book that Anansi can make passes. It passes
+  exactly when its sayings form a tree, each case gets its advice, each saying has its case in mind,
+  the numbers rise and are below the next to be given, and no dilemma or question is there twice,
+  other than in those two styles.
 
 Of the conversation (src/visit.stet and src/second_thoughts.stet):
 - However a new dilemma goes, and wherever you leave it, every approved case keeps its proverb and
@@ -128,12 +132,13 @@ Of the conversation (src/visit.stet and src/second_thoughts.stet):
   A dilemma that you leave unapproved or forget counts as new if you tell it again, and what you
   said in a rethink that you left may be asked again.
 - Each yes or no is recorded as he understood it. No answer is ever turned but the last, or the one
-  whose number you have just given from a rethink's list.
+  whose number you have just given from a rethink's list. That your own case's answer to a
+  difference then stays as you left it, until the read-back, is only tested.
 - He offers the proverb that your answers lead to, and approves it only on your yes. A lesson is
-  about that same case and rule, keeps those answers, and has the proverb that he heard.
+  about that same case and saying, keeps those answers, and has the proverb that he heard.
 - A lesson is learned only on your yes to its read-back, and is the one that he read back.
-- The step that approves, rethinks or forgets a case, learns a lesson, rewords a question, or adds
-  or turns another case's answer in a lesson saves the book before it returns.
+- He saves the book before he goes on from each change: a case that's approved, rethought or
+  forgotten, a lesson, a rewording, or another case's answer that's added or turned in a lesson.
 
 Of the files (src/main.stet and src/shelf.stet):
 - Nothing is saved unless the book was read first, or its file was missing. A visit takes the
