@@ -49,3 +49,52 @@ Two small bugs, both only in books that an earlier version saved. I found none i
   `Is he over 6"` gets its advice with no questions. "IŞIK" and "Işık" are two dilemmas.
 - A change to book.json in the instant of a save may be lost, says README.md. I couldn't make that
   happen: 40 backups restored in the middle of a save were all noticed, and left alone.
+
+## 2027-01-09, at 124b15a (a second look, at what the review above didn't try)
+
+Two small bugs, both in a book made today. Neither loses data or changes an approved case's advice.
+
+### What I tried
+- The 15 cases in examples.jsonl. All match word for word, but for the help's new `reword` line.
+- A real terminal: Ctrl-C, Ctrl-D in the middle of a line, arrow keys, a stop and a hangup. Pipes
+  fed a line at a time, CR LF, and an input or output that's closed or full.
+- Odd folder names, linked folders, dangling and hard links, a folder that's moved or removed during
+  a visit, and a save that hits a file size limit. A save keeps book.json's mode and group. I ran as
+  root, so I didn't try a book that the user may not read or write.
+- Every Unicode character but the controls, saved, printed, and retold in other capitals and
+  composed forms. Pasted questions in many shapes, and lines of 400,000 accents, brackets or stops.
+- A book of 200,000 cases, where a visit that approves, rewords or forgets takes under a second.
+- 1,386 oddly punctuated dilemmas, kept by five earlier versions and retold today. Each found its
+  own case, but for those like `Help;`, which is now a command. They can be reached by number.
+
+### Bugs
+1. **Single and double quotes make two questions of one, and he asks it twice.**
+   - Input: in a new folder, type these lines, which are split here by `/ `:
+     `A/ no/ no/ no/ no/ S/ M/ Did he say "no" to you?/ yes/ no/ yes`, and then
+     `B/ no/ no/ no/ no/ no/ S2/ M/ Did he say 'no' to you?/ yes/ no/ yes`.
+   - Right answer: the second difference is refused with no questions, since B and Ama's case have
+     both answered it with a no. SPEC.md says that he never asks the same question twice, README.md
+     that he knows one despite "another style of quote", and NOTES.md that he ignores "the style of
+     an apostrophe or a quote".
+   - What he did: he asked both cases again, took B's opposite answer as a difference, and now asks
+     new dilemmas both. Likewise, the dilemmas `He said "no" to me` and `He said 'no' to me` were
+     approved with two different sayings. `Il dit « non » hier` isn't `Il dit "non" hier` either.
+   - A test keeps `Is 5' enough` apart from `Is 5" enough` on purpose, so the owner may prefer to
+     narrow those lines of README.md and NOTES.md.
+2. **A folder whose path ends in `/.` is refused.** It does no harm.
+   - Input: `mkdir family`, and then `tmp/main family/.`.
+   - Right answer: a visit, as with `family`, `family/` or `.`. `--book family/.` reads that book.
+   - What he did: exited with 1, saying `anansi: "(an invalid path, such as one with a name that's
+     empty, . or .., or contains a slash)": the path or the operation is invalid`.
+
+### Known gaps, for the owner to decide
+- **Forgetting a private dilemma leaves its question behind.** I taught "Esi has a secret" with the
+  difference "Is Esi expecting?", and forgot it. The pages no longer show that question, so it looks
+  gone, but book.json has it, and `reword 1` lists it. It can be reworded, but not removed.
+- **A typo in a saying can't be mended in place once two cases have that saying.** Rethinking one,
+  and giving "Go slowly" for "Go slwoly", starts a lesson that wants a difference from the other.
+- **Pasting one of his longer questions doubles it.** He wraps a question at 78 columns, and takes
+  the first row of the paste as a new question: "Is the thing that you have lost something that
+  belongs to someone else in the?". The read-back shows it, but after a yes he asks both.
+- **A one-word meaning may be taken as a command.** At "And what does it mean, in a few words?",
+  "Quit." ends the visit and drops the lesson, and "Forget." gets "Finish what we are on first".
