@@ -114,7 +114,7 @@ fn Family.say(edit self, line: Str) {
 
 // Gives the same words in a way that varies from one time to the next.
 fn Family.somehow(self, words: Str) -> Text {
-  match @lines_typed % 8 {
+  match @lines_typed % 10 {
     0 => "{words}?"
     1 => words.upper_ascii()
     2 => " {words.lower_ascii().replace(" ", "  ")} "
@@ -122,6 +122,8 @@ fn Family.somehow(self, words: Str) -> Text {
     4 => "« {words.replace("'", "´")}！ »"
     5 => "{words.replace(" ", " \u{200c}")}\u{fe0f}"
     6 => words.replace(",", " ,")
+    7 => words.replace("'", "\"")
+    8 => words.replace("'", " » ")
     else => "{words}!"
   }
 }
@@ -145,6 +147,8 @@ fn Family.question_in(self, text: Str) -> Question {
     .replace("\n", " ")
     .replace("’", "'")
     .replace("´", "'")
+    .replace("\"", "'")
+    .replace(" » ", "'")
     .replace("\u{200c}", "")
     .lower_ascii()
   Question.all.first_where(known => said.contains(@memory.words_of(known).lower_ascii()))

@@ -135,6 +135,8 @@ const retypings: List<(Text, Text)> = [
   ("Isn't it far", "Isn´t it far"),
   ("Isn't it far", "Isn‘t it far"),
   (`Did "Nana" say so`, "Did “Nana” say so"),
+  (`Did "Nana" say so`, "Did 'Nana' say so"),
+  ("Did « Nana » say so", "Did ‘Nana’ say so"),
   ("Is it far", "« Is it far ? »"),
   ("Is it far", "Is it far！"),
   ("Is it for ❤", "Is it for ❤\u{fe0f}"),
@@ -664,6 +666,47 @@ test "dilemmas that a book has with and without a space before a stop keep their
     start = each("It's", "IT´S", "« It\u{200c}'s")
     expect talk("{start} lost, again").contains("stands:\n\n    \"Ask the way.\"")
     expect talk("{start} lost , again").contains("stands:\n\n    \"Mend it.\"")
+  })
+}
+
+// Each is a style that earlier versions told from the rest, and another way to type that style.
+const quotings: List<(Text, Text)> = [
+  (`"no"`, "«NO»"),
+  ("'no'", "‘no’"),
+  ("« no »", "“ no ”"),
+  ("‹ no ›", "´ No ´"),
+]
+
+test "words that a book has in two styles of quote are each found as they were before"
+    with scenarios {
+  with_tool(() => {
+    (first, second) = (each(0..quotings.size), each(0..quotings.size))
+    if first == second { return }
+
+    _ = talk("{disagree};Is it far;y;n;y;Two jobs;n;n;n;n;n;Mend it.;Now.;Wet?;y;n;y")
+    good = read_file(book_file) else panic("the lessons were saved")
+    (one, other) = (quotings[first].0.replace(`"`, `\"`), quotings[second].0.replace(`"`, `\"`))
+    write_file(
+      book_file,
+      good
+        .replace("My goat is lost", "I said {one} twice, sadly")
+        .replace("Two jobs", "I said {other} twice, sadly")
+        .replace("Is it far?", "Was it {one} twice, then?")
+        .replace("Wet?", "Was it {other} twice, then?"),
+    )
+
+    for comma in [",", " ,"] {
+      (again, other_again) =
+        ("{quotings[first].1} twice{comma}", "{quotings[second].1} twice{comma}")
+      expect talk("I said {again} sadly").contains("say rethink 11.")
+      expect talk("I said {other_again} sadly").contains("say rethink 12.")
+
+      // Case 11 has answered only the first style, and this dilemma has too.
+      lesson = "My roof leaks;n;n;n;y;n;Dry it.;Soon."
+      expect talk("{lesson};Was it {again} then").contains("no difference at all")
+      expect talk("{lesson};Was it {other_again} then")
+        .contains("own case:\nWas it {quotings[second].0} twice, then? (yes/no)\n")
+    }
   })
 }
 

@@ -49,13 +49,25 @@ test "no invisible mark, anywhere, makes other words" {
   }
 }
 
-test "inside the words, a quote is only single or double" {
-  for c in all_with("Quotation_Mark") {
-    expect [key("a 'b' c"), key(`a "b" c`)].has(key("a {c}b{c} c"))
-  }
+// Unicode doesn't list these as quotes, but people type them for one.
+const makeshift_quotes = "ʼʻ´`′\u{2033}❛❜\u{275d}\u{275e}"
 
-  expect key("Isn{each("’", "‘", "‛", "ʼ", "ʻ", "´", "`", "′", "＇")}t it") == key("Isn't it")
-  expect key("Is 5' enough") != key(`Is 5" enough`)
+test "every quote is the same mark, wherever it stands and whatever spaces are beside it" {
+  gaps = ["", " ", "  ", "\u{a0}", "\u{202f}", " \u{200c} "]
+  for c in all_with("Quotation_Mark") + makeshift_quotes.char_list() {
+    for before in gaps {
+      for after in gaps {
+        quote = "{before}{c}{after}"
+        expect key("Say{quote}no{quote}, then{quote}{quote}go") == key(`Say "no", then '' go`)
+        expect key("{quote}Isn{quote}t it far{quote}?{quote}") == key("Isn't it far")
+      }
+    }
+  }
+}
+
+test "a quote inside the words still counts, and so do spaces that aren't beside it" {
+  expect key("Is 5' enough") == key(`Is 5" enough`)
+  expect key("We're well") != key(each("Were well", "We re well", "We'rewell", "Were 'well"))
 }
 
 test "marks that spell a flag still tell two flags apart" {
