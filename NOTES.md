@@ -16,9 +16,10 @@
    it.
 5. What he says he has kept is still there next time, and a book that he hasn't read, or can't, is
    never written over.
-6. No dilemma is added to a book that has it already, so none gains a second saying.
+6. No dilemma is added to a book that has it already, in any style of quote, so none gains a second
+   saying.
 7. A question keeps the first wording that the book kept an answer to, until we reword it. It gains
-   no second wording, for as long as any case has an answer to it.
+   no second wording, in any style of quote, for as long as any case has an answer to it.
 8. `oops` changes no answer but our last.
 9. Only our yes to a lesson that he has read back puts it in the book.
 10. Every book that an earlier version saved still opens, and each of its cases keeps its advice,
@@ -45,8 +46,10 @@
 - A saying's exceptions are tried from the oldest to the newest, and the first that fits wins.
 - The difference may be a yes or a no for your case.
 - Anansi compares words and not meanings. He ignores case, how many spaces are between words,
-  spaces before a comma or another stop, invisible marks, the style of an apostrophe or a quote, and
-  any script's quotes and stops at either end. A question in other words is another question.
+  spaces before a comma or another stop, invisible marks, and any script's quotes and stops at
+  either end. A question in other words is another question.
+- Single and double quotes of any style are one mark, and spaces beside one don't count. That takes
+  in apostrophes, and the marks that people type for a quote, such as ´, ′, ″ and ❝.
 - A "(yes/no)" at the end of a difference is no part of the question, and a difference with nothing
   else in it is turned away. In a dilemma or a saying, it counts as words. A question that an
   earlier version kept with one is known without it, but is still asked in its saved wording.
@@ -103,10 +106,11 @@
   version has saved a book, versions from before cases had numbers refuse it, and leave it alone.
 - A book that has a dilemma twice, or a question in two wordings, counts as damaged. Anansi names
   the words, and doesn't choose between them. But earlier versions kept both if they differed in
-  invisible marks, in rarer quotes and stops, in spaces before a stop, or in a question's
-  "(yes/no)". Such a book is still read, and they aren't merged: each of the two dilemmas keeps its
-  advice, and both of the questions may be asked. If one of the two dilemmas is forgotten, its
-  words find the other.
+  invisible marks, in the style of a quote, in rarer stops, in spaces before a stop or beside a
+  quote, or in a question's "(yes/no)". Such a book is still read, and they aren't merged: each of
+  the two dilemmas keeps its advice, and both of the questions may be asked. Words that are typed in
+  a third style find the nearer of the two, or else the older. If one of the two dilemmas is
+  forgotten, its words find the other.
 - Only one visit can use a book at a time, though `--book` can always read it.
 - If another program changes book.json during a visit, as when a backup is restored, Anansi stops at
   his next save, leaves the file alone, and says that your last answer isn't kept. If the file is

@@ -78,6 +78,9 @@ Anansi knows a dilemma or a question again despite capitals, extra spaces, a spa
 or another style of quote, and he leaves a pasted "(yes/no)" out of a question. Other spellings are
 other words to him. That includes Turkish ı for I, so "IŞIK" and "Işık" differ.
 
+Single and double quotes are one mark to him, and spaces beside one don't count. So he can't tell
+`Is 5' enough` from `Is 5" enough`. Write out "feet" or "inches".
+
 ## What's proved
 
 The rules below rely on three things that are only tested:

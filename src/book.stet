@@ -133,12 +133,14 @@ spec fn is_numbered(cases: [Case], next_number: Size) -> Bool {
 spec fn same_words(one: Str, other: Str) -> Bool {
   strictly_same(one, other)
     or wording.spaced_key(one) == wording.spaced_key(other)
+    or wording.quoted_key(one) == wording.quoted_key(other)
     or wording.key(one) == wording.key(other)
 }
 
 pub spec fn same_question(one: Str, other: Str) -> Bool {
   strictly_same(one, other)
     or wording.spaced_key(one) == wording.spaced_key(other)
+    or wording.quoted_question_key(one) == wording.quoted_question_key(other)
     or wording.question_key(one) == wording.question_key(other)
 }
 
@@ -403,8 +405,10 @@ pub fn Book.recall(self, story: Str) -> Size? {
   if exact is not none { return exact }
 
   alike = try @cases.find_where(case => wording.key(case.dilemma.story) == key)
-  spaced_key = wording.spaced_key(story)
-  @cases.find_where(case => wording.spaced_key(case.dilemma.story) == spaced_key) else alike
+  (spaced_key, quoted_key) = (wording.spaced_key(story), wording.quoted_key(story))
+  @cases.find_where(case => wording.spaced_key(case.dilemma.story) == spaced_key)
+    else @cases.find_where(case => wording.quoted_key(case.dilemma.story) == quoted_key)
+    else alike
 }
 
 // Returns the book's wording of a question, or the one that's given if the question is new.
@@ -423,10 +427,11 @@ fn find_question(questions: [Text], question: Str) -> Text? {
   }
 
   (strict_key, spaced_key) = (wording.strict_key(question), wording.spaced_key(question))
-  question_key = wording.question_key(question)
+  (quoted_key, key) = (wording.quoted_question_key(question), wording.question_key(question))
   questions.first_where(known => wording.strict_key(known) == strict_key)
     else questions.first_where(known => wording.spaced_key(known) == spaced_key)
-    else questions.first_where(known => wording.question_key(known) == question_key)
+    else questions.first_where(known => wording.quoted_question_key(known) == quoted_key)
+    else questions.first_where(known => wording.question_key(known) == key)
 }
 
 // Returns the next question to ask, or the advice once there's no need to ask more.

@@ -14,9 +14,14 @@ pub fn tidy(line: [u8]) -> Text? {
 }
 
 // Two texts are the same words if they have the same key. It ignores case, extra spaces, spaces
-// before a stop, invisible marks, the style of an apostrophe or a quote, and the quotes and stops
-// at either end.
-pub fn key(text: Str) -> Text {
+// before a stop or beside a quote, invisible marks, which quote or apostrophe is used, and the
+// quotes and stops at either end.
+pub fn key(text: Str) -> Text { with_one_quote(quoted_key(text)) }
+
+// The key with single quotes told from double ones, and the spaces beside them left in. Earlier
+// versions compared by this, so it tells apart two entries of a saved book that now have the same
+// key.
+pub fn quoted_key(text: Str) -> Text {
   var joined = "", follows_space = false
   for c in spaced_key(text).chars {
     if follows_space and not is_stop(c) { joined.push(' ') }
@@ -27,13 +32,15 @@ pub fn key(text: Str) -> Text {
   joined
 }
 
-// The key with any spaces before stops left in. Earlier versions compared by this, so it tells
-// apart two entries of a saved book that now have the same key.
+// The same for still earlier versions, which left in any spaces before stops too.
 pub fn spaced_key(text: Str) -> Text { without_style(strict_key(text)) }
 
 // Two questions are the same if they have the same question key, which also ignores a "(yes/no)" at
 // the end. Earlier versions kept that in the book.
 pub fn question_key(text: Str) -> Text { key(without_yes_no(key(text))) }
+
+// This is to the question key as `quoted_key` is to the key.
+pub fn quoted_question_key(text: Str) -> Text { quoted_key(without_yes_no(quoted_key(text))) }
 
 // A saved book is refused if two of its stories or questions have the same strict key, so ignoring
 // more here could lock a family out of its book. Ignore such things in `key` instead.
@@ -58,6 +65,22 @@ fn without_style(text: Str) -> Text {
 
   bare = unicode.trim_where(plain, c => c.is_space() or c is '"' | '\'' or is_stop(c))
   unicode.name_key(unicode.words(bare).join(" "))
+}
+
+// Makes every quote a plain double one, with no space beside it.
+fn with_one_quote(text: Str) -> Text {
+  var plain = "", follows_space = false, follows_quote = false
+  for c in unicode.trim_where(text, c => c == ' ' or is_any_quote(c) or is_stop(c)).chars {
+    is_quote = is_any_quote(c)
+    if follows_space and not is_quote { plain.push(' ') }
+    follows_space = c == ' ' and not follows_quote
+    follows_quote = is_quote
+    if c != ' ' {
+      plain.push_char(if is_quote { '"' } else { c })
+    }
+  }
+
+  plain
 }
 
 // Drops the "(yes/no)" that comes with a pasted question, and adds a question mark, unless the text
@@ -117,6 +140,11 @@ fn is_single_quote(c: Char) -> Bool {
   c is '\'' | '‘' | '’' | '‚' | '‛' | '‹' | '›' | '＇' | 'ʼ' | 'ʻ' | '´' | '`' | '′'
 }
 
+// A quoted key has made most quotes plain, but not the double prime or the ornamental ones.
+fn is_any_quote(c: Char) -> Bool {
+  c is '"' | '\'' | '\u{2033}' | '❛' | '❜' | '\u{275d}' | '\u{275e}'
+}
+
 // Aane and daabi are yes and no in Twi.
 pub fn answer_in(text: Str) -> Bool? {
   match key(text) {
@@ -131,7 +159,7 @@ expect tidy(each("a\u{1b}[Db", "a\u{0}", "a\u{9b}")) is none
 expect tidy([0xff]) is none
 expect tidy("\u{202b}my \u{200b} go\u{ad}at\u{202c}") == "my goat"
 expect tidy("a\u{200c}b\u{200d}c") == "a\u{200c}b\u{200d}c"
-expect key(each("Isn’t it ƆDƆ?", " isn't  it ɔdɔ ?! ", "\"Isn't it ɔdɔ.\"")) == "isn't it ɔdɔ"
+expect key(each("Isn’t it ƆDƆ?", " isn't  it ɔdɔ ?! ", "\"Isn't it ɔdɔ.\"")) == `isn"t it ɔdɔ`
 
 expect key(each("¿Está?", "ESTÁ…", "‘esta\u{301}’,", "¡está!", "'está'。", "está？", "está؟"))
   == "está"
