@@ -1809,3 +1809,82 @@ test "a book that has the same words in single and double quotes keeps both" wit
       """
   })
 }
+
+test "a long question is asked on one line, and is known when it's pasted" with scenarios {
+  with_tool(() => {
+    said = talk(
+      "I have lost my aunt's comb;no;no;no;no;What is borrowed is not your own.;"
+        + "Tell the owner today.;"
+        + "Is the thing that you have lost something that belongs to someone else in the family?;"
+        + "yes;no;yes;My goat is lost;no;no;no;no;no;The one who asks does not lose the way.;"
+        + "Someone has seen it. Go and ask.;"
+        + "Is the thing that you have lost something that belongs to someone else in the family? (yes/no);"
+        + "skip;",
+      sayings: 10,
+    )
+    expect said == """
+      What is troubling you? Tell me in one line.
+      Is there bad feeling between you and someone else? (yes/no)
+      Is there a long or heavy task ahead of you? (yes/no)
+      Are you thinking of risking something that you can't get back? (yes/no)
+      Then hear what the elders say:
+
+          "One head does not hold a council."
+          You see only one side from where you stand. Talk it over with someone you
+          trust.
+
+      Does that fit? (yes/no)
+      Then teach me. What saying would be better?
+      And what does it mean, in a few words?
+      When I gave my advice, this is the case that I had in mind:
+          Ama can't decide which of two good schools to go to.
+      How is yours different?
+      Give me a question that is yes for one and no for the other.
+      First, your own case:
+      Is the thing that you have lost something that belongs to someone else in the family? (yes/no)
+      Now, the case that I had in mind:
+          Ama can't decide which of two good schools to go to.
+      Is the thing that you have lost something that belongs to someone else in the family? (yes/no)
+      Here is what I have heard:
+
+          "What is borrowed is not your own."
+          Tell the owner today.
+
+          Is the thing that you have lost something that belongs to someone else in
+          the family?
+          Yes for your case, and no for the one that I had in mind.
+
+      Shall I put it in the pot? (yes/no)
+      Medaase, I thank you. Into the pot it goes.
+      I have kept your case, and the book now has 11 sayings.
+
+      What is troubling you? Tell me in one line.
+      Is there bad feeling between you and someone else? (yes/no)
+      Is there a long or heavy task ahead of you? (yes/no)
+      Are you thinking of risking something that you can't get back? (yes/no)
+      Is the thing that you have lost something that belongs to someone else in the family? (yes/no)
+      Then hear what the elders say:
+
+          "One head does not hold a council."
+          You see only one side from where you stand. Talk it over with someone you
+          trust.
+
+      Does that fit? (yes/no)
+      Then teach me. What saying would be better?
+      And what does it mean, in a few words?
+      When I gave my advice, this is the case that I had in mind:
+          Ama can't decide which of two good schools to go to.
+      How is yours different?
+      Give me a question that is yes for one and no for the other.
+      Ah, but the answer is no both for your case and for this one:
+          Ama can't decide which of two good schools to go to.
+      So that is no difference at all. Look for another, or say skip.
+      Give me a question that is yes for one and no for the other.
+      We'll let that one go.
+
+      What is troubling you? Tell me in one line.
+      Nante yie. Walk well.
+
+      """
+  })
+}
