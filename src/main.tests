@@ -183,6 +183,30 @@ test "his own line, pasted with its (yes/no), is the question that he asked" wit
   })
 }
 
+type Repeats = Int where 0 <= it <= 60
+
+test "a question of any length is asked on one line, and is known when that's pasted" (
+  repeats: Repeats,
+) with scenarios {
+  with_tool(() => {
+    question = "Is it {each("a ", "far, ", "遠い ").repeat(repeats)}off?"
+    said = talk("{disagree};{question};y;n;y;rethink 10;3;none")
+
+    // He asks it about a new case, the case in mind, and one that's being rethought.
+    asked = said.lines().filter(line => line.ends_with("(yes/no)") and line.contains("Is it"))
+    expect asked == List.filled(3, "{question} (yes/no)")
+    expect said.lines().all(line => asked.has(line) or line.char_count() <= 78)
+    expect talk("Two jobs;n;n;n;n;n;Go on.;Now.;{asked[0]}").contains("no difference at all")
+  })
+}
+
+test "a question from the file can't send codes to the terminal" with scenarios {
+  with_tool(() => {
+    write_file(book_file, earlier_book.utf8_lossy().replace("bad feeling", `\u001b[2J\n`))
+    expect talk("Two houses").contains("\nIs there \u{fffd}[2J\u{fffd} between you")
+  })
+}
+
 test "a (yes/no) at the end of a new difference isn't part of it" with scenarios {
   with_tool(() => {
     expect talk("{disagree};Is something lost (Yes/No)")
