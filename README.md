@@ -81,6 +81,10 @@ other words to him. That includes Turkish ı for I, so "IŞIK" and "Işık" diff
 Single and double quotes are one mark to him, and spaces beside one don't count. So he can't tell
 `Is 5' enough` from `Is 5" enough`. Write out "feet" or "inches".
 
+He asks each yes-or-no question on one line, however long, so you can paste it. All else is wrapped,
+as in a read-back, a list of answers or the book's pages. He takes each line that you give as a
+reply, so text that's copied from wrapped rows has to be joined into one line first.
+
 ## What's proved
 
 The rules below rely on three things that are only tested:

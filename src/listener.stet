@@ -109,7 +109,7 @@ fn Listener.reply(edit self, book: Book, can_turn: Bool) -> Text {
 }
 
 pub fn Listener.yes_or_no(edit self, book: Book, question: Str, can_turn: Bool) -> Bool {
-  print("{question} (yes/no)")
+  pages.print_unwrapped("{question} (yes/no)")
   loop {
     if wording.answer_in(@reply(book, can_turn)) is some(answer) { return answer }
     print("Please say yes or no, whichever is nearer the truth.")

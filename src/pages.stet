@@ -18,6 +18,9 @@ pub fn print(text: Str, margin: Str = "") {
   }
 }
 
+// Prints the text on one line however long it is, so that it can be pasted back as one.
+pub fn print_unwrapped(text: Str) { Console.print(printf.replace_control_chars(text)) }
+
 pub fn yes_or_no(answer: Bool) -> Str {
   if answer { "Yes" } else { "No" }
 }
