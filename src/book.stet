@@ -170,6 +170,12 @@ pub spec fn is_known_question(cases: [Case], question: Str) -> Bool {
   any case in cases { case.dilemma.answers.has(question) }
 }
 
+// Whether the book keeps the question, though no exception uses it and so no page shows it.
+pub spec fn is_hidden(book: Book, question: Str) -> Bool {
+  is_known_question(book.cases, question)
+    and every rule in book.rules { rule.exception?.question != question }
+}
+
 // Whether the cases have no other wording of this question.
 spec fn is_only_wording(cases: [Case], question: Str) -> Bool {
   every other: Text {

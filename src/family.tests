@@ -71,6 +71,7 @@ type Event =
   | left_at_own_case
   | left_at_approved_case(Departure)
   | forgot(saying_went: Bool)
+  | told_of_hidden_question
   | refused_to_forget
   | refused_to_turn
   | rethought(is_lesson: Bool, saying_went: Bool)
@@ -89,8 +90,20 @@ type Family {
   patience: Int? = none,
   slips: Bool = false,
   memory: Memory = Memory(),
-  asked: Set<(Text, Question)> = Set(),  // Each is a story, and a question that it has answered.
+  asked: Set<(Text, Question)>,  // Each is a story and a question that it answered, oldest first.
   events: List<Event> = [],
+}
+
+// Each tale answered its difference first, and then the other questions on its way.
+fn asked_of_tales() -> Set<(Text, Question)> {
+  memory = Memory()
+  var asked = Set<(Text, Question)>()
+  for tale in tales {
+    for question in tale.truth.last_items(1) { asked.add((tale.story, question)) }
+    for question in memory.path(tale.truth) { asked.add((tale.story, question)) }
+  }
+
+  asked
 }
 
 const prompt_endings = [
@@ -315,11 +328,32 @@ fn Family.forget(edit self, case: Approval) {
   @memory.forget(case)
   @events.push(:forgot(saying_goes))
   expect read_file("wisdom-pot/book.json")?.contains(case.story) == false
+  @check_hidden_questions(case)
 
   @asked.retain(((about, _)) => about != case.story)
   @say(case.story)
   expect @consult(case.story, case.truth) == @memory.advice(case.truth)
   @say("skip")
+}
+
+// He must name just those of a forgotten case's questions that are kept, but aren't in the pages.
+fn Family.check_hidden_questions(edit self, forgotten: Approval) {
+  var hidden = List<(Size, Question)>()
+  for (about, question) in @asked {
+    if about != forgotten.story or @memory.has_exception_for(question) { continue }
+    keepers = @memory.approved.filter(case => @asked.has((case.story, question)))
+    if keepers.map(case => case.number).min() is some(number) { hidden.push((number, question)) }
+  }
+
+  notices = @heard.split_text("\nCase ").list()
+  expect notices.size == 1 + hidden.size
+  for at, (number, question) in hidden {
+    notice = notices[1 + at]
+    expect notice.starts_with("{number} still has") and notice.contains("say reword {number}.")
+    expect @question_in(notice) == question
+  }
+
+  if not hidden.is_empty() { @events.push(:told_of_hidden_question) }
 }
 
 // Returns the questions in the list of a case's answers. It must have all that the family has
@@ -330,8 +364,8 @@ fn Family.read_list(edit self, case: Approval) -> List<Question> {
   for line in list.lines().filter(line => line.starts_with("    ")) {
     question = @question_in(line)
     expect line.ends_with(if case.truth.has(question) { " Yes." } else { " No." })
+    expect @asked.has((case.story, question))
     listed.push(question)
-    @asked.add((case.story, question))
   }
 
   expect listed.starts_with(@memory.path(case.truth))
@@ -423,7 +457,7 @@ fn Family.leave(edit self, how: Departure) {
 }
 
 fn live_through(troubles: [Trouble]) -> List<Event> {
-  var family = Family { anansi: start_visit() }
+  var family = Family { anansi: start_visit(), asked: asked_of_tales() }
   for trouble in troubles {
     if trouble.left_before is some(how) { family.leave(how) }
     if trouble.retells is some(how_far_back) { family.retell(family.case_back(how_far_back)) }
@@ -572,7 +606,7 @@ test "he keeps them to a long-lived family that often changes its mind" with sce
     }
 
     expect events.has(:refused_to_forget) and events.has(:refused_to_turn)
-    expect events.has(:replaced_saying)
+    expect events.has(:replaced_saying) and events.has(:told_of_hidden_question)
     for how in Departure.all { expect events.has(:left_rethink(how)) }
   })
 }

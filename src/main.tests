@@ -791,6 +791,39 @@ test "a forgotten case leaves no trace, and its number isn't used again" with sc
   })
 }
 
+test "hidden questions are named oldest first, each with the lowest case that has it"
+    with scenarios {
+  with_tool(() => {
+    // Case 12's advice rests only on its newest answer. Case 2 answers the others in reverse.
+    _ = talk("Two jobs;y;n;n;n;y;My roof leaks;n;n;n;n;Mend it.;Now.;Wet;y;y;Cold;y;y;Far;y;n;y")
+    _ = talk("My bed is wet;y;n;n;n;n;Dry it.;Now.;Cold;n;n;Wet;n;y;n;skip")
+    _ = talk("Two houses;n;n;n;n;y;forget 1;y")
+    expect talk("forget 12;y").contains("""
+      It is forgotten. The book now has 10 sayings and 11 cases.
+      Case 2 still has an answer to this question, which the pages do not show:
+          Wet?
+      To change its words, say reword 2.
+      Case 2 still has an answer to this question, which the pages do not show:
+          Cold?
+      To change its words, say reword 2.
+      Case 13 still has an answer to this question, which the pages do not show:
+          Far?
+      To change its words, say reword 13.
+
+      """)
+  })
+}
+
+test "a hidden question is named, though the pages show it in another style" with scenarios {
+  with_tool(() => {
+    _ = talk("{disagree};Isn't it far;y;n;y;Two jobs;n;n;n;n;n;Mend it.;Now.;Wet?;y;n;y")
+    good = read_file(book_file) else panic("the lessons were saved")
+    write_file(book_file, good.replace("Wet?", "Isn´t it far?"))
+    said = talk("forget 12;y")
+    expect said.count("still has") == 1 and said.contains("do not show:\n    Isn´t it far?\n")
+  })
+}
+
 test "a number that no case has is turned away" with scenarios {
   with_tool(() => {
     command = each("forget", "rethink", "reword")

@@ -130,6 +130,10 @@ pub fn Memory.reword(edit self, question: Question, words: Str) { @reworded[ques
 
 pub fn Memory.saying_count(self) -> Size { @exceptions.size + 1 }
 
+pub fn Memory.has_exception_for(self, question: Question) -> Bool {
+  @exceptions.any(exception => exception.question == question)
+}
+
 // The questions that the dilemma's advice rests on, in the order that they come up.
 pub fn Memory.path(self, truth: Truth) -> List<Question> {
   var saying = copy @first_saying, path = List<Question>()

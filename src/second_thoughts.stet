@@ -44,6 +44,13 @@ fn Visit.forget(edit self, at: Size) {
 
   claim fails or identical(@book, old @book) or is_saved(@book)
 
+  // None of its questions stays behind unannounced.
+  claim fails or identical(@book, old @book) or every question: Text {
+    if (old @book).cases[at].dilemma.answers.has(question) and is_hidden(@book, question) {
+      print(text: question) called
+    }
+  }
+
   @show_case(at)
   if @book.parting_for(at) is :refused { return print(cannot_do_without) }
   if not @listener.yes_or_no(@book, "Shall I forget it?", can_turn: false) {

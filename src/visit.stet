@@ -4,7 +4,7 @@ part second_thoughts
 import ./book {
   Book, Case, Dilemma, Lesson, Proverb, is_known_question, is_new_story, is_real_difference,
   is_spare, changes_one_answer, fits_wording, keeps_answers, keeps_approvals, leads_to, loses_only,
-  becomes, is_rethought, every_rule_has_a_case, has_other_case, may_leave, may_reword,
+  becomes, is_hidden, is_rethought, every_rule_has_a_case, has_other_case, may_leave, may_reword,
   more_answers_change_nothing, next_step, rewords_only, same_question, strictly_same,
 }
 import ./listener { Leaving, Listener, Oops }
