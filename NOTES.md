@@ -32,6 +32,8 @@
 14. A question is reworded everywhere at once, on our yes, or not at all, however the visit ends.
     The saved book then has its new wording only. Each case keeps its advice, and each of its
     answers at the same place in its list.
+15. When we forget a case, each of its questions is gone from the saved book, shown in the pages, or
+    named to us.
 
 ## Other rules
 - The tales that come with the first ten proverbs count as approved cases, and so does the case that
@@ -89,6 +91,9 @@
 - A saying that stands in two places in the book counts as two sayings.
 - A forgotten dilemma is asked afresh if it's told again, and gets a new number. Other cases keep
   their answers to the questions that it brought.
+- Once a case is forgotten, he names its hidden questions, oldest answer first, each with the
+  lowest-numbered case that has answered it. If an earlier version kept a question in two styles,
+  one is named even if the pages show the other. A rethink names none.
 - A new wording is tidied or turned away as a difference is. It may differ from the old by just a
   capital, or not at all. After a no to the read-back, he asks again how it should read.
 - A new wording is also turned away if it's the same words as another question that any case has

@@ -62,7 +62,8 @@ Every case has a number, which the book's pages show. Between dilemmas:
   then say `none`. He asks what's missing and offers advice, which you approve or turn down as
   usual. If no other case has that saying, yours simply takes its place, and may be the same saying
   with a better meaning. Nothing about the case changes until your last yes.
-- `forget 11` asks first, and then takes the case out of the book.
+- `forget 11` asks first, and then takes the case out of the book. Other cases keep their answers to
+  its questions. He names each such question that the pages don't show, so that you can reword it.
 - `reword 11` lists case 11's answers. Give the number of a question, and then how it should read.
   On your yes, the new wording takes the old one's place throughout the book, and every answer to it
   stays. Anansi can't tell whether the meaning is the same, so that's up to you. He turns away a
@@ -131,7 +132,9 @@ Of the conversation (src/visit.stet and src/second_thoughts.stet):
 - However a rethink goes, every other case keeps its number, its proverb and the answers that it
   had. The case itself changes only on your yes to the advice or the read-back. It's as it was in
   every save before that, and if you leave.
-- A case is forgotten only on your yes, and then just that case goes.
+- A case is forgotten only on your yes, and then just that case goes. He prints each of its
+  questions that another case still has and no exception uses. That he names no others, their order,
+  and the case's number that he prints with each are only tested.
 - A question is reworded only on your yes. It's the one whose number you gave, and it gets the last
   wording that he heard. Nothing is saved before that, and what's saved has the whole change.
 - Anansi never asks a question if the dilemma has an answer to one in the same words, whether it's

@@ -126,6 +126,19 @@ pub fn Book.forget(edit self, at: Size) {
   proof questions_are_known(@rules, @cases)
 }
 
+// If the pages don't show the question, finds the lowest-numbered case that has answered it.
+pub fn Book.first_to_hide(self, question: Str) -> Size? {
+  claim (result is not none) == is_hidden(self, question)
+  claim if result is some(at) {
+    @cases[at].dilemma.answers.has(question) and every case in @cases {
+      if case.dilemma.answers.has(question) { @cases[at].number <= case.number }
+    }
+  }
+
+  if @rules.any(rule => rule.exception?.question == question) { return none }
+  @cases.find_where(case => case.dilemma.answers.has(question))
+}
+
 // Gives the case new answers, and the advice that they lead to.
 pub fn Book.reapprove(edit self, at: Size, dilemma: Dilemma, rule: Size) {
   proved require is_rethought(self, at, dilemma, rule)

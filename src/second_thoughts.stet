@@ -57,10 +57,27 @@ fn Visit.forget(edit self, at: Size) {
     return print(stays_as_it_was)
   }
 
+  questions = @book.cases[at].dilemma.answers.keys()
   @book.forget(at)
   @shelf.save(@book)
   cases = @book.cases.size.with_noun("case", "cases")
   print("It is forgotten. The book now has {@saying_count()} and {cases}.")
+  @name_hidden(questions)
+}
+
+// Other cases must keep their answers, so the family is told of any that it can no longer see.
+fn Visit.name_hidden(self, questions: [Text]) {
+  claim every question in questions {
+    if is_hidden(@book, question) { print(text: question) called }
+  }
+
+  for question in questions {
+    at = @book.first_to_hide(question) else continue
+    number = @book.cases[at].number
+    print("Case {number} still has an answer to this question, which the pages do not show:")
+    print(question, inset)
+    print("To change its words, say reword {number}.")
+  }
 }
 
 fn Visit.rethink(edit self, at: Size) {
