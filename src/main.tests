@@ -650,6 +650,16 @@ test "words that the first version kept with an invisible mark are still known" 
   })
 }
 
+test "an old dilemma that's now like a bare no or a blank line still gets its advice"
+    with scenarios {
+  with_tool(() => {
+    story = each("no\u{200b}", "«no»", "\u{200b}", "！")
+    write_file(book_file, earlier_book.utf8_lossy().replace("Two jobs", story))
+    expect talk(story).contains("say rethink 12.")
+    expect talk("no;;").contains("in your own words.\nGo on, I am listening.\nNante yie.")
+  })
+}
+
 test "a question that an earlier version kept with its (yes/no) is still known" with scenarios {
   with_tool(() => {
     write_file(book_file, earlier_book.utf8_lossy().replace("hard?", "hard? (yes/no)?"))

@@ -2032,3 +2032,65 @@ test "he names each question that a forgotten case leaves out of sight" with sce
       """
   })
 }
+
+// The first version wrote this. It has a dilemma twice, with and without a zero-width space.
+const marked_book: [u8] = embed "samples/marked.json"
+
+test "an old dilemma with an invisible mark finds its own case, and a new one loses it"
+    with scenarios {
+  with_tool(() => {
+    write_file("wisdom-pot/book.json", marked_book)
+    said = talk(
+      "My\u{200b} goat is lost;My goat is lost;My\u{200b} hen is lost;no;no;no;yes;"
+        + "My hen is lost;",
+      sayings: 10,
+    )
+    expect said == """
+      What is troubling you? Tell me in one line.
+      I remember that one, and my advice stands:
+
+          "Little by little, the chicken drinks water."
+          Never mind the whole of it. Do one small part today, and another tomorrow.
+
+      If this time is different, tell it to me in other words.
+      If my advice was wrong, say rethink 12.
+
+      What is troubling you? Tell me in one line.
+      I remember that one, and my advice stands:
+
+          "One head does not hold a council."
+          You see only one side from where you stand. Talk it over with someone you
+          trust.
+
+      If this time is different, tell it to me in other words.
+      If my advice was wrong, say rethink 11.
+
+      What is troubling you? Tell me in one line.
+      Is there bad feeling between you and someone else? (yes/no)
+      Is there a long or heavy task ahead of you? (yes/no)
+      Are you thinking of risking something that you can't get back? (yes/no)
+      Then hear what the elders say:
+
+          "One head does not hold a council."
+          You see only one side from where you stand. Talk it over with someone you
+          trust.
+
+      Does that fit? (yes/no)
+      Good. I have kept your case, and nothing that I learn will change its advice.
+
+      What is troubling you? Tell me in one line.
+      I remember that one, and my advice stands:
+
+          "One head does not hold a council."
+          You see only one side from where you stand. Talk it over with someone you
+          trust.
+
+      If this time is different, tell it to me in other words.
+      If my advice was wrong, say rethink 13.
+
+      What is troubling you? Tell me in one line.
+      Nante yie. Walk well.
+
+      """
+  })
+}
