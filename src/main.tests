@@ -660,6 +660,56 @@ test "an old dilemma that's now like a bare no or a blank line still gets its ad
   })
 }
 
+// The first version took each of these for a letter, wherever it stood.
+const old_letters =
+  "\u{ad}\u{200b}\u{200c}\u{200e}\u{200f}\u{61c}\u{202b}\u{2060}\u{2067}\u{feff}«´！"
+
+// Which of those are put in a story, and where.
+type Marking = List<(u8, u8)> where 1 <= it.size <= 2
+type Markings = List<Marking> where it.size <= 5
+
+test "each dilemma that the first version could keep finds its own case" (markings: Markings)
+    with scenarios {
+  with_tool(() => {
+    (words, letters) = (each("My goat is lost", "no", ""), old_letters.char_list())
+    var stories: List<Text> = ["My goat is lost"]
+    for marking in markings {
+      var story = words.char_list()
+      for (letter, place) in marking {
+        story.insert(Int(place) % (story.size + 1), letters[Int(letter) % letters.size])
+      }
+
+      stories.push_unique(story.map(c => "{c}").join(""))
+    }
+
+    rule = `{"proverb": {"saying": "Ask.", "explanation": "Go."}, "in_mind": 0}`
+    cases = stories.map(story => `{"rule": 0, "dilemma": {"story": "` + story + `"}}`).join(",")
+    write_file(book_file, `{"rules": [` + rule + `], "cases": [` + cases + "]}")
+
+    for at, story in stories {
+      expect talk("{story};{story}\r").count("say rethink {at + 1}.") == 2
+    }
+  })
+}
+
+test "a byte-order mark at the start of the input counts only if it was kept" with scenarios {
+  with_tool(() => {
+    story = "Ama can't decide which of two good schools to go to."
+    write_file(book_file, earlier_book.utf8_lossy().replace("Two jobs", "\u{feff}{story}"))
+    expect talk("\u{feff}{story}").contains("say rethink 12.")
+    expect talk("\u{feff}Two houses;n;n;n;n;y;book").contains("Case 13: Two houses\n")
+    expect talk("\u{feff}book").contains("THE BOOK")
+  })
+}
+
+test "an old dilemma with a mark is still a command, if those are its words" with scenarios {
+  with_tool(() => {
+    story = each("forget\u{200b} 12", "he\u{ad}lp")
+    write_file(book_file, earlier_book.utf8_lossy().replace("Two jobs", story))
+    expect talk(story) == talk(if story.ends_with("12") { "forget 12" } else { "help" })
+  })
+}
+
 test "a question that an earlier version kept with its (yes/no) is still known" with scenarios {
   with_tool(() => {
     write_file(book_file, earlier_book.utf8_lossy().replace("hard?", "hard? (yes/no)?"))
