@@ -23,7 +23,8 @@
 8. `oops` changes no answer but our last.
 9. Only our yes to a lesson that he has read back puts it in the book.
 10. Every book that an earlier version saved still opens, and each of its cases keeps its advice,
-    even if two of them are now the same words.
+    even if two of them are now the same words. Each dilemma, told just as it was kept, gets its own
+    case's advice, unless those words are now a command.
 11. Rethinking or forgetting a case leaves every other case with its advice, its number and the
     answers that it had.
 12. A case changes all at once, on our last yes, or not at all, however the visit ends. A forgotten
@@ -57,6 +58,8 @@
   earlier version kept with one is known without it, but is still asked in its saved wording.
 - Invisible marks that come with pasted text, such as a zero-width space, are dropped from a line.
   Joiners and the marks of an emoji are kept, but a line with nothing else in it counts as blank.
+- A dilemma is first looked for with its marks, in any capitals. So one that an earlier version kept
+  is found even if it would now count as blank, or as a bare yes or no, as «no» would.
 - An approved dilemma that's told again in the same words gets its advice with no questions, and
   he says which number to rethink.
 - After a no to a lesson that's read back, it begins again from the saying, and every answer is
@@ -103,7 +106,7 @@
 - If an earlier version kept a question in two styles, each is reworded by itself. Its capitals can
   be mended, though it stays the same words as the other.
 - `y`, `n`, and the Twi `aane` and `daabi` are answers too. A bare yes or no, a command, or a line
-  with control characters is never taken as a dilemma, a saying, an explanation or a question.
+  with control characters is never kept as a dilemma, a saying, an explanation or a question.
 - The end of the input is the same as `quit`.
 - The book is book.json in its folder. It's saved at each approval, each lesson, each case that's
   forgotten, each question that's reworded, and each answer about an approved case that's given or

@@ -119,8 +119,8 @@ Of every book, new or read from a file (src/book.stet, src/revising.stet and src
   that the case's advice rests on is never turned there.
 - No dilemma or question is ever added if the book has it in the same words. An earlier version may
   have kept one in two styles, such as `isn't` and `isn´t`. They aren't merged, and each of the two
-  dilemmas finds its own case when it's told again. That doesn't cover an invisible mark, which is
-  dropped from your line first, so you may get the other one's advice (see REVIEWS.md).
+  dilemmas finds its own case when it's told just as it was kept, invisible marks included. That he
+  takes such a line as a dilemma, unless it's now a command, is only tested.
 - A book is checked each time that it's read, and every book that Anansi can make passes. It passes
   exactly when its sayings form a tree, each case gets its advice, each saying has its case in mind,
   the numbers rise and are below the next to be given, and no dilemma or question is there twice,

@@ -406,15 +406,20 @@ pub fn Book.recall(self, story: Str) -> Size? {
     if strictly_same(case.dilemma.story, story) { result == at }
   }
 
-  (strict_key, key) = (wording.strict_key(story), wording.key(story))
-  exact = @cases.find_where(case => wording.strict_key(case.dilemma.story) == strict_key)
-  if exact is not none { return exact }
+  if @recall_exactly(story) is some(exact) { return exact }
 
+  key = wording.key(story)
   alike = try @cases.find_where(case => wording.key(case.dilemma.story) == key)
   (spaced_key, quoted_key) = (wording.spaced_key(story), wording.quoted_key(story))
   @cases.find_where(case => wording.spaced_key(case.dilemma.story) == spaced_key)
     else @cases.find_where(case => wording.quoted_key(case.dilemma.story) == quoted_key)
     else alike
+}
+
+// Finds the approved case that was told in these words, and in this very style.
+pub fn Book.recall_exactly(self, story: Str) -> Size? {
+  strict_key = wording.strict_key(story)
+  @cases.find_where(case => wording.strict_key(case.dilemma.story) == strict_key)
 }
 
 // Returns the book's wording of a question, or the one that's given if the question is new.

@@ -1,6 +1,6 @@
 // Reads the user's replies, and obeys the commands that work at every prompt.
 import io
-import ./book { Book }
+import ./book { Book, strictly_same }
 import ./pages { print }
 import ./wording
 
@@ -22,6 +22,9 @@ pub type Request = dilemma(story: Text) | revise(how: Revision, at: Size)
 // The commands that take a case's number.
 pub type Revision = rethink | forget | reword
 
+// A line as it was typed, and its text, which is tidied and has lost any invisible marks.
+data Line { typed: Text, text: Text }
+
 pub type Listener { input: io.Reader }
 
 pub fn Listener.new() -> Listener { Listener { input: io.stdin() } }
@@ -39,19 +42,19 @@ pub fn print_help() {
   Console.print("  reword 12    to mend the words of one of its questions")
 }
 
-// Returns the next line that has something in it, and isn't a command that works at every prompt.
-fn Listener.next_line(edit self, book: Book, can_turn: Bool) -> Text {
+// Returns the next line that is text, and isn't a command that works at every prompt.
+fn Listener.next_line(edit self, book: Book, can_turn: Bool) -> Line {
   claim if fails Oops(_) { can_turn }
 
   loop {
-    line = @input.read_line() else fail Leaving.quit
+    // `read_line` would drop a byte-order mark, which an old dilemma may begin with.
+    line = @input.read_until('\n') else fail Leaving.quit
     text = wording.tidy(line) else {
       print("That line has something in it that isn't text. Please type it again.")
       continue
     }
 
-    key = wording.key(text)
-    match Command.from_name(key) {
+    match Command.from_name(wording.key(text)) {
       some(:quit) => fail Leaving.quit
       some(:skip) => fail Leaving.skip
       some(:oops) if can_turn => fail Oops {}
@@ -61,7 +64,7 @@ fn Listener.next_line(edit self, book: Book, can_turn: Bool) -> Text {
         print("")
       }
       some(:help) => print_help()
-      none => if not key.is_empty() { return text }
+      none => return Line { typed: line.utf8_lossy(), text }
     }
 
     print(go_on)
@@ -81,15 +84,30 @@ pub fn Listener.request(edit self, book: Book, prompt: Str) -> Request {
   claim if succeeds and result is :revise(_, at) { at < book.cases.size }
   claim never (fails Oops(_))
 
+  // A dilemma that's told just as it was kept isn't taken for another.
+  claim if succeeds and result is :dilemma(story) {
+    last Listener.next_line returned line and every case in book.cases {
+      if strictly_same(case.dilemma.story, line.typed) { strictly_same(case.dilemma.story, story) }
+    }
+  }
+
   print(prompt)
   loop {
-    text = @next_line(book, can_turn: false)
-    if revision_in(wording.key(text)) is some((how, number)) {
+    Line { typed, text } = @next_line(book, can_turn: false)
+    key = wording.key(text)
+    if revision_in(key) is some((how, number)) {
       if number is some(given) and book.find(given) is some(at) { return :revise(how, at) }
       print("I need the number of a case that is in the book.")
       print(go_on)
     } else if is_own_words(text) {
-      return :dilemma(text)
+      // Only new text loses its marks. An earlier version may have kept this with them.
+      is_kept = typed != text and book.recall_exactly(typed) is not none
+      return :dilemma(if is_kept { typed } else { text })
+    } else if book.recall_exactly(typed) is not none {
+      // It may also have kept words that would now be turned away, such as «no».
+      return :dilemma(typed)
+    } else if key.is_empty() {
+      print(go_on)
     } else {
       print(needs_words)
     }
@@ -101,9 +119,14 @@ fn Listener.reply(edit self, book: Book, can_turn: Bool) -> Text {
   claim if fails Oops(_) { can_turn }
 
   loop {
-    text = @next_line(book, can_turn)
-    if revision_in(wording.key(text)) is none { return text }
-    print("Finish what we are on first, or say skip.")
+    text = @next_line(book, can_turn).text
+    key = wording.key(text)
+    if revision_in(key) is not none {
+      print("Finish what we are on first, or say skip.")
+    } else if not key.is_empty() {
+      return text
+    }
+
     print(go_on)
   }
 }
