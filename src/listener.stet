@@ -1,6 +1,6 @@
 // Reads the user's replies, and obeys the commands that work at every prompt.
 import io
-import ./book { Book, strictly_same }
+import ./book { Book, same_question, strictly_same }
 import ./pages { print }
 import ./wording
 
@@ -21,6 +21,14 @@ pub type Request = dilemma(story: Text) | revise(how: Revision, at: Size)
 
 // The commands that take a case's number.
 pub type Revision = rethink | forget | reword
+
+// The yes-or-no questions that Anansi asks for himself. Every other one is about a case.
+pub table OwnQuestion | words: Str {
+  fits   | "Does that fit?"
+  keep   | "Shall I put it in the pot?"
+  forget | "Shall I forget it?"
+  reword | "Shall I reword it?"
+}
 
 // A line as it was typed, and its text, which is tidied and has lost any invisible marks.
 data Line { typed: Text, text: Text }
@@ -139,6 +147,10 @@ pub fn Listener.yes_or_no(edit self, book: Book, question: Str, can_turn: Bool) 
   }
 }
 
+pub fn Listener.confirm(edit self, book: Book, own: OwnQuestion, can_turn: Bool) -> Bool {
+  @yes_or_no(book, own.words, can_turn)
+}
+
 // Returns the place of an item in a list that's numbered from 1, or none if the user says "none".
 pub fn Listener.choice(edit self, book: Book, prompt: Str, count: Size) -> Size? {
   claim if succeeds and result is some(at) { at < count }
@@ -165,6 +177,9 @@ pub fn Listener.words(edit self, book: Book, prompt: Str) -> Text {
 }
 
 pub fn Listener.question(edit self, book: Book, prompt: Str, can_turn: Bool) -> Text {
+  // It can't be taken for one that he asks for himself.
+  claim if succeeds { every own: OwnQuestion { not same_question(own.words, result) } }
+
   print(prompt)
   loop {
     question = wording.as_question(@reply(book, can_turn))

@@ -222,6 +222,37 @@ test "a (yes/no) doesn't make a question of nothing, an answer or a command" wit
   })
 }
 
+test "nothing that he asks for himself is taken as a question, in any style" with scenarios {
+  with_tool(() => {
+    // These are all that he asks in a visit that tries everything, but the book has no answers to.
+    said =
+      talk("{disagree};Is it far;y;n;y;forget 11;n;rethink 11;none;n;Go.;Now.;y;reword 1;4;So;n")
+    saved = read_file(book_file) else panic("the lesson was saved")
+    asked = said.lines().filter_map(line => line.strip_suffix("? (yes/no)"))
+    prompts = Set.of(asked.filter(words => not saved.contains(words)).map(words => Text(words)))
+    expect prompts.size == 4
+
+    words = prompts.keys()[each(0..prompts.size)]
+    typed = each(words, words.upper_ascii(), "{words}? (yes/no)", "« {words}\u{200b} ！ »")
+    before = each("Two jobs;n;n;n;n;n;Mend it.;Now.", "reword 1;4")
+    expect talk("{before};{typed};y").ends_with("""
+      I need those words for myself. Put it another way.
+      I need more than a yes or a no here. Tell me in your own words.
+      Nante yie. Walk well.
+
+      """)
+  })
+}
+
+test "his own words are no reply as a difference, but will do for anything else" with scenarios {
+  with_tool(() => {
+    expect talk("{disagree};Is it far;y;y;Does that fit;oops")
+      .contains("way.\nThen the answer is no.")
+    expect talk("Does that fit?;n;n;n;n;Shall I forget it?;Shall I reword it?;Is it far;y;y")
+      .contains("Into the pot")
+  })
+}
+
 test "a (yes/no) is still part of a dilemma" with scenarios {
   with_tool(() => {
     expect not talk("Shall I go;n;n;n;y;Shall I go (yes/no)").contains("I remember that one")

@@ -53,7 +53,7 @@ fn Visit.forget(edit self, at: Size) {
 
   @show_case(at)
   if @book.parting_for(at) is :refused { return print(cannot_do_without) }
-  if not @listener.yes_or_no(@book, "Shall I forget it?", can_turn: false) {
+  if not @listener.confirm(@book, :forget, can_turn: false) {
     return print(stays_as_it_was)
   }
 
@@ -214,7 +214,7 @@ fn Visit.hear_replacement(edit self) -> Proverb {
     print("Here is what I have heard:")
     print_proverb(proverb)
     print("No other case has the old saying, so this one will take its place.")
-    if @listener.yes_or_no(@book, "Shall I put it in the pot?", can_turn: false) { return proverb }
+    if @listener.confirm(@book, :keep, can_turn: false) { return proverb }
   }
 }
 
@@ -283,6 +283,6 @@ fn Visit.hear_wording(edit self, was: Str) -> Text {
     print("Now: {now}", inset)
     print("")
     print("Every answer to it stays, so it must mean the same.")
-    if @listener.yes_or_no(@book, "Shall I reword it?", can_turn: false) { return now }
+    if @listener.confirm(@book, :reword, can_turn: false) { return now }
   }
 }

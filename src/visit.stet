@@ -120,8 +120,8 @@ pub fn run(take book: Book, take shelf: Shelf) {
 fn Visit.saying_count(self) -> Text { @book.rules.size.with_noun("saying", "sayings") }
 
 fn Visit.hear_request(edit self) {
-  claim never uses Listener.yes_or_no except [
-    Visit.ask_about,
+  claim never uses Listener.yes_or_no except [Visit.ask_about, Listener.confirm]
+  claim never uses Listener.confirm except [
     Visit.offer,
     Visit.read_back,
     Visit.hear_replacement,
@@ -313,7 +313,7 @@ fn Visit.offer(edit self, case: Case, can_turn: Bool) -> Bool {
 
   print("Then hear what the elders say:")
   print_proverb(@book.rules[case.rule].proverb)
-  @listener.yes_or_no(@book, "Does that fit?", can_turn)
+  @listener.confirm(@book, :fits, can_turn)
 }
 
 fn Visit.approve(edit self, case: Case) {
@@ -545,7 +545,7 @@ fn Visit.read_back(edit self, lesson: Lesson, can_turn: Bool) -> Bool {
   (yours, mine) = (pages.yes_or_no(answer), spoken(not answer))
   print("{yours} for your case, and {mine} for the one that I had in mind.", inset)
   print("")
-  @listener.yes_or_no(@book, "Shall I put it in the pot?", can_turn)
+  @listener.confirm(@book, :keep, can_turn)
 }
 
 fn Visit.ask_about_approved(
