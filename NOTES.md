@@ -56,6 +56,9 @@
 - A "(yes/no)" at the end of a difference is no part of the question, and a difference with nothing
   else in it is turned away. In a dilemma or a saying, it counts as words. A question that an
   earlier version kept with one is known without it, but is still asked in its saved wording.
+- A difference is also turned away if it's the same words as "Does that fit?", "Shall I put it in
+  the pot?", "Shall I forget it?" or "Shall I reword it?", even if the book has that question. A
+  book that has one still asks it, until we reword it.
 - Invisible marks that come with pasted text, such as a zero-width space, are dropped from a line.
   Joiners and the marks of an emoji are kept, but a line with nothing else in it counts as blank.
 - A dilemma is first looked for with its marks, in any capitals. So one that an earlier version kept

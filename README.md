@@ -52,6 +52,7 @@ about "My goat is lost". The lines that you'd type are marked with `>`.
 
 If you've approved the old saying for other cases, he asks your question about each of them too. If
 you say no to what he reads back, the lesson begins again from the saying, with your answers kept.
+He keeps his own prompts, such as "Does that fit?", for himself, so put such a question another way.
 
 `oops` works while your last reply is a yes or a no about a case, your own or an approved one, and
 he goes on as if you had typed the other. A second `oops` turns it back. It can't take back an
@@ -141,6 +142,8 @@ Of the conversation (src/visit.stet and src/second_thoughts.stet):
   your new dilemma or an approved one, unless an earlier version kept that question in two styles.
   A dilemma that you leave unapproved or forget counts as new if you tell it again, and what you
   said in a rethink that you left may be asked again.
+- What he takes from you as a difference or a new wording is never the same words as one of his own
+  four yes-or-no prompts. A book that an earlier version saved may still have one as a question.
 - Each yes or no is recorded as he understood it. No answer is ever turned but the last, or the one
   whose number you have just given from a rethink's list. That your own case's answer to a
   difference then stays as you left it, until the read-back, is only tested.

@@ -431,7 +431,7 @@ pub fn Book.wording_of(self, question: Str) -> Text {
 }
 
 // Finds the question among these. If it's there in two styles, the nearer one is found.
-fn find_question(questions: [Text], question: Str) -> Text? {
+pub fn find_question(questions: [Text], question: Str) -> Text? {
   claim match result {
     some(found) => questions.has(found) and same_question(found, question)
     none => every known in questions { not same_question(known, question) }

@@ -1,6 +1,6 @@
 // Reads the user's replies, and obeys the commands that work at every prompt.
 import io
-import ./book { Book, same_question, strictly_same }
+import ./book { Book, find_question, same_question, strictly_same }
 import ./pages { print }
 import ./wording
 
@@ -24,10 +24,10 @@ pub type Revision = rethink | forget | reword
 
 // The yes-or-no questions that Anansi asks for himself. Every other one is about a case.
 pub table OwnQuestion | words: Str {
-  fits   | "Does that fit?"
-  keep   | "Shall I put it in the pot?"
-  forget | "Shall I forget it?"
-  reword | "Shall I reword it?"
+  fits                | "Does that fit?"
+  keep                | "Shall I put it in the pot?"
+  forget              | "Shall I forget it?"
+  reword              | "Shall I reword it?"
 }
 
 // A line as it was typed, and its text, which is tidied and has lost any invisible marks.
@@ -178,13 +178,21 @@ pub fn Listener.words(edit self, book: Book, prompt: Str) -> Text {
 
 pub fn Listener.question(edit self, book: Book, prompt: Str, can_turn: Bool) -> Text {
   // It can't be taken for one that he asks for himself.
-  claim if succeeds { every own: OwnQuestion { not same_question(own.words, result) } }
+  claim if succeeds {
+    every own: OwnQuestion { not same_question(own.words, result) }
+  }
 
+  reserved = OwnQuestion.all.map(own => Text(own.words))
   print(prompt)
   loop {
     question = wording.as_question(@reply(book, can_turn))
-    if is_own_words(question) { return question }
-    print(needs_words)
+    if not is_own_words(question) {
+      print(needs_words)
+    } else if find_question(reserved, question) is not none {
+      print("I need those words for myself. Put it another way.")
+    } else {
+      return question
+    }
   }
 }
 

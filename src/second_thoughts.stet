@@ -53,9 +53,7 @@ fn Visit.forget(edit self, at: Size) {
 
   @show_case(at)
   if @book.parting_for(at) is :refused { return print(cannot_do_without) }
-  if not @listener.confirm(@book, :forget, can_turn: false) {
-    return print(stays_as_it_was)
-  }
+  if not @listener.confirm(@book, :forget, can_turn: false) { return print(stays_as_it_was) }
 
   questions = @book.cases[at].dilemma.answers.keys()
   @book.forget(at)
