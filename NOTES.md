@@ -1,9 +1,7 @@
 # Notes
 
 ## Open questions
-- Should rewording a question as another one that's in the book merge the two? For now he turns that
-  line away. A case may have answered them differently, so a merge could lose an answer or change
-  its advice (rules 1 and 14), and keeping both would have him ask one question twice (3 and 7).
+None.
 
 ## Rules that must always hold
 1. An approval stands until we rethink or forget that very case. Outside its rethink, neither a
@@ -103,7 +101,8 @@
 - A new wording is tidied or turned away as a difference is. It may differ from the old by just a
   capital, or not at all. After a no to the read-back, he asks again how it should read.
 - A new wording is also turned away if it's the same words as another question that any case has
-  answered, even one that no exception uses. He shows that question, and asks again.
+  answered, even one that no exception uses. He shows that question, and asks again. Two questions
+  are never merged.
 - An old wording isn't remembered. Offered as a difference, it's a new question, unless it's the
   same words as the new wording.
 - If an earlier version kept a question in two styles, each is reworded by itself. Its capitals can
