@@ -84,3 +84,19 @@ assert "I have another question" in said and "It is reworded" in said
 with open("wisdom-pot/book.json") as file:
     assert file.read() == before.replace('"Deep 0?"', f'"{long_question}"') != before
 assert "Except: Is it very very" in run(["--book"], [])
+
+# That question is asked on one line. A long dilemma is known in other quotes, and with marks.
+quoted = 'He said "no" and ' * 100_000
+lesson = ["no", "A quiet saying", "It means hush.", "Does that fit?", "Is it 'secret'"]
+answers = ["yes", "no", "no"]  # For this case, and for the two that have the deepest saying.
+refused = ["no", "Another saying", "It means less.", "Is it « secret »", "skip"]
+deepest = ["yes"] * DEPTH
+retold = quoted.replace('"', " \u200b' ")
+said = run([], [quoted, *deepest, *lesson, *answers, "yes", retold, "Plain", *deepest, "no", *refused])
+assert f"\n{long_question} (yes/no)\n" in said and "I need those words for myself" in said
+assert f"say rethink {newest + 1}." in said and "no difference at all" in said
+
+# Of that case's hundreds of questions, only its difference is left out of sight.
+said = run([], [f"forget {newest + 1}", "yes"])
+assert said.count("still has an answer") == 1
+assert f"    Is it 'secret'?\nTo change its words, say reword {DEPTH + 1}.\n" in said
