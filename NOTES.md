@@ -61,6 +61,8 @@ None.
   Joiners and the marks of an emoji are kept, but a line with nothing else in it counts as blank.
 - A dilemma is first looked for with its marks, in any capitals. So one that an earlier version kept
   is found even if it would now count as blank, or as a bare yes or no, as «no» would.
+- A mark of direction that an earlier version kept is printed as U+FFFD, the replacement character.
+  So that text is other words if it's pasted from the screen. Rewording a question drops its mark.
 - An approved dilemma that's told again in the same words gets its advice with no questions, and
   he says which number to rethink.
 - After a no to a lesson that's read back, it begins again from the saying, and every answer is

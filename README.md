@@ -93,7 +93,7 @@ The rules below rely on three things that are only tested:
 - That Anansi understands a line rightly, such as a yes, or which case or question a number picks,
   and that he prints what he means to.
 - That he takes the right texts for "the same words", ignoring just what NOTES.md says, such as
-  capitals, spacing, stops and a "(yes/no)".
+  capitals, spacing, quotes, stops and a "(yes/no)".
 - That when he saves, the file gets his whole book, and reads back the same.
 
 Of every book, new or read from a file (src/book.stet, src/revising.stet and src/rewording.stet):
@@ -165,7 +165,9 @@ The proofs say nothing of a call that panics, as when memory runs out.
 
 - Reading your lines, and what's printed: the proverb, the case that he names, the advice for a
   retold dilemma, the read-back, the number to rethink, the order of a rethink's list, and the
-  book's pages.
+  book's pages. That each yes-or-no question is on one line.
+- That new text loses its invisible marks, and that words which a book has in two styles find the
+  nearer one when they're typed in a third.
 - That a rethink starts from the answers as you turned them, and refuses no turn that it should
   allow. That its lesson's exception has the question that was read back, and that the next case in
   mind is the one that he named. That a `forget` he should allow gets as far as asking.

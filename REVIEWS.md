@@ -1,5 +1,9 @@
 # Reviews
 
+Each tells of the program as it was then. Mended since: the first bug of each review, a pasted
+question that doubled, and a forgotten case's question that stayed unannounced. The owner has
+settled that two questions are never merged.
+
 ## 2027-01-09, at d87ebd7 (after "Reword a question")
 
 Two small bugs, both only in books that an earlier version saved. I found none in a book made today.
