@@ -1,10 +1,12 @@
 // These tests run the real main on a simulated machine.
 import server/scenarios {
-  CommandResult, becomes_true, check_all_or_nothing, check_concurrent, read_file, run_command,
-  remove_file, set_disk_fault, start_command, write_file,
+  CommandResult, becomes_true, read_file, run_command, remove_file, set_disk_fault, start_command,
+  write_file,
 }
-
-fn with_tool(scene: fn()) { scenarios.run(main, autostart: false, scene) }
+import ./tests/helpers {
+  as_input, book_file, check_beside_another_visit, check_saved_whole, disagree, first_version_book,
+  risk, saved_book, talk, try_to_talk, with_tool,
+}
 
 test "the book nests exceptions inside exceptions" with scenarios {
   with_tool(() => {
@@ -21,14 +23,6 @@ test "the book nests exceptions inside exceptions" with scenarios {
       |   |   |   "The one who fetches the water is the one who breaks the pot."
       """)
   })
-}
-
-// Types the lines, which are separated by semicolons, and returns what follows the greeting.
-fn talk(lines: Str) -> Text {
-  result = run_command("", input: lines.replace(";", "\n"))
-  expect result.exit_code == 0 and result.stderr == ""
-  (_, conversation) = result.stdout.cut_text("one of its questions\n\n")
-  conversation else panic("there's always a greeting")
 }
 
 test "a few answers bring a saying and its explanation" with scenarios {
@@ -77,9 +71,6 @@ test "a skipped dilemma is forgotten, and a stray yes isn't a dilemma" with scen
     expect said.contains("10 sayings, 11 cases") and said.contains("\nCase 11: Two jobs\n")
   })
 }
-
-// Turns down the first proverb for a dilemma, and offers another. The difference comes next.
-const disagree = "My goat is lost;n;n;n;n;Ask the way.;Someone has seen it."
 
 test "a lesson is learned, and then used for the next dilemma" with scenarios {
   with_tool(() => {
@@ -202,7 +193,7 @@ test "a question of any length is asked on one line, and is known when that's pa
 
 test "a question from the file can't send codes to the terminal" with scenarios {
   with_tool(() => {
-    write_file(book_file, earlier_book.utf8_lossy().replace("bad feeling", `\u001b[2J\n`))
+    write_file(book_file, first_version_book().replace("bad feeling", `\u001b[2J\n`))
     expect talk("Two houses").contains("\nIs there \u{fffd}[2J\u{fffd} between you")
   })
 }
@@ -227,7 +218,7 @@ test "nothing that he asks for himself is taken as a question, in any style" wit
     // These are all that he asks in a visit that tries everything, but the book has no answers to.
     said =
       talk("{disagree};Is it far;y;n;y;forget 11;n;rethink 11;none;n;Go.;Now.;y;reword 1;4;So;n")
-    saved = read_file(book_file) else panic("the lesson was saved")
+    saved = saved_book()
     asked = said.lines().filter_map(line => line.strip_suffix("? (yes/no)"))
     prompts = Set.of(asked.filter(words => not saved.contains(words)).map(words => Text(words)))
     expect prompts.size == 4
@@ -338,7 +329,7 @@ test "oops still works once he has offered advice, past lines that aren't replie
 test "oops turns a slip that blocked a true difference, and that's saved at once" with scenarios {
   with_tool(() => {
     anansi = start_command("")
-    anansi.type_text("{disagree};Is it far;y;y;yes;oops;".replace(";", "\n"))
+    anansi.type_text(as_input("{disagree};Is it far;y;y;yes;oops;"))
     expect becomes_true(1s, () => anansi.stdout().contains("Then the answer is no.\nHere is what"))
     scenarios.power_loss()
 
@@ -414,8 +405,6 @@ test "oops turns nothing unless the last reply answered a question about a case"
   })
 }
 
-const book_file = "wisdom-pot/book.json"
-
 test "lessons and approvals are there at the next visit, in their own folder" with scenarios {
   with_tool(() => {
     _ = talk("{disagree};Is something lost?;y;n;y")
@@ -447,7 +436,7 @@ fn refusal_of(damaged: Str) -> Text {
 test "a damaged book is reported and left alone" with scenarios {
   with_tool(() => {
     _ = talk("Two jobs;n;n;n;y")
-    good = read_file(book_file) else panic("the case was saved")
+    good = saved_book()
     damaged = each(
       "",
       good.first_bytes(200),
@@ -465,7 +454,7 @@ test "a damaged book is reported and left alone" with scenarios {
 test "a book whose numbers could be used twice is refused" with scenarios {
   with_tool(() => {
     _ = talk("Two jobs;n;n;n;y")
-    good = read_file(book_file) else panic("the case was saved")
+    good = saved_book()
     damaged = each(
       good.replace(`"number": 1,`, `"number": 0,`),
       good.replace(`"number": 9,`, `"number": 8,`),
@@ -479,7 +468,7 @@ test "a book whose numbers could be used twice is refused" with scenarios {
 test "a book that has a dilemma twice is refused, with two sayings or with one" with scenarios {
   with_tool(() => {
     _ = talk("Two jobs;n;n;n;y;Two houses;{each("y;y;n", "n;n;n")};y")
-    good = read_file(book_file) else panic("the cases were saved")
+    good = saved_book()
     again = each("Two jobs", "TWO  JOBS!")
     expect refusal_of(good.replace("Two houses", again)) == "it has this case twice: {again}\n"
   })
@@ -488,7 +477,7 @@ test "a book that has a dilemma twice is refused, with two sayings or with one" 
 test "a book that has a question in two wordings is refused" with scenarios {
   with_tool(() => {
     _ = talk("{disagree};Is something lost?;y;n;y;My roof leaks;n;n;n;n;n;Mend it.;Now.;Wet?;y;y")
-    good = read_file(book_file) else panic("the lesson was saved")
+    good = saved_book()
 
     // The first is a rule's question. The second was refused, so it's only in a case's answers.
     question = each("Is something lost?", "Wet?")
@@ -541,7 +530,7 @@ type Meddling = another_book | one_letter_changed | cut_short | emptied | same_a
 fn meddle(how: Meddling) -> Text? {
   was = read_file(book_file)
   now: Text? = match how {
-    :another_book => earlier_book.utf8_lossy()
+    :another_book => first_version_book()
     :one_letter_changed => was?.replace("Kofi", "Kobi")
     :cut_short => was?.first_bytes(200)
     :emptied => ""
@@ -563,12 +552,12 @@ test "whenever another program writes the book, a visit leaves that alone" with 
     parts = ["Two jobs;y;y;n;y", "{disagree};Is it hard?;y;y", "Is it near?;n;y;y;y"]
     parts_before = each(0..3)
     anansi = start_command("")
-    for part in parts[..parts_before] { anansi.type_text("{part};".replace(";", "\n")) }
+    for part in parts[..parts_before] { anansi.type_text(as_input("{part};")) }
     scenarios.wait(1s)
 
     (was, heard) = (read_file(book_file), anansi.stdout().size)
     now = meddle(each(Meddling.all))
-    for part in parts[parts_before..] { anansi.type_text("{part};".replace(";", "\n")) }
+    for part in parts[parts_before..] { anansi.type_text(as_input("{part};")) }
     anansi.close_input()
     exit_code = anansi.wait_for_exit(5s)
 
@@ -591,7 +580,7 @@ test "Anansi doesn't say that he kept what he couldn't save" with scenarios {
     before = read_file(book_file)
     set_disk_fault(:full)
     lines = each("Two jobs;n;n;n;n;y", "My bed is wet;n;n;n;n;n;Dry it.;Now.;Wet?;y;y")
-    result = run_command("", input: lines.replace(";", "\n"))
+    result = try_to_talk(lines)
     expect result.exit_code == 1 and result.stderr.contains("book.json")
     expect not result.stdout.contains("I have kept") and read_file(book_file) == before
   })
@@ -600,7 +589,7 @@ test "Anansi doesn't say that he kept what he couldn't save" with scenarios {
 test "whatever fails, an approval is saved whole or not at all" with scenarios {
   with_tool(() => {
     _ = talk("{disagree};Is something lost?;y;n;y")
-    check_all_or_nothing("", input: "Two jobs\nn\nn\nn\nn\ny\n", reads: ["--book"])
+    check_saved_whole("Two jobs;n;n;n;n;y;")
   })
 }
 
@@ -610,15 +599,14 @@ test "whatever fails, a lesson is saved whole or not at all" with scenarios {
 
     // A second run isn't asked for answers that were saved, and any yes that's left over is
     // harmless.
-    lines = "{disagree};Is it near?;n;y;y;y"
-    check_all_or_nothing("", input: lines.replace(";", "\n"), reads: ["--book"])
+    check_saved_whole("{disagree};Is it near?;n;y;y;y")
   })
 }
 
 test "Anansi doesn't say that he turned an answer that he couldn't save" with scenarios {
   with_tool(() => {
     anansi = start_command("")
-    anansi.type_text("{disagree};Is it far;y;y;".replace(";", "\n"))
+    anansi.type_text(as_input("{disagree};Is it far;y;y;"))
     expect becomes_true(1s, () => anansi.stdout().contains("no difference at all"))
 
     if each(true, false) { set_disk_fault(:full) } else { _ = meddle(:another_book) }
@@ -630,25 +618,12 @@ test "Anansi doesn't say that he turned an answer that he couldn't save" with sc
 }
 
 test "two visits that start together don't lose each other's cases" with scenarios {
-  with_tool(() => {
-    check_concurrent(
-      "",
-      "",
-      reads: ["--book"],
-      busy: ["someone else is using this book"],
-      first_input: "Two jobs\nn\nn\nn\ny\n",
-      second_input: "Two houses\nn\nn\nn\ny\n",
-    )
-  })
+  with_tool(() => { check_beside_another_visit("Two jobs;n;n;n;y;") })
 }
-
-// The first version of the program wrote this. If a change makes it unreadable, families' books are
-// too, so don't write it again.
-const earlier_book: [u8] = embed "samples/first-release.json"
 
 test "a book from the first version is still read, with its cases and answers" with scenarios {
   with_tool(() => {
-    write_file(book_file, earlier_book)
+    write_file(book_file, first_version_book())
     expect talk(`ɔdɔ: my "goat" \ is lost`).contains("stands:\n\n    \"Ask the way.\"")
 
     said = talk("My roof leaks;n;n;n;n;n;Mend it.;Now.;isn't it hard;y")
@@ -658,7 +633,7 @@ test "a book from the first version is still read, with its cases and answers" w
 
 test "an earlier version's cases are numbered in the order that they were kept" with scenarios {
   with_tool(() => {
-    write_file(book_file, earlier_book)
+    write_file(book_file, first_version_book())
     before = run_command("--book").stdout
     expect before.contains("Case 1: Ama") and before.contains("Case 10: Kwesi")
     expect before.contains("Case 11: Ɔdɔ") and before.contains("Case 12: Two jobs")
@@ -671,8 +646,7 @@ test "an earlier version's cases are numbered in the order that they were kept" 
 
 test "words that the first version kept with an invisible mark are still known" with scenarios {
   with_tool(() => {
-    marked =
-      earlier_book.utf8_lossy().replace("goat", "go\u{ad}at").replace("hard?", "\u{200b}hard?")
+    marked = first_version_book().replace("goat", "go\u{ad}at").replace("hard?", "\u{200b}hard?")
     write_file(book_file, marked)
     expect talk("ɔdɔ: my \"go\u{ad}at\" \\ is lost").contains("stands:\n\n    \"Ask the way.\"")
 
@@ -685,7 +659,7 @@ test "an old dilemma that's now like a bare no or a blank line still gets its ad
     with scenarios {
   with_tool(() => {
     story = each("no\u{200b}", "«no»", "\u{200b}", "！")
-    write_file(book_file, earlier_book.utf8_lossy().replace("Two jobs", story))
+    write_file(book_file, first_version_book().replace("Two jobs", story))
     expect talk(story).contains("say rethink 12.")
     expect talk("no;;").contains("in your own words.\nGo on, I am listening.\nNante yie.")
   })
@@ -726,7 +700,7 @@ test "each dilemma that the first version could keep finds its own case" (markin
 test "a byte-order mark at the start of the input counts only if it was kept" with scenarios {
   with_tool(() => {
     story = "Ama can't decide which of two good schools to go to."
-    write_file(book_file, earlier_book.utf8_lossy().replace("Two jobs", "\u{feff}{story}"))
+    write_file(book_file, first_version_book().replace("Two jobs", "\u{feff}{story}"))
     expect talk("\u{feff}{story}").contains("say rethink 12.")
     expect talk("\u{feff}Two houses;n;n;n;n;y;book").contains("Case 13: Two houses\n")
     expect talk("\u{feff}book").contains("THE BOOK")
@@ -736,27 +710,41 @@ test "a byte-order mark at the start of the input counts only if it was kept" wi
 test "an old dilemma with a mark is still a command, if those are its words" with scenarios {
   with_tool(() => {
     story = each("forget\u{200b} 12", "he\u{ad}lp")
-    write_file(book_file, earlier_book.utf8_lossy().replace("Two jobs", story))
+    write_file(book_file, first_version_book().replace("Two jobs", story))
     expect talk(story) == talk(if story.ends_with("12") { "forget 12" } else { "help" })
   })
 }
 
 test "a question that an earlier version kept with its (yes/no) is still known" with scenarios {
   with_tool(() => {
-    write_file(book_file, earlier_book.utf8_lossy().replace("hard?", "hard? (yes/no)?"))
+    write_file(book_file, first_version_book().replace("hard?", "hard? (yes/no)?"))
     typed = "isn't it hard{each("", "? (yes/no)", "? (yes/no)? (yes/no)")}"
     expect talk("My roof leaks;n;n;n;n;n;Mend it.;Now.;{typed};y").contains("no difference at all")
   })
 }
 
+// Writes a book whose cases 11 and 12 have these stories, and were taught "Ask the way." and
+// "Mend it." with these differences. They're put in the file by hand, so they may be the same
+// words.
+fn write_two_lessons(
+  stories: (Str, Str) = ("My goat is lost", "Two jobs"),
+  questions: (Str, Str) = ("Is it far?", "Wet?"),
+) {
+  _ = talk("{disagree};Is it far;y;n;y;Two jobs;n;n;n;n;n;Mend it.;Now.;Wet?;y;n;y")
+  book = saved_book()
+    .replace("My goat is lost", stories.0)
+    .replace("Two jobs", stories.1)
+    .replace("Is it far?", questions.0)
+    .replace("Wet?", questions.1)
+  write_file(book_file, book)
+}
+
 // Earlier versions took these for other words, so a family's book may have both.
 test "a book that already has the same words in two styles is still read" with scenarios {
   with_tool(() => {
-    _ = talk("{disagree};Isn't it far;y;n;y;Two jobs;n;n;n;n;n;Mend it.;Now.;Wet?;y;n;y")
-    good = read_file(book_file) else panic("the lessons were saved")
-    write_file(
-      book_file,
-      good.replace("Wet?", "Isn´t it far?").replace("Two jobs", "«My goat is lost»"),
+    write_two_lessons(
+      stories: ("My goat is lost", "«My goat is lost»"),
+      questions: ("Isn't it far?", "Isn´t it far?"),
     )
 
     // Each keeps its own advice and its own answers.
@@ -770,12 +758,7 @@ test "a book that already has the same words in two styles is still read" with s
 test "dilemmas that a book has with and without a space before a stop keep their advice"
     with scenarios {
   with_tool(() => {
-    _ = talk("{disagree};Is it far;y;n;y;Two jobs;n;n;n;n;n;Mend it.;Now.;Wet?;y;n;y")
-    good = read_file(book_file) else panic("the lessons were saved")
-    write_file(
-      book_file,
-      good.replace("My goat is lost", "It's lost, again").replace("Two jobs", "It's lost , again"),
-    )
+    write_two_lessons(stories: ("It's lost, again", "It's lost , again"))
 
     // However else it's retyped, each is found as it was before.
     start = each("It's", "IT´S", "« It\u{200c}'s")
@@ -798,16 +781,10 @@ test "words that a book has in two styles of quote are each found as they were b
     (first, second) = (each(0..quotings.size), each(0..quotings.size))
     if first == second { return }
 
-    _ = talk("{disagree};Is it far;y;n;y;Two jobs;n;n;n;n;n;Mend it.;Now.;Wet?;y;n;y")
-    good = read_file(book_file) else panic("the lessons were saved")
     (one, other) = (quotings[first].0.replace(`"`, `\"`), quotings[second].0.replace(`"`, `\"`))
-    write_file(
-      book_file,
-      good
-        .replace("My goat is lost", "I said {one} twice, sadly")
-        .replace("Two jobs", "I said {other} twice, sadly")
-        .replace("Is it far?", "Was it {one} twice, then?")
-        .replace("Wet?", "Was it {other} twice, then?"),
+    write_two_lessons(
+      stories: ("I said {one} twice, sadly", "I said {other} twice, sadly"),
+      questions: ("Was it {one} twice, then?", "Was it {other} twice, then?"),
     )
 
     for comma in [",", " ,"] {
@@ -874,7 +851,7 @@ test "only a yes forgets a case" with scenarios {
 test "a forgotten case leaves no trace, and its number isn't used again" with scenarios {
   with_tool(() => {
     _ = talk("{disagree};Is something lost;y;n;y;Forget  011!;y")
-    saved = read_file(book_file) else panic("the book was saved")
+    saved = saved_book()
     expect not saved.contains("goat") and not saved.contains("Ask the way")
 
     said = talk("My goat is lost;n;n;n;y;forget 11;book")
@@ -907,9 +884,7 @@ test "hidden questions are named oldest first, each with the lowest case that ha
 
 test "a hidden question is named, though the pages show it in another style" with scenarios {
   with_tool(() => {
-    _ = talk("{disagree};Isn't it far;y;n;y;Two jobs;n;n;n;n;n;Mend it.;Now.;Wet?;y;n;y")
-    good = read_file(book_file) else panic("the lessons were saved")
-    write_file(book_file, good.replace("Wet?", "Isn´t it far?"))
+    write_two_lessons(questions: ("Isn't it far?", "Isn´t it far?"))
     said = talk("forget 12;y")
     expect said.count("still has") == 1 and said.contains("do not show:\n    Isn´t it far?\n")
   })
@@ -953,7 +928,7 @@ test "a book can be worn down to its first saying, and still learns" with scenar
 test "whatever fails, a case is forgotten whole or not at all" with scenarios {
   with_tool(() => {
     _ = talk("Two jobs;n;n;n;y")
-    check_all_or_nothing("", input: "forget {each(1, 4)}\ny\n", reads: ["--book"])
+    check_saved_whole("forget {each(1, 4)};y;")
   })
 }
 
@@ -1007,7 +982,7 @@ test "whatever fails, a case is rethought whole or not at all" with scenarios {
     _ = talk("Two jobs;n;n;n;y")
 
     // The case's saying goes too, so a second run turns an answer that no advice rests on.
-    check_all_or_nothing("", input: "rethink 10\n3\nnone\ny\n", reads: ["--book"])
+    check_saved_whole("rethink 10;3;none;y;")
   })
 }
 
@@ -1110,8 +1085,7 @@ test "whatever fails, a rethink's lesson is saved whole or not at all" with scen
 
     // A second run isn't asked for answers that were saved, and any yes that's left over is
     // harmless.
-    lines = "rethink 10;3;none;n;Count first.;Know your sum.;Is it near;n;y;y;y"
-    check_all_or_nothing("", input: lines.replace(";", "\n"), reads: ["--book"])
+    check_saved_whole("rethink 10;3;none;n;Count first.;Know your sum.;Is it near;n;y;y;y")
   })
 }
 
@@ -1121,7 +1095,7 @@ test "Anansi doesn't say that he forgot or rethought what he couldn't save" with
     before = read_file(book_file)
     set_disk_fault(:full)
     lines = each("forget 11;y", "rethink 11;3;none;y", "rethink 10;none;n;Look.;First.;y")
-    result = run_command("", input: lines.replace(";", "\n"))
+    result = try_to_talk(lines)
     expect result.exit_code == 1 and read_file(book_file) == before
     expect result.stdout.ends_with("? (yes/no)\n")
   })
@@ -1130,32 +1104,23 @@ test "Anansi doesn't say that he forgot or rethought what he couldn't save" with
 test "a visit that forgets and one that approves don't undo each other" with scenarios {
   with_tool(() => {
     _ = talk("Two jobs;n;n;n;y")
-    check_concurrent(
-      "",
-      "",
-      reads: ["--book"],
-      busy: ["someone else is using this book"],
-      first_input: "forget 11\ny\n",
-      second_input: "Two houses\nn\nn\nn\ny\n",
-    )
+    check_beside_another_visit("forget 11;y;")
   })
 }
 
 test "an old dilemma in a command's words is reached by its number" with scenarios {
   with_tool(() => {
-    write_file(book_file, earlier_book.utf8_lossy().replace("Two jobs", "Forget 12"))
+    write_file(book_file, first_version_book().replace("Two jobs", "Forget 12"))
     said = talk("Forget 12;y")
     expect said.contains("for it:\n    Forget 12\n") and said.contains("It is forgotten.")
   })
 }
 
-const risk = "Are you thinking of risking something that you can't get back?"
-
 test "a reworded question takes the old one's place in the saved book, and nothing else changes"
     with scenarios {
   with_tool(() => {
     _ = talk("{disagree};Is it far;y;n;y;Two jobs;n;n;n;n;n;Mend it.;Now.;Wet?;y;y")
-    before = read_file(book_file) else panic("the lesson was saved")
+    before = saved_book()
 
     // One is his own, one is the family's, and no exception uses the last.
     (place, was) = each((3, risk), (4, "Is it far?"), (5, "Wet?"))
@@ -1217,8 +1182,8 @@ test "as a difference, the new wording is known and the old one is a new questio
 
 test "whatever fails, a question is reworded everywhere or not at all" with scenarios {
   with_tool(() => {
-    if each(true, false) { write_file(book_file, earlier_book) }
-    check_all_or_nothing("", input: "reword 4\n1\nIs there a quarrel\ny\n", reads: ["--book"])
+    if each(true, false) { write_file(book_file, first_version_book()) }
+    check_saved_whole("reword 4;1;Is there a quarrel;y;")
   })
 }
 
@@ -1237,16 +1202,7 @@ test "Anansi doesn't say that he reworded what he couldn't save" with scenarios 
 }
 
 test "a visit that rewords and one that approves don't undo each other" with scenarios {
-  with_tool(() => {
-    check_concurrent(
-      "",
-      "",
-      reads: ["--book"],
-      busy: ["someone else is using this book"],
-      first_input: "reword 10\n3\nIs it a gamble\ny\n",
-      second_input: "Two houses\nn\nn\nn\ny\n",
-    )
-  })
+  with_tool(() => { check_beside_another_visit("reword 10;3;Is it a gamble;y;") })
 }
 
 test "whatever a question is reworded as, the book still opens" (text: Text) with scenarios {
@@ -1256,11 +1212,11 @@ test "whatever a question is reworded as, the book still opens" (text: Text) wit
   })
 }
 
-test "an old book may have a dilemma and a question in the new command's words" with scenarios {
+test "an old book may have a dilemma and a question in the words of `reword`" with scenarios {
   with_tool(() => {
     write_file(
       book_file,
-      earlier_book.utf8_lossy().replace("Two jobs", "Reword 12").replace(risk, "Reword?"),
+      first_version_book().replace("Two jobs", "Reword 12").replace(risk, "Reword?"),
     )
     said = talk("Reword 12;3;Is it a gamble;y;book")
     expect said.contains("Here is case 12:\n    Reword 12\n") and said.contains("Was: Reword?\n")
@@ -1270,7 +1226,7 @@ test "an old book may have a dilemma and a question in the new command's words" 
 
 test "an old question can lose the (yes/no) that it was kept with" with scenarios {
   with_tool(() => {
-    write_file(book_file, earlier_book.utf8_lossy().replace(risk, "{risk} (yes/no)?"))
+    write_file(book_file, first_version_book().replace(risk, "{risk} (yes/no)?"))
     _ = talk("reword 10;3;{risk};y")
     expect run_command("--book").stdout.contains("Except: {risk} Yes.")
   })

@@ -1,35 +1,6 @@
 // Whole conversations, in the exact words that the owner gave for them.
 import server/scenarios { run_command, write_file }
-import ./main
-
-fn with_tool(scene: fn()) { scenarios.run(main.main, autostart: false, scene) }
-
-fn greeting(sayings: Int) -> Text {
-  """
-    Akwaaba! I am Anansi. Once I had all the world's wisdom in one pot, and I
-    dropped it. Now I am gathering it again, and so far I have {sayings} sayings.
-
-    At any time, you may type:
-      book   to read the book of proverbs
-      oops   to turn your last yes or no the other way
-      skip   to drop the dilemma that we're on
-      help   to see this list
-      quit   to go
-    Between dilemmas, with a case's number from the book:
-      rethink 12   to put its answers or its advice right
-      forget 12    to take it out of the book
-      reword 12    to mend the words of one of its questions
-
-
-    """
-}
-
-// Types the lines, which each end with a semicolon, and returns what follows the greeting.
-fn talk(lines: Str, sayings: Int) -> Text {
-  result = run_command("", input: lines.replace(";", "\n"))
-  expect result.exit_code == 0 and result.stderr == ""
-  result.stdout.strip_prefix(greeting(sayings)) else panic("he begins with the greeting")
-}
+import ./tests/helpers { book_file, talk, with_tool }
 
 // An earlier version wrote this. It has a dilemma twice, with and without a space before its comma,
 // and a question twice, with and without a "(yes/no)".
@@ -382,7 +353,7 @@ test "oops at each prompt of a lesson" with scenarios {
 
 test "each of a book's doubled dilemmas keeps its advice" with scenarios {
   with_tool(() => {
-    write_file("wisdom-pot/book.json", doubled_book)
+    write_file(book_file, doubled_book)
     said = talk("My goat is lost, again;My goat is lost , again;", sayings: 11)
     expect said == """
       What is troubling you? Tell me in one line.
@@ -944,7 +915,7 @@ const unnumbered_book: [u8] = embed "samples/unnumbered.json"
 
 test "an old book's bad lesson is undone, and then its first case is rethought" with scenarios {
   with_tool(() => {
-    write_file("wisdom-pot/book.json", unnumbered_book)
+    write_file(book_file, unnumbered_book)
     said = talk(
       "rethink 11;4;none;no;Look before dark for a black goat.;Search while you can.;"
         + "Is something lost?;yes;no;yes;quit;",
@@ -1106,7 +1077,7 @@ test "an old book's bad lesson is undone, and then its first case is rethought" 
 
 test "each of a book's doubled dilemmas is rethought or forgotten by itself" with scenarios {
   with_tool(() => {
-    write_file("wisdom-pot/book.json", doubled_book)
+    write_file(book_file, doubled_book)
     said = talk("rethink 12;none;no;Ask again.;Go on.;yes;My goat is lost, again;", sayings: 11)
     expect said.contains("Into the pot") and said.contains("stands:\n\n    \"One head")
 
@@ -1623,7 +1594,7 @@ test "a question that outlived its case is reworded" with scenarios {
 test "each style of a book's doubled question is reworded by itself, and they aren't merged"
     with scenarios {
   with_tool(() => {
-    write_file("wisdom-pot/book.json", doubled_book)
+    write_file(book_file, doubled_book)
     before = run_command("--book").stdout
 
     // Case 12 answered no to the first style, and yes to the second.
@@ -1760,7 +1731,7 @@ const both_quotes_book: [u8] = embed "samples/both-quotes.json"
 
 test "a book that has the same words in single and double quotes keeps both" with scenarios {
   with_tool(() => {
-    write_file("wisdom-pot/book.json", both_quotes_book)
+    write_file(book_file, both_quotes_book)
     said = talk(
       "He said 'no' to me;He said \"no\" to me;HE SAID 'NO' TO ME;My uncle has not answered;"
         + "no;no;no;no;no;yes;",
@@ -2039,7 +2010,7 @@ const marked_book: [u8] = embed "samples/marked.json"
 test "an old dilemma with an invisible mark finds its own case, and a new one loses it"
     with scenarios {
   with_tool(() => {
-    write_file("wisdom-pot/book.json", marked_book)
+    write_file(book_file, marked_book)
     said = talk(
       "My\u{200b} goat is lost;My goat is lost;My\u{200b} hen is lost;no;no;no;yes;"
         + "My hen is lost;",
@@ -2169,7 +2140,7 @@ const own_prompt_book: [u8] = embed "samples/own-prompt.json"
 test "a book that has one of his prompts as a question asks it, until it's reworded"
     with scenarios {
   with_tool(() => {
-    write_file("wisdom-pot/book.json", own_prompt_book)
+    write_file(book_file, own_prompt_book)
     said = talk(
       "My new hat is tight;no;no;no;no;yes;reword 11;4;Does that fit?;Is it the right size?;"
         + "yes;My new coat is loose;no;no;no;no;yes;",
