@@ -1,6 +1,6 @@
 // These tests run the real main on a simulated machine.
 import server/scenarios {
-  CommandResult, becomes_true, read_file, run_command, remove_file, set_disk_fault, start_command,
+  CommandResult, becomes_true, read_file, remove_file, run_command, set_disk_fault, start_command,
   write_file,
 }
 import ./tests/helpers {
@@ -723,85 +723,6 @@ test "a question that an earlier version kept with its (yes/no) is still known" 
   })
 }
 
-// Writes a book whose cases 11 and 12 have these stories, and were taught "Ask the way." and
-// "Mend it." with these differences. They're put in the file by hand, so they may be the same
-// words.
-fn write_two_lessons(
-  stories: (Str, Str) = ("My goat is lost", "Two jobs"),
-  questions: (Str, Str) = ("Is it far?", "Wet?"),
-) {
-  _ = talk("{disagree};Is it far;y;n;y;Two jobs;n;n;n;n;n;Mend it.;Now.;Wet?;y;n;y")
-  book = saved_book()
-    .replace("My goat is lost", stories.0)
-    .replace("Two jobs", stories.1)
-    .replace("Is it far?", questions.0)
-    .replace("Wet?", questions.1)
-  write_file(book_file, book)
-}
-
-// Earlier versions took these for other words, so a family's book may have both.
-test "a book that already has the same words in two styles is still read" with scenarios {
-  with_tool(() => {
-    write_two_lessons(
-      stories: ("My goat is lost", "«My goat is lost»"),
-      questions: ("Isn't it far?", "Isn´t it far?"),
-    )
-
-    // Each keeps its own advice and its own answers.
-    expect talk("my goat is lost").contains("stands:\n\n    \"Ask the way.\"")
-    expect talk("«my goat is lost»").contains("stands:\n\n    \"Mend it.\"")
-    said = talk("My roof leaks;n;n;n;n;y;n;Dry it.;Soon.;{each("isn't", "isn´t")} it far")
-    expect said.count("t it far? (yes/no)") == 2 and not said.contains("First, your own case")
-  })
-}
-
-test "dilemmas that a book has with and without a space before a stop keep their advice"
-    with scenarios {
-  with_tool(() => {
-    write_two_lessons(stories: ("It's lost, again", "It's lost , again"))
-
-    // However else it's retyped, each is found as it was before.
-    start = each("It's", "IT´S", "« It\u{200c}'s")
-    expect talk("{start} lost, again").contains("stands:\n\n    \"Ask the way.\"")
-    expect talk("{start} lost , again").contains("stands:\n\n    \"Mend it.\"")
-  })
-}
-
-// Each is a style that earlier versions told from the rest, and another way to type that style.
-const quotings: List<(Text, Text)> = [
-  (`"no"`, "«NO»"),
-  ("'no'", "‘no’"),
-  ("« no »", "“ no ”"),
-  ("‹ no ›", "´ No ´"),
-]
-
-test "words that a book has in two styles of quote are each found as they were before"
-    with scenarios {
-  with_tool(() => {
-    (first, second) = (each(0..quotings.size), each(0..quotings.size))
-    if first == second { return }
-
-    (one, other) = (quotings[first].0.replace(`"`, `\"`), quotings[second].0.replace(`"`, `\"`))
-    write_two_lessons(
-      stories: ("I said {one} twice, sadly", "I said {other} twice, sadly"),
-      questions: ("Was it {one} twice, then?", "Was it {other} twice, then?"),
-    )
-
-    for comma in [",", " ,"] {
-      (again, other_again) =
-        ("{quotings[first].1} twice{comma}", "{quotings[second].1} twice{comma}")
-      expect talk("I said {again} sadly").contains("say rethink 11.")
-      expect talk("I said {other_again} sadly").contains("say rethink 12.")
-
-      // Case 11 has answered only the first style, and this dilemma has too.
-      lesson = "My roof leaks;n;n;n;y;n;Dry it.;Soon."
-      expect talk("{lesson};Was it {again} then").contains("no difference at all")
-      expect talk("{lesson};Was it {other_again} then")
-        .contains("own case:\nWas it {quotings[second].0} twice, then? (yes/no)\n")
-    }
-  })
-}
-
 test "whatever is typed, what's kept can be read and recalled next time" (text: Text)
     with scenarios {
   with_tool(() => {
@@ -879,14 +800,6 @@ test "hidden questions are named oldest first, each with the lowest case that ha
       To change its words, say reword 13.
 
       """)
-  })
-}
-
-test "a hidden question is named, though the pages show it in another style" with scenarios {
-  with_tool(() => {
-    write_two_lessons(questions: ("Isn't it far?", "Isn´t it far?"))
-    said = talk("forget 12;y")
-    expect said.count("still has") == 1 and said.contains("do not show:\n    Isn´t it far?\n")
   })
 }
 

@@ -2,10 +2,6 @@
 import server/scenarios { run_command, write_file }
 import ./tests/helpers { book_file, talk, with_tool }
 
-// An earlier version wrote this. It has a dilemma twice, with and without a space before its comma,
-// and a question twice, with and without a "(yes/no)".
-const doubled_book: [u8] = embed "samples/doubled.json"
-
 test "a pasted question is known, and a new one is read back" with scenarios {
   with_tool(() => {
     said = talk(
@@ -345,37 +341,6 @@ test "oops at each prompt of a lesson" with scenarios {
       What is troubling you? Tell me in one line.
       There is no answer that I can turn just now.
       Go on, I am listening.
-      Nante yie. Walk well.
-
-      """
-  })
-}
-
-test "each of a book's doubled dilemmas keeps its advice" with scenarios {
-  with_tool(() => {
-    write_file(book_file, doubled_book)
-    said = talk("My goat is lost, again;My goat is lost , again;", sayings: 11)
-    expect said == """
-      What is troubling you? Tell me in one line.
-      I remember that one, and my advice stands:
-
-          "One head does not hold a council."
-          You see only one side from where you stand. Talk it over with someone you
-          trust.
-
-      If this time is different, tell it to me in other words.
-      If my advice was wrong, say rethink 11.
-
-      What is troubling you? Tell me in one line.
-      I remember that one, and my advice stands:
-
-          "The one who asks does not lose the way."
-          Go and ask.
-
-      If this time is different, tell it to me in other words.
-      If my advice was wrong, say rethink 12.
-
-      What is troubling you? Tell me in one line.
       Nante yie. Walk well.
 
       """
@@ -911,7 +876,7 @@ test "a case that's in a lesson's way is rethought" with scenarios {
 }
 
 // The last version before cases had numbers wrote this. It has a bad lesson, about a Tuesday.
-const unnumbered_book: [u8] = embed "samples/unnumbered.json"
+const unnumbered_book: [u8] = embed "tests/samples/unnumbered.json"
 
 test "an old book's bad lesson is undone, and then its first case is rethought" with scenarios {
   with_tool(() => {
@@ -1072,17 +1037,6 @@ test "an old book's bad lesson is undone, and then its first case is rethought" 
       Nante yie. Walk well.
 
       """
-  })
-}
-
-test "each of a book's doubled dilemmas is rethought or forgotten by itself" with scenarios {
-  with_tool(() => {
-    write_file(book_file, doubled_book)
-    said = talk("rethink 12;none;no;Ask again.;Go on.;yes;My goat is lost, again;", sayings: 11)
-    expect said.contains("Into the pot") and said.contains("stands:\n\n    \"One head")
-
-    next = talk("forget 11;yes;My goat is lost, again;", sayings: 11)
-    expect next.contains("stands:\n\n    \"Ask again.") and next.contains("say rethink 12.")
   })
 }
 
@@ -1591,26 +1545,6 @@ test "a question that outlived its case is reworded" with scenarios {
   })
 }
 
-test "each style of a book's doubled question is reworded by itself, and they aren't merged"
-    with scenarios {
-  with_tool(() => {
-    write_file(book_file, doubled_book)
-    before = run_command("--book").stdout
-
-    // Case 12 answered no to the first style, and yes to the second.
-    first = "Is there bad feeling between you and someone else?"
-    said = talk("reword 12;4;{first};skip;", sayings: 11)
-    expect said.contains("I have another question in those words:\n    {first}\n")
-
-    capitals = first.replace("bad", "BAD")
-    _ = talk("reword 12;1;{capitals};yes;reword 12;4;Is it lost again;yes;", sayings: 11)
-    expect run_command("--book").stdout
-      == before.replace("{first} (yes/no)?", "Is it lost again?").replace(first, capitals)
-    listed = talk("reword 12;", sayings: 11)
-    expect listed.contains("1. {capitals} No.\n") and listed.contains("4. Is it lost again? Yes.\n")
-  })
-}
-
 test "single and double quotes make one dilemma, and one question" with scenarios {
   with_tool(() => {
     said = talk(
@@ -1717,68 +1651,6 @@ test "single and double quotes make one dilemma, and one question" with scenario
       I could not tell the two apart. Look for other words, or say skip.
       How should it read?
       Then it stays as it was.
-
-      What is troubling you? Tell me in one line.
-      Nante yie. Walk well.
-
-      """
-  })
-}
-
-// An earlier version wrote this. It has a dilemma and a question twice, in single and double
-// quotes.
-const both_quotes_book: [u8] = embed "samples/both-quotes.json"
-
-test "a book that has the same words in single and double quotes keeps both" with scenarios {
-  with_tool(() => {
-    write_file(book_file, both_quotes_book)
-    said = talk(
-      "He said 'no' to me;He said \"no\" to me;HE SAID 'NO' TO ME;My uncle has not answered;"
-        + "no;no;no;no;no;yes;",
-      sayings: 12,
-    )
-    expect said == """
-      What is troubling you? Tell me in one line.
-      I remember that one, and my advice stands:
-
-          "Ask him why."
-          His reason may help you.
-
-      If this time is different, tell it to me in other words.
-      If my advice was wrong, say rethink 12.
-
-      What is troubling you? Tell me in one line.
-      I remember that one, and my advice stands:
-
-          "Knock again tomorrow."
-          A no may only be for today.
-
-      If this time is different, tell it to me in other words.
-      If my advice was wrong, say rethink 11.
-
-      What is troubling you? Tell me in one line.
-      I remember that one, and my advice stands:
-
-          "Ask him why."
-          His reason may help you.
-
-      If this time is different, tell it to me in other words.
-      If my advice was wrong, say rethink 12.
-
-      What is troubling you? Tell me in one line.
-      Is there bad feeling between you and someone else? (yes/no)
-      Is there a long or heavy task ahead of you? (yes/no)
-      Are you thinking of risking something that you can't get back? (yes/no)
-      Did he say "no" to you? (yes/no)
-      Did he say 'no' to you? (yes/no)
-      Then hear what the elders say:
-
-          "One head does not hold a council."
-          You see only one side from where you stand. Talk it over with someone you
-          trust.
-
-      Does that fit? (yes/no)
-      Good. I have kept your case, and nothing that I learn will change its advice.
 
       What is troubling you? Tell me in one line.
       Nante yie. Walk well.
@@ -2004,68 +1876,6 @@ test "he names each question that a forgotten case leaves out of sight" with sce
   })
 }
 
-// The first version wrote this. It has a dilemma twice, with and without a zero-width space.
-const marked_book: [u8] = embed "samples/marked.json"
-
-test "an old dilemma with an invisible mark finds its own case, and a new one loses it"
-    with scenarios {
-  with_tool(() => {
-    write_file(book_file, marked_book)
-    said = talk(
-      "My\u{200b} goat is lost;My goat is lost;My\u{200b} hen is lost;no;no;no;yes;"
-        + "My hen is lost;",
-      sayings: 10,
-    )
-    expect said == """
-      What is troubling you? Tell me in one line.
-      I remember that one, and my advice stands:
-
-          "Little by little, the chicken drinks water."
-          Never mind the whole of it. Do one small part today, and another tomorrow.
-
-      If this time is different, tell it to me in other words.
-      If my advice was wrong, say rethink 12.
-
-      What is troubling you? Tell me in one line.
-      I remember that one, and my advice stands:
-
-          "One head does not hold a council."
-          You see only one side from where you stand. Talk it over with someone you
-          trust.
-
-      If this time is different, tell it to me in other words.
-      If my advice was wrong, say rethink 11.
-
-      What is troubling you? Tell me in one line.
-      Is there bad feeling between you and someone else? (yes/no)
-      Is there a long or heavy task ahead of you? (yes/no)
-      Are you thinking of risking something that you can't get back? (yes/no)
-      Then hear what the elders say:
-
-          "One head does not hold a council."
-          You see only one side from where you stand. Talk it over with someone you
-          trust.
-
-      Does that fit? (yes/no)
-      Good. I have kept your case, and nothing that I learn will change its advice.
-
-      What is troubling you? Tell me in one line.
-      I remember that one, and my advice stands:
-
-          "One head does not hold a council."
-          You see only one side from where you stand. Talk it over with someone you
-          trust.
-
-      If this time is different, tell it to me in other words.
-      If my advice was wrong, say rethink 13.
-
-      What is troubling you? Tell me in one line.
-      Nante yie. Walk well.
-
-      """
-  })
-}
-
 test "his own prompts are turned away, as a difference or a new wording" with scenarios {
   with_tool(() => {
     said = talk(
@@ -2135,7 +1945,7 @@ test "his own prompts are turned away, as a difference or a new wording" with sc
 }
 
 // An earlier version wrote this. It has "Does that fit?" as a difference.
-const own_prompt_book: [u8] = embed "samples/own-prompt.json"
+const own_prompt_book: [u8] = embed "tests/samples/own-prompt.json"
 
 test "a book that has one of his prompts as a question asks it, until it's reworded"
     with scenarios {

@@ -14,7 +14,7 @@ pub const risk = "Are you thinking of risking something that you can't get back?
 
 // The first version of the program wrote this. If a change makes it unreadable, families' books are
 // too, so don't write it again.
-const first_version_file: [u8] = embed "../samples/first-release.json"
+const first_version_file: [u8] = embed "samples/first-release.json"
 
 pub fn first_version_book() -> Text { first_version_file.utf8_lossy() }
 
