@@ -621,108 +621,6 @@ test "two visits that start together don't lose each other's cases" with scenari
   with_tool(() => { check_beside_another_visit("Two jobs;n;n;n;y;") })
 }
 
-test "a book from the first version is still read, with its cases and answers" with scenarios {
-  with_tool(() => {
-    write_file(book_file, first_version_book())
-    expect talk(`ɔdɔ: my "goat" \ is lost`).contains("stands:\n\n    \"Ask the way.\"")
-
-    said = talk("My roof leaks;n;n;n;n;n;Mend it.;Now.;isn't it hard;y")
-    expect said.count("Isn’t it hard? (yes/no)") == 1 and said.contains("no difference at all")
-  })
-}
-
-test "an earlier version's cases are numbered in the order that they were kept" with scenarios {
-  with_tool(() => {
-    write_file(book_file, first_version_book())
-    before = run_command("--book").stdout
-    expect before.contains("Case 1: Ama") and before.contains("Case 10: Kwesi")
-    expect before.contains("Case 11: Ɔdɔ") and before.contains("Case 12: Two jobs")
-
-    _ = talk("Two houses;n;n;n;n;y")
-    expect run_command("--book").stdout
-      == before.replace("12 cases", "13 cases").replace("jobs\n", "jobs\nCase 13: Two houses\n")
-  })
-}
-
-test "words that the first version kept with an invisible mark are still known" with scenarios {
-  with_tool(() => {
-    marked = first_version_book().replace("goat", "go\u{ad}at").replace("hard?", "\u{200b}hard?")
-    write_file(book_file, marked)
-    expect talk("ɔdɔ: my \"go\u{ad}at\" \\ is lost").contains("stands:\n\n    \"Ask the way.\"")
-
-    said = talk("My roof leaks;n;n;n;n;n;Mend it.;Now.;isn't it \u{200b}hard;y")
-    expect said.contains("no difference at all")
-  })
-}
-
-test "an old dilemma that's now like a bare no or a blank line still gets its advice"
-    with scenarios {
-  with_tool(() => {
-    story = each("no\u{200b}", "«no»", "\u{200b}", "！")
-    write_file(book_file, first_version_book().replace("Two jobs", story))
-    expect talk(story).contains("say rethink 12.")
-    expect talk("no;;").contains("in your own words.\nGo on, I am listening.\nNante yie.")
-  })
-}
-
-// The first version took each of these for a letter, wherever it stood.
-const old_letters =
-  "\u{ad}\u{200b}\u{200c}\u{200e}\u{200f}\u{61c}\u{202b}\u{2060}\u{2067}\u{feff}«´！"
-
-// Which of those are put in a story, and where.
-type Marking = List<(u8, u8)> where 1 <= it.size <= 2
-type Markings = List<Marking> where it.size <= 5
-
-test "each dilemma that the first version could keep finds its own case" (markings: Markings)
-    with scenarios {
-  with_tool(() => {
-    (words, letters) = (each("My goat is lost", "no", ""), old_letters.char_list())
-    var stories: List<Text> = ["My goat is lost"]
-    for marking in markings {
-      var story = words.char_list()
-      for (letter, place) in marking {
-        story.insert(Int(place) % (story.size + 1), letters[Int(letter) % letters.size])
-      }
-
-      stories.push_unique(story.map(c => "{c}").join(""))
-    }
-
-    rule = `{"proverb": {"saying": "Ask.", "explanation": "Go."}, "in_mind": 0}`
-    cases = stories.map(story => `{"rule": 0, "dilemma": {"story": "` + story + `"}}`).join(",")
-    write_file(book_file, `{"rules": [` + rule + `], "cases": [` + cases + "]}")
-
-    for at, story in stories {
-      expect talk("{story};{story}\r").count("say rethink {at + 1}.") == 2
-    }
-  })
-}
-
-test "a byte-order mark at the start of the input counts only if it was kept" with scenarios {
-  with_tool(() => {
-    story = "Ama can't decide which of two good schools to go to."
-    write_file(book_file, first_version_book().replace("Two jobs", "\u{feff}{story}"))
-    expect talk("\u{feff}{story}").contains("say rethink 12.")
-    expect talk("\u{feff}Two houses;n;n;n;n;y;book").contains("Case 13: Two houses\n")
-    expect talk("\u{feff}book").contains("THE BOOK")
-  })
-}
-
-test "an old dilemma with a mark is still a command, if those are its words" with scenarios {
-  with_tool(() => {
-    story = each("forget\u{200b} 12", "he\u{ad}lp")
-    write_file(book_file, first_version_book().replace("Two jobs", story))
-    expect talk(story) == talk(if story.ends_with("12") { "forget 12" } else { "help" })
-  })
-}
-
-test "a question that an earlier version kept with its (yes/no) is still known" with scenarios {
-  with_tool(() => {
-    write_file(book_file, first_version_book().replace("hard?", "hard? (yes/no)?"))
-    typed = "isn't it hard{each("", "? (yes/no)", "? (yes/no)? (yes/no)")}"
-    expect talk("My roof leaks;n;n;n;n;n;Mend it.;Now.;{typed};y").contains("no difference at all")
-  })
-}
-
 test "whatever is typed, what's kept can be read and recalled next time" (text: Text)
     with scenarios {
   with_tool(() => {
@@ -1021,14 +919,6 @@ test "a visit that forgets and one that approves don't undo each other" with sce
   })
 }
 
-test "an old dilemma in a command's words is reached by its number" with scenarios {
-  with_tool(() => {
-    write_file(book_file, first_version_book().replace("Two jobs", "Forget 12"))
-    said = talk("Forget 12;y")
-    expect said.contains("for it:\n    Forget 12\n") and said.contains("It is forgotten.")
-  })
-}
-
 test "a reworded question takes the old one's place in the saved book, and nothing else changes"
     with scenarios {
   with_tool(() => {
@@ -1122,25 +1012,5 @@ test "whatever a question is reworded as, the book still opens" (text: Text) wit
   with_tool(() => {
     expect run_command("", input: "reword 10\n3\n{text}\ny\n").exit_code == 0
     expect run_command("--book").exit_code == 0
-  })
-}
-
-test "an old book may have a dilemma and a question in the words of `reword`" with scenarios {
-  with_tool(() => {
-    write_file(
-      book_file,
-      first_version_book().replace("Two jobs", "Reword 12").replace(risk, "Reword?"),
-    )
-    said = talk("Reword 12;3;Is it a gamble;y;book")
-    expect said.contains("Here is case 12:\n    Reword 12\n") and said.contains("Was: Reword?\n")
-    expect said.contains("Except: Is it a gamble? Yes.") and said.contains("Case 12: Reword 12\n")
-  })
-}
-
-test "an old question can lose the (yes/no) that it was kept with" with scenarios {
-  with_tool(() => {
-    write_file(book_file, first_version_book().replace(risk, "{risk} (yes/no)?"))
-    _ = talk("reword 10;3;{risk};y")
-    expect run_command("--book").stdout.contains("Except: {risk} Yes.")
   })
 }

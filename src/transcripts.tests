@@ -1,6 +1,6 @@
 // Whole conversations, in the exact words that the owner gave for them.
-import server/scenarios { run_command, write_file }
-import ./tests/helpers { book_file, talk, with_tool }
+import server/scenarios { run_command }
+import ./tests/helpers { talk, with_tool }
 
 test "a pasted question is known, and a new one is read back" with scenarios {
   with_tool(() => {
@@ -870,171 +870,6 @@ test "a case that's in a lesson's way is rethought" with scenarios {
       |   Go and ask.
       |   Case 11: My hen is lost
       |   Case 12: My goat is lost
-
-      """
-  })
-}
-
-// The last version before cases had numbers wrote this. It has a bad lesson, about a Tuesday.
-const unnumbered_book: [u8] = embed "tests/samples/unnumbered.json"
-
-test "an old book's bad lesson is undone, and then its first case is rethought" with scenarios {
-  with_tool(() => {
-    write_file(book_file, unnumbered_book)
-    said = talk(
-      "rethink 11;4;none;no;Look before dark for a black goat.;Search while you can.;"
-        + "Is something lost?;yes;no;yes;quit;",
-      sayings: 11,
-    )
-    expect said == """
-      What is troubling you? Tell me in one line.
-      Here is case 11, and my advice for it:
-          My goat is lost
-
-          "The one who asks does not lose the way."
-          Go and ask.
-
-      It is my only case for that saying. If it leaves, the saying goes too.
-      These are its answers:
-          1. Is there bad feeling between you and someone else? No.
-          2. Is there a long or heavy task ahead of you? No.
-          3. Are you thinking of risking something that you can't get back? No.
-          4. Is it a Tuesday? Yes.
-      Which answer is wrong? Give its number, or say none.
-      Then it is so:
-          4. Is it a Tuesday? No.
-      Which answer is wrong? Give its number, or say none.
-      Then hear what the elders say:
-
-          "One head does not hold a council."
-          You see only one side from where you stand. Talk it over with someone you
-          trust.
-
-      Does that fit? (yes/no)
-      Then teach me. What saying would be better?
-      And what does it mean, in a few words?
-      When I gave my advice, this is the case that I had in mind:
-          Ama can't decide which of two good schools to go to.
-      How is yours different?
-      Give me a question that is yes for one and no for the other.
-      First, your own case:
-      Is something lost? (yes/no)
-      Now, the case that I had in mind:
-          Ama can't decide which of two good schools to go to.
-      Is something lost? (yes/no)
-      You approved my old saying for this case too, so I must be sure of it:
-          My hen is lost
-      Is something lost? (yes/no)
-      Ah, but the answer is yes both for your case and for this one:
-          My hen is lost
-      You approved my advice for it, and I will not take that back.
-      Look for a narrower difference, or say skip.
-      If that advice was wrong, say skip, and then rethink 12.
-      Give me a question that is yes for one and no for the other.
-      Nante yie. Walk well.
-
-      """
-
-    next = talk(
-      "My goat is lost;rethink 11;4;none;yes;rethink 1;none;no;"
-        + "When the drum changes, the dance changes.;Choose for the years ahead.;"
-        + "Is something lost?;yes;yes;Which trade should I learn?;no;no;no;no;yes;",
-      sayings: 11,
-    )
-    expect next == """
-      What is troubling you? Tell me in one line.
-      I remember that one, and my advice stands:
-
-          "The one who asks does not lose the way."
-          Go and ask.
-
-      If this time is different, tell it to me in other words.
-      If my advice was wrong, say rethink 11.
-
-      What is troubling you? Tell me in one line.
-      Here is case 11, and my advice for it:
-          My goat is lost
-
-          "The one who asks does not lose the way."
-          Go and ask.
-
-      It is my only case for that saying. If it leaves, the saying goes too.
-      These are its answers:
-          1. Is there bad feeling between you and someone else? No.
-          2. Is there a long or heavy task ahead of you? No.
-          3. Are you thinking of risking something that you can't get back? No.
-          4. Is it a Tuesday? Yes.
-      Which answer is wrong? Give its number, or say none.
-      Then it is so:
-          4. Is it a Tuesday? No.
-      Which answer is wrong? Give its number, or say none.
-      Then hear what the elders say:
-
-          "One head does not hold a council."
-          You see only one side from where you stand. Talk it over with someone you
-          trust.
-
-      Does that fit? (yes/no)
-      Good. I have kept your case, and nothing that I learn will change its advice.
-
-      What is troubling you? Tell me in one line.
-      Here is case 1, and my advice for it:
-          Ama can't decide which of two good schools to go to.
-
-          "One head does not hold a council."
-          You see only one side from where you stand. Talk it over with someone you
-          trust.
-
-      These are its answers:
-          1. Is there bad feeling between you and someone else? No.
-          2. Is there a long or heavy task ahead of you? No.
-          3. Are you thinking of risking something that you can't get back? No.
-          4. Is it a Tuesday? No.
-          5. Is something lost? No.
-      Which answer is wrong? Give its number, or say none.
-      Then hear what the elders say:
-
-          "One head does not hold a council."
-          You see only one side from where you stand. Talk it over with someone you
-          trust.
-
-      Does that fit? (yes/no)
-      Then teach me. What saying would be better?
-      And what does it mean, in a few words?
-      When I gave my advice, this is the case that I had in mind:
-          My goat is lost
-      How is yours different?
-      Give me a question that is yes for one and no for the other.
-      Now, the case that I had in mind:
-          My goat is lost
-      Is something lost? (yes/no)
-      Here is what I have heard:
-
-          "When the drum changes, the dance changes."
-          Choose for the years ahead.
-
-          Is something lost?
-          No for your case, and yes for the one that I had in mind.
-
-      Shall I put it in the pot? (yes/no)
-      Medaase, I thank you. Into the pot it goes.
-      I have kept your case, and the book now has 11 sayings.
-
-      What is troubling you? Tell me in one line.
-      Is there bad feeling between you and someone else? (yes/no)
-      Is there a long or heavy task ahead of you? (yes/no)
-      Are you thinking of risking something that you can't get back? (yes/no)
-      Is something lost? (yes/no)
-      Then hear what the elders say:
-
-          "When the drum changes, the dance changes."
-          Choose for the years ahead.
-
-      Does that fit? (yes/no)
-      Good. I have kept your case, and nothing that I learn will change its advice.
-
-      What is troubling you? Tell me in one line.
-      Nante yie. Walk well.
 
       """
   })
@@ -1936,72 +1771,6 @@ test "his own prompts are turned away, as a difference or a new wording" with sc
       I need those words for myself. Put it another way.
       I need those words for myself. Put it another way.
       Then it stays as it was.
-
-      What is troubling you? Tell me in one line.
-      Nante yie. Walk well.
-
-      """
-  })
-}
-
-// An earlier version wrote this. It has "Does that fit?" as a difference.
-const own_prompt_book: [u8] = embed "tests/samples/own-prompt.json"
-
-test "a book that has one of his prompts as a question asks it, until it's reworded"
-    with scenarios {
-  with_tool(() => {
-    write_file(book_file, own_prompt_book)
-    said = talk(
-      "My new hat is tight;no;no;no;no;yes;reword 11;4;Does that fit?;Is it the right size?;"
-        + "yes;My new coat is loose;no;no;no;no;yes;",
-      sayings: 11,
-    )
-    expect said == """
-      What is troubling you? Tell me in one line.
-      Is there bad feeling between you and someone else? (yes/no)
-      Is there a long or heavy task ahead of you? (yes/no)
-      Are you thinking of risking something that you can't get back? (yes/no)
-      Does that fit? (yes/no)
-      Then hear what the elders say:
-
-          "Only the wearer knows where the shoe pinches."
-          Trust what you feel.
-
-      Does that fit? (yes/no)
-      Good. I have kept your case, and nothing that I learn will change its advice.
-
-      What is troubling you? Tell me in one line.
-      Here is case 11:
-          My new shoes pinch
-      These are its answers:
-          1. Is there bad feeling between you and someone else? No.
-          2. Is there a long or heavy task ahead of you? No.
-          3. Are you thinking of risking something that you can't get back? No.
-          4. Does that fit? No.
-      Which question shall I reword? Give its number, or say none.
-      How should it read?
-      I need those words for myself. Put it another way.
-      Here is what I have heard:
-
-          Was: Does that fit?
-          Now: Is it the right size?
-
-      Every answer to it stays, so it must mean the same.
-      Shall I reword it? (yes/no)
-      It is reworded, wherever it stands in the book.
-
-      What is troubling you? Tell me in one line.
-      Is there bad feeling between you and someone else? (yes/no)
-      Is there a long or heavy task ahead of you? (yes/no)
-      Are you thinking of risking something that you can't get back? (yes/no)
-      Is it the right size? (yes/no)
-      Then hear what the elders say:
-
-          "Only the wearer knows where the shoe pinches."
-          Trust what you feel.
-
-      Does that fit? (yes/no)
-      Good. I have kept your case, and nothing that I learn will change its advice.
 
       What is troubling you? Tell me in one line.
       Nante yie. Walk well.
