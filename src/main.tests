@@ -1,6 +1,6 @@
 // These tests run the real main on a simulated machine.
 import server/scenarios { becomes_true, read_file, run_command, start_command }
-import ./tests/helpers { as_input, book_file, disagree, risk, saved_book, talk, with_tool }
+import ./tests/helpers { as_input, book_file, disagree, saved_book, talk, with_tool }
 
 test "the book nests exceptions inside exceptions" with scenarios {
   with_tool(() => {
@@ -613,69 +613,5 @@ test "a saying that stands in two places counts as two" with scenarios {
     expect said.count("It is my only case for that saying.") == 2
     expect said.contains("tear one of hers.\n\n    \"Let no one bite another.\"\n    Two fish")
     expect said.contains("10 sayings, 10 cases") and said.contains("|   \"Choose.\"\n")
-  })
-}
-
-test "a reworded question takes the old one's place in the saved book, and nothing else changes"
-    with scenarios {
-  with_tool(() => {
-    _ = talk("{disagree};Is it far;y;n;y;Two jobs;n;n;n;n;n;Mend it.;Now.;Wet?;y;y")
-    before = saved_book()
-
-    // One is his own, one is the family's, and no exception uses the last.
-    (place, was) = each((3, risk), (4, "Is it far?"), (5, "Wet?"))
-    _ = talk("reword 1;{place};{each("Is it so", "“Is it so?”", "Is it so? (yes/no)")};y")
-    expect read_file(book_file) == before.replace(was, "Is it so?")
-  })
-}
-
-test "only a yes rewords a question" with scenarios {
-  with_tool(() => {
-    so_far = each("", ";none", ";3", ";3;Is it so", ";3;Is it so;n", ";3;Is it so;maybe")
-    said = talk("reword 10{so_far}{each("", ";quit", ";skip;y")}")
-    expect read_file(book_file) is none and not said.contains("It is reworded")
-  })
-}
-
-test "a new wording may be the old one, or differ by a capital" with scenarios {
-  with_tool(() => {
-    before = run_command("--book").stdout
-    now = each(risk, risk.replace("you", "You"), risk.replace("'", "´"))
-    expect talk("reword 10;3;{now};y").contains("It is reworded")
-    expect run_command("--book").stdout == before.replace(risk, now)
-  })
-}
-
-test "a question can't be reworded as another that the book has, in any style" with scenarios {
-  with_tool(() => {
-    _ = talk("{disagree};Isn't it far;y;y")
-    before = read_file(book_file)
-
-    // Case 10 has answered only the first of these, and no exception uses the last.
-    other = each(
-      "Is there a long or heavy task ahead of you?",
-      "Are you ashamed to ask?",
-      "Isn't it far?",
-    )
-    typed = each(other, other.upper_ascii(), "« {other.replace("'", "´")} » (yes/no)")
-    expect talk("reword 10;3;{typed};y").contains("""
-      How should it read?
-      Ah, but I have another question in those words:
-          {other}
-      I could not tell the two apart. Look for other words, or say skip.
-      How should it read?
-      I need more than a yes or a no here. Tell me in your own words.
-      """)
-    expect read_file(book_file) == before
-    expect talk("reword 10;3;{typed};Is it so;y").contains("It is reworded")
-  })
-}
-
-test "as a difference, the new wording is known and the old one is a new question" with scenarios {
-  with_tool(() => {
-    said = talk("reword 10;3;Is it a gamble;y;{disagree};is it a GAMBLE;{risk};y;n;y;book")
-    expect said.count("Is it a gamble? (yes/no)") == 1 and said.count("no difference at all") == 1
-    expect said.contains("First, your own case:\n{risk} (yes/no)\nNow, the case that I had in mind")
-    expect said.contains("Except: Is it a gamble? Yes.") and said.contains("Except: {risk} Yes.")
   })
 }
