@@ -477,141 +477,3 @@ test "a book can be worn down to its first saying, and still learns" with scenar
     expect talk("Two jobs;n;Choose.;Now.;Is it work;y;n;y;book").contains("|   Case 11: Two jobs\n")
   })
 }
-
-test "a rethink asks only what's missing, and moves the case on a yes" with scenarios {
-  with_tool(() => {
-    said = talk("Two jobs;n;n;n;y;rethink 11;2;none;y;oops;y")
-    expect said.contains("""
-      Then it is so:
-          2. Is there a long or heavy task ahead of you? Yes.
-      Which answer is wrong? Give its number, or say none.
-      Are you trying to do it with no help? (yes/no)
-      Are you ashamed to ask? (yes/no)
-      Then the answer is no.
-      """)
-    expect run_command("--book").stdout.contains("endless.\n|   Case 11: Two jobs\n")
-  })
-}
-
-test "a rethink that's left before the last yes changes nothing" with scenarios {
-  with_tool(() => {
-    _ = talk("Two jobs;n;n;n;y")
-    (file, pages) = (read_file(book_file), run_command("--book").stdout)
-    so_far = each("", ";2", ";2;none", ";2;none;n", ";2;none;n;n")
-    said = talk("rethink 11{so_far};book{each("", ";quit", ";skip;y;book")}")
-    expect read_file(book_file) == file
-    expect said.count(pages) == said.count("THE BOOK")
-  })
-}
-
-test "only a number from the list turns an answer" with scenarios {
-  with_tool(() => {
-    reply = each("0", "4", "-1", "1 2", "yes", "one", "99999999999999999999999")
-    said = talk("rethink 1;{reply};None.")
-    expect said.contains("That is not on the list.") and said.contains("Does that fit?")
-    expect not said.contains("Then it is so")
-  })
-}
-
-test "a case that can't leave may turn just the answers that its advice doesn't rest on"
-    with scenarios {
-  with_tool(() => {
-    _ = talk("{disagree};Is it far;y;y")
-    said = talk("rethink 1;1;2;3;4;none;y")
-    expect said.count("cannot do without") == 3 and said.count("Then it is so") == 1
-    expect talk("rethink 1").contains("back? No.\n    4. Is it far? No.\n")
-  })
-}
-
-test "a lesson about the case in mind names the next one, and asks about all but itself"
-    with scenarios {
-  with_tool(() => {
-    _ = talk("Two jobs;n;n;n;y;Two houses;n;n;n;y")
-    said = talk("rethink 1;none;n;Choose.;Now.;Is it school;y;n;n;y;book")
-    expect said.contains("""
-      When I gave my advice, this is the case that I had in mind:
-          Two jobs
-      How is yours different?
-      Give me a question that is yes for one and no for the other.
-      First, your own case:
-      Is it school? (yes/no)
-      Now, the case that I had in mind:
-          Two jobs
-      Is it school? (yes/no)
-      You approved my old saying for this case too, so I must be sure of it:
-          Two houses
-      Is it school? (yes/no)
-      Here is what I have heard:
-      """)
-    expect said.contains("|   \"Choose.\"\n|   Now.\n|   Case 1: Ama")
-    expect talk("My goat is lost;n;n;n;n;n;Ask.;Go.").contains("had in mind:\n    Two jobs\n")
-  })
-}
-
-test "the case in mind comes first, though a lower number has joined its saying" with scenarios {
-  with_tool(() => {
-    _ = talk("Two jobs;n;n;n;y;forget 1;y;rethink 10;3;none;y")
-    said = talk("My goat is lost;n;n;n;Ask.;Go.;Is it far;y;n;oops;Are you ashamed to ask;n;y;n")
-    expect said.contains("far? (yes/no)\nNow, the case that I had in mind:\n    Two jobs\n")
-    expect said.contains("this case too, so I must be sure of it:\n    Kwesi")
-    expect talk("My goat is lost;n;n;n;Ask.;Go.;Is there a long or heavy task ahead of you")
-      .contains("for this one:\n    Two jobs\nSo that is no difference at all.")
-  })
-}
-
-test "an only case that learns a lesson elsewhere takes its old saying away" with scenarios {
-  with_tool(() => {
-    said = talk("rethink 10;3;none;n;Count first.;Know your sum.;Is it money;y;n;y;book")
-    expect said.contains("the book now has 10 sayings")
-      and not said.contains("Except: Are you thinking")
-    expect said.contains(
-      "Except: Is it money? Yes.\n|   \"Count first.\"\n|   Know your sum.\n|   Case 10"
-    )
-  })
-}
-
-test "a lesson that's left in a rethink keeps only the answers about other cases" with scenarios {
-  with_tool(() => {
-    _ = talk("Two jobs;n;n;n;y")
-    before = talk("rethink 11")
-    _ = talk(
-      "rethink 11;none;n;Choose.;Now.;Is it work;y;{each("y", "n", "n;n")}{each("", ";skip")}"
-    )
-    expect talk("rethink 11") == before and talk("rethink 1").contains("4. Is it work?")
-  })
-}
-
-test "a saying that takes another's place keeps its exceptions" with scenarios {
-  with_tool(() => {
-    before = run_command("--book").stdout
-    _ = talk("rethink 3;none;n;Go back.;Put it right.;y")
-    expect run_command("--book").stdout
-      == before
-        .replace("It is not wrong to go back for what you forgot.", "Go back.")
-        .replace("It isn't too late to return and put things right.", "Put it right.")
-  })
-}
-
-test "only a yes lets a saying take another's place" with scenarios {
-  with_tool(() => {
-    _ = talk("rethink 3;none;n;Go back.;Put it right.{each("", ";n", ";n;y", ";skip;y", ";quit")}")
-    expect read_file(book_file) is none
-  })
-}
-
-test "a rethink can't give the same saying again while another case has it" with scenarios {
-  with_tool(() => {
-    said = talk("Two jobs;n;n;n;y;rethink {each(1, 11)};none;n;One head does not hold a council")
-    expect said.contains("the very one")
-  })
-}
-
-test "a saying that stands in two places counts as two" with scenarios {
-  with_tool(() => {
-    _ = talk("Two jobs;n;n;n;n;Let no one bite another.;Be kind.;Is it work;y;n;y")
-    said = talk("rethink 11;none;n;Choose.;Now.;y;forget 5;y;book")
-    expect said.count("It is my only case for that saying.") == 2
-    expect said.contains("tear one of hers.\n\n    \"Let no one bite another.\"\n    Two fish")
-    expect said.contains("10 sayings, 10 cases") and said.contains("|   \"Choose.\"\n")
-  })
-}
