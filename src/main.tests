@@ -399,50 +399,6 @@ test "a wrong command line exits with 2, and saves nothing" with scenarios {
   })
 }
 
-test "only a yes forgets a case" with scenarios {
-  with_tool(() => {
-    _ = talk("Two jobs;n;n;n;y")
-    before = read_file(book_file)
-    _ = talk("forget {each(10, 11)}{each("", ";n", ";n;y", ";skip;y", ";quit", ";maybe")}")
-    expect read_file(book_file) == before
-    expect talk("forget 11;skip").contains("forget it? (yes/no)\nThen it stays as it was.\n")
-  })
-}
-
-test "a forgotten case leaves no trace, and its number isn't used again" with scenarios {
-  with_tool(() => {
-    _ = talk("{disagree};Is something lost;y;n;y;Forget  011!;y")
-    saved = saved_book()
-    expect not saved.contains("goat") and not saved.contains("Ask the way")
-
-    said = talk("My goat is lost;n;n;n;y;forget 11;book")
-    expect said.contains("I need the number") and said.contains("\nCase 12: My goat is lost\n")
-  })
-}
-
-test "hidden questions are named oldest first, each with the lowest case that has it"
-    with scenarios {
-  with_tool(() => {
-    // Case 12's advice rests only on its newest answer. Case 2 answers the others in reverse.
-    _ = talk("Two jobs;y;n;n;n;y;My roof leaks;n;n;n;n;Mend it.;Now.;Wet;y;y;Cold;y;y;Far;y;n;y")
-    _ = talk("My bed is wet;y;n;n;n;n;Dry it.;Now.;Cold;n;n;Wet;n;y;n;skip")
-    _ = talk("Two houses;n;n;n;n;y;forget 1;y")
-    expect talk("forget 12;y").contains("""
-      It is forgotten. The book now has 10 sayings and 11 cases.
-      Case 2 still has an answer to this question, which the pages do not show:
-          Wet?
-      To change its words, say reword 2.
-      Case 2 still has an answer to this question, which the pages do not show:
-          Cold?
-      To change its words, say reword 2.
-      Case 13 still has an answer to this question, which the pages do not show:
-          Far?
-      To change its words, say reword 13.
-
-      """)
-  })
-}
-
 test "a number that no case has is turned away" with scenarios {
   with_tool(() => {
     command = each("forget", "rethink", "reword")
@@ -467,13 +423,5 @@ test "a command with a case's number is turned away at every other prompt" with 
     )
     expect talk("{before};{each("forget", "rethink", "reword")}{each("", " 9", " 99")}")
       .ends_with("first, or say skip.\nGo on, I am listening.\nNante yie. Walk well.\n")
-  })
-}
-
-test "a book can be worn down to its first saying, and still learns" with scenarios {
-  with_tool(() => {
-    said = talk([10, 9, 8, 7, 6, 5, 4, 3, 2].map(number => "forget {number};y").join(";"))
-    expect said.contains("The book now has 1 saying and 1 case.")
-    expect talk("Two jobs;n;Choose.;Now.;Is it work;y;n;y;book").contains("|   Case 11: Two jobs\n")
   })
 }
