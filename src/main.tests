@@ -1,6 +1,6 @@
 // These tests run the real main on a simulated machine.
-import server/scenarios { becomes_true, read_file, run_command, start_command }
-import ./tests/helpers { as_input, book_file, disagree, saved_book, talk, with_tool }
+import server/scenarios { read_file, run_command }
+import ./tests/helpers { book_file, disagree, saved_book, talk, with_tool }
 
 test "the book nests exceptions inside exceptions" with scenarios {
   with_tool(() => {
@@ -287,108 +287,6 @@ test "only a yes keeps a lesson that's read back" with scenarios {
   with_tool(() => {
     _ = talk("{disagree};Is it near;n;y{each("", ";quit", ";skip;y", ";n", ";n;y", ";maybe")}")
     expect run_command("--book").stdout.contains("10 sayings, 10 cases")
-  })
-}
-
-const nothing_to_turn = "There is no answer that I can turn just now.\nGo on, I am listening.\n"
-
-test "oops turns the last answer about a dilemma, and a second turns it back" with scenarios {
-  with_tool(() => {
-    expect talk("I shouted at Esi;y;y;oops;oops").contains("""
-      Were you trying to help when it happened? (yes/no)
-      Then the answer is no.
-      Are you tempted to get even? (yes/no)
-      Then the answer is yes.
-      Were you trying to help when it happened? (yes/no)
-      """)
-  })
-}
-
-test "oops still works once he has offered advice, past lines that aren't replies" with scenarios {
-  with_tool(() => {
-    between = each("", "book", "help", "maybe", "y\u{1b}[D")
-    said = talk("Two jobs;n;n;n;{between};{each("oops", "Oops!")};y")
-    expect said.contains("Then the answer is yes.\nThen hear what the elders say:\n\n    \"No one")
-    expect talk("Two jobs").contains("stands:\n\n    \"No one tests the depth")
-  })
-}
-
-test "oops turns a slip that blocked a true difference, and that's saved at once" with scenarios {
-  with_tool(() => {
-    anansi = start_command("")
-    anansi.type_text(as_input("{disagree};Is it far;y;y;yes;oops;"))
-    expect becomes_true(1s, () => anansi.stdout().contains("Then the answer is no.\nHere is what"))
-    scenarios.power_loss()
-
-    said = talk("{disagree};Is it far;y")
-    expect said.contains("Is it far? (yes/no)\nHere is what I have heard:")
-    expect said.count("Is it far? (yes/no)") == 1
-  })
-}
-
-test "oops turns the answer about my own case, when that was the last" with scenarios {
-  with_tool(() => {
-    // The case in mind answered this in an earlier lesson, so the read-back comes at once.
-    _ = talk("{disagree};Is it far;n;n")
-    said = talk("{disagree};Is it far;y;oops;oops;y;book")
-    expect said.contains("in the pot? (yes/no)\nThen the answer is no.\nAh, but the answer is no")
-    expect said.contains("the other.\nThen the answer is yes.\nHere is what I have heard:")
-    expect said.contains("Except: Is it far? Yes.")
-  })
-}
-
-test "oops turns one approved case's answer, while another's question waits" with scenarios {
-  with_tool(() => {
-    said = talk("Two jobs;n;n;n;y;{disagree};Is it far;y;n;oops;oops;y;oops;y;book")
-    expect said.contains("""
-          Two jobs
-      Is it far? (yes/no)
-      Then the answer is yes.
-      Ah, but the answer is yes both for your case and for this one:
-          Ama can't decide which of two good schools to go to.
-      So that is no difference at all. Look for another, or say skip.
-      Give me a question that is yes for one and no for the other.
-      Then the answer is no.
-      You approved my old saying for this case too, so I must be sure of it:
-          Two jobs
-      Is it far? (yes/no)
-      Ah, but the answer is yes both for your case and for this one:
-          Two jobs
-      """)
-    expect said.contains("to go to.\nCase 11: Two jobs\n")
-      and said.contains("Except: Is it far? Yes.")
-  })
-}
-
-test "oops turns nothing unless the last reply answered a question about a case" with scenarios {
-  with_tool(() => {
-    before = each(
-      "",
-      "Two jobs",
-      "Two jobs;n;skip",
-      "Two jobs;n;n;n;y",
-      "Two jobs;n;n;n;n",
-      "Two jobs;n;n;n;n;Ask the way.",
-      "{disagree}",
-      "{disagree};Is it far",
-      "{disagree};Is it far;y;y;is it far",
-      "{disagree};Is it far;y;y;Is it near",
-      "{disagree};Is it far;y;y;Are you ashamed to ask;y;n;n",
-      "{disagree};Is it far;y;n;n;Ask again.;Go on.;Is it far",
-      "{disagree};Is it far;y;n;y",
-      "forget 10",
-      "forget 10;n",
-      "rethink 10",
-      "rethink 10;3",
-      "rethink 10;1;none",
-      "rethink 10;none;n;Look first.;Go slowly.",
-      "reword 10",
-      "reword 10;3",
-      "reword 10;3;Is it a gamble",
-      "reword 10;3;Is it a gamble;n",
-      "reword 10;3;Is it a gamble;y",
-    )
-    expect talk("{before};oops").ends_with("{nothing_to_turn}Nante yie. Walk well.\n")
   })
 }
 

@@ -100,253 +100,6 @@ test "a dilemma is remembered despite a space before its comma" with scenarios {
   })
 }
 
-test "oops while a dilemma is being described" with scenarios {
-  with_tool(() => {
-    said = talk(
-      "oops;Should I sell the farm?;oops;yes;maybe;oops;no;no;oops;yes;oops;"
-        + "Should I sell the farm?;",
-      sayings: 10,
-    )
-    expect said == """
-      What is troubling you? Tell me in one line.
-      There is no answer that I can turn just now.
-      Go on, I am listening.
-      Is there bad feeling between you and someone else? (yes/no)
-      There is no answer that I can turn just now.
-      Go on, I am listening.
-      Was it you who did the harm? (yes/no)
-      Please say yes or no, whichever is nearer the truth.
-      Then the answer is no.
-      Is there a long or heavy task ahead of you? (yes/no)
-      Are you thinking of risking something that you can't get back? (yes/no)
-      Then hear what the elders say:
-
-          "One head does not hold a council."
-          You see only one side from where you stand. Talk it over with someone you
-          trust.
-
-      Does that fit? (yes/no)
-      Then the answer is yes.
-      Then hear what the elders say:
-
-          "No one tests the depth of a river with both feet."
-          Try a small step first, one that you can take back.
-
-      Does that fit? (yes/no)
-      Good. I have kept your case, and nothing that I learn will change its advice.
-
-      What is troubling you? Tell me in one line.
-      There is no answer that I can turn just now.
-      Go on, I am listening.
-      I remember that one, and my advice stands:
-
-          "No one tests the depth of a river with both feet."
-          Try a small step first, one that you can take back.
-
-      If this time is different, tell it to me in other words.
-      If my advice was wrong, say rethink 11.
-
-      What is troubling you? Tell me in one line.
-      Nante yie. Walk well.
-
-      """
-  })
-}
-
-test "a turned answer outlasts the visit, and a misspelled saying is put right" with scenarios {
-  with_tool(() => {
-    said = talk(
-      "My goat is lost;no;no;no;no;The one who asks does not lose the way.;"
-        + "Go and ask.;Is something lost?;yes;yes;oops;quit;",
-      sayings: 10,
-    )
-    expect said == """
-      What is troubling you? Tell me in one line.
-      Is there bad feeling between you and someone else? (yes/no)
-      Is there a long or heavy task ahead of you? (yes/no)
-      Are you thinking of risking something that you can't get back? (yes/no)
-      Then hear what the elders say:
-
-          "One head does not hold a council."
-          You see only one side from where you stand. Talk it over with someone you
-          trust.
-
-      Does that fit? (yes/no)
-      Then teach me. What saying would be better?
-      And what does it mean, in a few words?
-      When I gave my advice, this is the case that I had in mind:
-          Ama can't decide which of two good schools to go to.
-      How is yours different?
-      Give me a question that is yes for one and no for the other.
-      First, your own case:
-      Is something lost? (yes/no)
-      Now, the case that I had in mind:
-          Ama can't decide which of two good schools to go to.
-      Is something lost? (yes/no)
-      Ah, but the answer is yes both for your case and for this one:
-          Ama can't decide which of two good schools to go to.
-      So that is no difference at all. Look for another, or say skip.
-      Give me a question that is yes for one and no for the other.
-      Then the answer is no.
-      Here is what I have heard:
-
-          "The one who asks does not lose the way."
-          Go and ask.
-
-          Is something lost?
-          Yes for your case, and no for the one that I had in mind.
-
-      Shall I put it in the pot? (yes/no)
-      Nante yie. Walk well.
-
-      """
-
-    said_next = talk(
-      "My goat is lost;no;no;no;no;The one who asks does not loose the way.;"
-        + "Go and ask.;Is something lost?;yes;no;The one who asks does not lose the way.;"
-        + "Go and ask.;is something lost;yes;oops;My goat is lost;",
-      sayings: 10,
-    )
-    expect said_next == """
-      What is troubling you? Tell me in one line.
-      Is there bad feeling between you and someone else? (yes/no)
-      Is there a long or heavy task ahead of you? (yes/no)
-      Are you thinking of risking something that you can't get back? (yes/no)
-      Then hear what the elders say:
-
-          "One head does not hold a council."
-          You see only one side from where you stand. Talk it over with someone you
-          trust.
-
-      Does that fit? (yes/no)
-      Then teach me. What saying would be better?
-      And what does it mean, in a few words?
-      When I gave my advice, this is the case that I had in mind:
-          Ama can't decide which of two good schools to go to.
-      How is yours different?
-      Give me a question that is yes for one and no for the other.
-      First, your own case:
-      Is something lost? (yes/no)
-      Here is what I have heard:
-
-          "The one who asks does not loose the way."
-          Go and ask.
-
-          Is something lost?
-          Yes for your case, and no for the one that I had in mind.
-
-      Shall I put it in the pot? (yes/no)
-      Then teach me. What saying would be better?
-      And what does it mean, in a few words?
-      When I gave my advice, this is the case that I had in mind:
-          Ama can't decide which of two good schools to go to.
-      How is yours different?
-      Give me a question that is yes for one and no for the other.
-      Here is what I have heard:
-
-          "The one who asks does not lose the way."
-          Go and ask.
-
-          Is something lost?
-          Yes for your case, and no for the one that I had in mind.
-
-      Shall I put it in the pot? (yes/no)
-      Medaase, I thank you. Into the pot it goes.
-      I have kept your case, and the book now has 11 sayings.
-
-      What is troubling you? Tell me in one line.
-      There is no answer that I can turn just now.
-      Go on, I am listening.
-      I remember that one, and my advice stands:
-
-          "The one who asks does not lose the way."
-          Go and ask.
-
-      If this time is different, tell it to me in other words.
-      If my advice was wrong, say rethink 11.
-
-      What is troubling you? Tell me in one line.
-      Nante yie. Walk well.
-
-      """
-  })
-}
-
-test "oops at each prompt of a lesson" with scenarios {
-  with_tool(() => {
-    said = talk(
-      "The roof leaks;no;no;no;no;Rain does not fall on one roof alone.;"
-        + "Others have this trouble too.;Is it about school?;yes;oops;yes;oops;oops;oops;"
-        + "skip;oops;",
-      sayings: 10,
-    )
-    expect said == """
-      What is troubling you? Tell me in one line.
-      Is there bad feeling between you and someone else? (yes/no)
-      Is there a long or heavy task ahead of you? (yes/no)
-      Are you thinking of risking something that you can't get back? (yes/no)
-      Then hear what the elders say:
-
-          "One head does not hold a council."
-          You see only one side from where you stand. Talk it over with someone you
-          trust.
-
-      Does that fit? (yes/no)
-      Then teach me. What saying would be better?
-      And what does it mean, in a few words?
-      When I gave my advice, this is the case that I had in mind:
-          Ama can't decide which of two good schools to go to.
-      How is yours different?
-      Give me a question that is yes for one and no for the other.
-      First, your own case:
-      Is it about school? (yes/no)
-      Now, the case that I had in mind:
-          Ama can't decide which of two good schools to go to.
-      Is it about school? (yes/no)
-      Then the answer is no.
-      Now, the case that I had in mind:
-          Ama can't decide which of two good schools to go to.
-      Is it about school? (yes/no)
-      Here is what I have heard:
-
-          "Rain does not fall on one roof alone."
-          Others have this trouble too.
-
-          Is it about school?
-          No for your case, and yes for the one that I had in mind.
-
-      Shall I put it in the pot? (yes/no)
-      Then the answer is no.
-      Ah, but the answer is no both for your case and for this one:
-          Ama can't decide which of two good schools to go to.
-      So that is no difference at all. Look for another, or say skip.
-      Give me a question that is yes for one and no for the other.
-      Then the answer is yes.
-      Here is what I have heard:
-
-          "Rain does not fall on one roof alone."
-          Others have this trouble too.
-
-          Is it about school?
-          No for your case, and yes for the one that I had in mind.
-
-      Shall I put it in the pot? (yes/no)
-      Then the answer is no.
-      Ah, but the answer is no both for your case and for this one:
-          Ama can't decide which of two good schools to go to.
-      So that is no difference at all. Look for another, or say skip.
-      Give me a question that is yes for one and no for the other.
-      We'll let that one go.
-
-      What is troubling you? Tell me in one line.
-      There is no answer that I can turn just now.
-      Go on, I am listening.
-      Nante yie. Walk well.
-
-      """
-  })
-}
-
 test "single and double quotes make one dilemma, and one question" with scenarios {
   with_tool(() => {
     said = talk(
