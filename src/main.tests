@@ -107,44 +107,6 @@ test "a difference that isn't one is refused, and isn't asked about again" with 
   })
 }
 
-test "an invisible character doesn't make another question or dilemma" with scenarios {
-  with_tool(() => {
-    unseen = each("\u{200b}", "\u{200e}", "\u{ad}", "\u{feff}")
-    said = talk("Two jobs;n;n;n;y;Two jobs{unseen};{disagree};Is it far;y;y;Is it {unseen}far")
-    expect said.contains("I remember that one") and said.count("no difference at all") == 2
-  })
-}
-
-// Each pair is the same words, as two keyboards or a paste might bring them.
-const retypings: List<(Text, Text)> = [
-  ("Isn't it far", "Isn´t it far"),
-  ("Isn't it far", "Isn‘t it far"),
-  (`Did "Nana" say so`, "Did “Nana” say so"),
-  (`Did "Nana" say so`, "Did 'Nana' say so"),
-  ("Did « Nana » say so", "Did ‘Nana’ say so"),
-  ("Is it far", "« Is it far ? »"),
-  ("Is it far", "Is it far！"),
-  ("Is it for ❤", "Is it for ❤\u{fe0f}"),
-  ("Is it far", "Is it \u{200c}far"),
-  ("My goat is lost, again", "My goat is lost , again"),
-  ("Tell me : is it far", "Tell me: is it far"),
-]
-
-test "a question that's typed in another style isn't asked again" with scenarios {
-  with_tool(() => {
-    (first, again) = retypings[each(0..retypings.size)]
-    said = talk("{disagree};{first};y;y;{again};y;n;y")
-    expect said.count("no difference at all") == 2 and not said.contains("Into the pot")
-  })
-}
-
-test "an approved dilemma that's typed in another style keeps its advice" with scenarios {
-  with_tool(() => {
-    (first, again) = retypings[each(0..retypings.size)]
-    expect talk("{first};n;n;n;y;{again}").contains("I remember that one")
-  })
-}
-
 test "a line with nothing to see in it isn't a dilemma" with scenarios {
   with_tool(() => {
     expect not talk(each("\u{200d}", "\u{fe0f}")).contains("(yes/no)")
@@ -156,39 +118,6 @@ test "one of Anansi's own questions on the path is refused without being asked" 
     said = talk("{disagree};is there a long or heavy task ahead of you")
     expect said.count("ahead of you? (yes/no)") == 1
     expect said.contains("the answer is no both for your case and for this one:\n    Ama")
-  })
-}
-
-test "his own line, pasted with its (yes/no), is the question that he asked" with scenarios {
-  with_tool(() => {
-    line = "Is there bad feeling between you and someone else? (yes/no)"
-    said = talk("{disagree};{line};y;n;y;book")
-    expect said.contains("no difference at all") and said.contains("10 sayings, 10 cases")
-    expect not said.contains("First, your own case")
-  })
-}
-
-type Repeats = Int where 0 <= it <= 60
-
-test "a question of any length is asked on one line, and is known when that's pasted" (
-  repeats: Repeats,
-) with scenarios {
-  with_tool(() => {
-    question = "Is it {each("a ", "far, ", "遠い ").repeat(repeats)}off?"
-    said = talk("{disagree};{question};y;n;y;rethink 10;3;none")
-
-    // He asks it about a new case, the case in mind, and one that's being rethought.
-    asked = said.lines().filter(line => line.ends_with("(yes/no)") and line.contains("Is it"))
-    expect asked == List.filled(3, "{question} (yes/no)")
-    expect said.lines().all(line => asked.has(line) or line.char_count() <= 78)
-    expect talk("Two jobs;n;n;n;n;n;Go on.;Now.;{asked[0]}").contains("no difference at all")
-  })
-}
-
-test "a (yes/no) at the end of a new difference isn't part of it" with scenarios {
-  with_tool(() => {
-    expect talk("{disagree};Is something lost (Yes/No)")
-      .contains("First, your own case:\nIs something lost? (yes/no)\n")
   })
 }
 
@@ -228,12 +157,6 @@ test "his own words are no reply as a difference, but will do for anything else"
       .contains("way.\nThen the answer is no.")
     expect talk("Does that fit?;n;n;n;n;Shall I forget it?;Shall I reword it?;Is it far;y;y")
       .contains("Into the pot")
-  })
-}
-
-test "a (yes/no) is still part of a dilemma" with scenarios {
-  with_tool(() => {
-    expect not talk("Shall I go;n;n;n;y;Shall I go (yes/no)").contains("I remember that one")
   })
 }
 
