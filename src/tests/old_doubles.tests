@@ -13,6 +13,10 @@ const both_quotes_book: [u8] = embed "samples/both-quotes.json"
 // The first version wrote this. It has a dilemma twice, with and without a zero-width space.
 const marked_book: [u8] = embed "samples/marked.json"
 
+// The owner wrote these two. One has a dilemma in three styles, and the other a question in two.
+const three_styles_book: [u8] = embed "samples/three-styles.json"
+const quoted_questions_book: [u8] = embed "samples/quoted-questions.json"
+
 // Writes a book whose cases 11 and 12 have these stories, and were taught "Ask the way." and
 // "Mend it." with these differences. They're put in the file by hand, so they may be the same
 // words.
@@ -128,6 +132,16 @@ test "each style of a book's doubled question is reworded by itself, and they ar
       == before.replace("{first} (yes/no)?", "Is it lost again?").replace(first, capitals)
     listed = talk("reword 12;", sayings: 11)
     expect listed.contains("1. {capitals} No.\n") and listed.contains("4. Is it lost again? Yes.\n")
+  })
+}
+
+test "a doubled question's capitals can't be mended if a typed line would lose part of it"
+    with scenarios {
+  with_tool(() => {
+    kept = each("Is it far? (yes/no)?", "Is it \u{200b}far?")
+    write_two_lessons(questions: ("Is it far?", kept))
+    expect talk("reword 1;5;{kept.upper_ascii()}").contains("in those words:\n    Is it far?\n")
+    expect talk("reword 1;4;IS IT FAR?;y").contains("It is reworded")
   })
 }
 
@@ -273,6 +287,135 @@ test "an old dilemma with an invisible mark finds its own case, and a new one lo
 
       If this time is different, tell it to me in other words.
       If my advice was wrong, say rethink 13.
+
+      What is troubling you? Tell me in one line.
+      Nante yie. Walk well.
+
+      """
+  })
+}
+
+test "a dilemma in another style finds the nearest of its doubles, or else the oldest"
+    with scenarios {
+  with_tool(() => {
+    write_file(book_file, three_styles_book)
+    said = talk(
+      "He said “no” , twice;He said ‘no’ , twice;He said « no », twice;«no»;no;forget 2;"
+        + "yes;He said \"no\", twice;",
+      sayings: 1,
+    )
+    expect said == """
+      What is troubling you? Tell me in one line.
+      I remember that one, and my advice stands:
+
+          "One head does not hold a council."
+          Talk it over.
+
+      If this time is different, tell it to me in other words.
+      If my advice was wrong, say rethink 3.
+
+      What is troubling you? Tell me in one line.
+      I remember that one, and my advice stands:
+
+          "One head does not hold a council."
+          Talk it over.
+
+      If this time is different, tell it to me in other words.
+      If my advice was wrong, say rethink 4.
+
+      What is troubling you? Tell me in one line.
+      I remember that one, and my advice stands:
+
+          "One head does not hold a council."
+          Talk it over.
+
+      If this time is different, tell it to me in other words.
+      If my advice was wrong, say rethink 2.
+
+      What is troubling you? Tell me in one line.
+      I remember that one, and my advice stands:
+
+          "One head does not hold a council."
+          Talk it over.
+
+      If this time is different, tell it to me in other words.
+      If my advice was wrong, say rethink 5.
+
+      What is troubling you? Tell me in one line.
+      I need more than a yes or a no here. Tell me in your own words.
+      Here is case 2, and my advice for it:
+          He said "no", twice
+
+          "One head does not hold a council."
+          Talk it over.
+
+      Shall I forget it? (yes/no)
+      It is forgotten. The book now has 1 saying and 4 cases.
+
+      What is troubling you? Tell me in one line.
+      I remember that one, and my advice stands:
+
+          "One head does not hold a council."
+          Talk it over.
+
+      If this time is different, tell it to me in other words.
+      If my advice was wrong, say rethink 3.
+
+      What is troubling you? Tell me in one line.
+      Nante yie. Walk well.
+
+      """
+  })
+}
+
+test "a difference in another style finds the nearest of its doubles, or else the oldest"
+    with scenarios {
+  with_tool(() => {
+    write_file(book_file, quoted_questions_book)
+    said = talk(
+      "My aunt refused;yes;no;Try another door.;Someone else may say yes.;"
+        + "Did he say “no” to you;Did he say « no » to you;Did he say ‘no’ to you;no;yes;yes;",
+      sayings: 3,
+    )
+    expect said == """
+      What is troubling you? Tell me in one line.
+      Did he say "no" to you? (yes/no)
+      Then hear what the elders say:
+
+          "Knock again tomorrow."
+          A no may only be for today.
+
+      Does that fit? (yes/no)
+      Then teach me. What saying would be better?
+      And what does it mean, in a few words?
+      When I gave my advice, this is the case that I had in mind:
+          My uncle refused
+      How is yours different?
+      Give me a question that is yes for one and no for the other.
+      Ah, but the answer is yes both for your case and for this one:
+          My uncle refused
+      So that is no difference at all. Look for another, or say skip.
+      Give me a question that is yes for one and no for the other.
+      Ah, but the answer is yes both for your case and for this one:
+          My uncle refused
+      So that is no difference at all. Look for another, or say skip.
+      Give me a question that is yes for one and no for the other.
+      First, your own case:
+      Did he say 'no' to you? (yes/no)
+      Now, the case that I had in mind:
+          My uncle refused
+      Did he say 'no' to you? (yes/no)
+      Here is what I have heard:
+
+          "Try another door."
+          Someone else may say yes.
+
+          Did he say 'no' to you?
+          No for your case, and yes for the one that I had in mind.
+
+      Shall I put it in the pot? (yes/no)
+      Medaase, I thank you. Into the pot it goes.
+      I have kept your case, and the book now has 4 sayings.
 
       What is troubling you? Tell me in one line.
       Nante yie. Walk well.

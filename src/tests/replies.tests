@@ -160,3 +160,91 @@ test "his own prompts are turned away, as a difference or a new wording" with sc
       """
   })
 }
+
+test "a meaning that's just a command is the command, and \"forget case 3\" is a dilemma"
+    with scenarios {
+  with_tool(() => {
+    said = talk(
+      "My goat is lost;no;no;no;no;Ask the way.;Someone has seen it.;Is something lost?;"
+        + "yes;no;yes;rethink 11;4;none;yes;forget case 3;no;no;no;no;Let it go.;Quit.;",
+      sayings: 10,
+    )
+    expect said == """
+      What is troubling you? Tell me in one line.
+      Is there bad feeling between you and someone else? (yes/no)
+      Is there a long or heavy task ahead of you? (yes/no)
+      Are you thinking of risking something that you can't get back? (yes/no)
+      Then hear what the elders say:
+
+          "One head does not hold a council."
+          You see only one side from where you stand. Talk it over with someone you
+          trust.
+
+      Does that fit? (yes/no)
+      Then teach me. What saying would be better?
+      And what does it mean, in a few words?
+      When I gave my advice, this is the case that I had in mind:
+          Ama can't decide which of two good schools to go to.
+      How is yours different?
+      Give me a question that is yes for one and no for the other.
+      First, your own case:
+      Is something lost? (yes/no)
+      Now, the case that I had in mind:
+          Ama can't decide which of two good schools to go to.
+      Is something lost? (yes/no)
+      Here is what I have heard:
+
+          "Ask the way."
+          Someone has seen it.
+
+          Is something lost?
+          Yes for your case, and no for the one that I had in mind.
+
+      Shall I put it in the pot? (yes/no)
+      Medaase, I thank you. Into the pot it goes.
+      I have kept your case, and the book now has 11 sayings.
+
+      What is troubling you? Tell me in one line.
+      Here is case 11, and my advice for it:
+          My goat is lost
+
+          "Ask the way."
+          Someone has seen it.
+
+      It is my only case for that saying. If it leaves, the saying goes too.
+      These are its answers:
+          1. Is there bad feeling between you and someone else? No.
+          2. Is there a long or heavy task ahead of you? No.
+          3. Are you thinking of risking something that you can't get back? No.
+          4. Is something lost? Yes.
+      Which answer is wrong? Give its number, or say none.
+      Then it is so:
+          4. Is something lost? No.
+      Which answer is wrong? Give its number, or say none.
+      Then hear what the elders say:
+
+          "One head does not hold a council."
+          You see only one side from where you stand. Talk it over with someone you
+          trust.
+
+      Does that fit? (yes/no)
+      Good. I have kept your case, and nothing that I learn will change its advice.
+
+      What is troubling you? Tell me in one line.
+      Is there bad feeling between you and someone else? (yes/no)
+      Is there a long or heavy task ahead of you? (yes/no)
+      Are you thinking of risking something that you can't get back? (yes/no)
+      Then hear what the elders say:
+
+          "One head does not hold a council."
+          You see only one side from where you stand. Talk it over with someone you
+          trust.
+
+      Does that fit? (yes/no)
+      Then teach me. What saying would be better?
+      And what does it mean, in a few words?
+      Nante yie. Walk well.
+
+      """
+  })
+}

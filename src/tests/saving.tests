@@ -113,6 +113,25 @@ test "a book that has a dilemma twice is refused, with two sayings or with one" 
   })
 }
 
+test "a book from before cases had numbers is refused too, if it has a dilemma twice"
+    with scenarios {
+  with_tool(() => {
+    damaged = """
+      \{
+        "rules": [
+          \{"proverb": \{"saying": "One head does not hold a council.",
+            "explanation": "Talk it over."}, "in_mind": 0}
+        ],
+        "cases": [
+          \{"dilemma": \{"story": "Two jobs", "answers": \{}}, "rule": 0},
+          \{"dilemma": \{"story": "TWO JOBS!", "answers": \{}}, "rule": 0}
+        ]
+      }
+      """
+    expect refusal_of(damaged) == "it has this case twice: TWO JOBS!\n"
+  })
+}
+
 test "a book that has a question in two wordings is refused" with scenarios {
   with_tool(() => {
     _ = talk("{disagree};Is something lost?;y;n;y;My roof leaks;n;n;n;n;n;Mend it.;Now.;Wet?;y;y")
