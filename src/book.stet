@@ -129,18 +129,15 @@ spec fn is_numbered(cases: [Case], next_number: Size) -> Bool {
   }
 }
 
-// Each test implies the next, and saves the prover from looking inside `key`.
+// In each of these two, the last test is the rule. The others imply it, and save the prover from
+// looking inside the keys.
 spec fn same_words(one: Str, other: Str) -> Bool {
-  strictly_same(one, other)
-    or wording.spaced_key(one) == wording.spaced_key(other)
-    or wording.quoted_key(one) == wording.quoted_key(other)
-    or wording.key(one) == wording.key(other)
+  strictly_same(one, other) or wording.key(one) == wording.key(other)
 }
 
 pub spec fn same_question(one: Str, other: Str) -> Bool {
   strictly_same(one, other)
-    or wording.spaced_key(one) == wording.spaced_key(other)
-    or wording.quoted_question_key(one) == wording.quoted_question_key(other)
+    or wording.question_quotes_key(one) == wording.question_quotes_key(other)
     or wording.question_key(one) == wording.question_key(other)
 }
 
@@ -406,20 +403,12 @@ pub fn Book.recall(self, story: Str) -> Size? {
     if strictly_same(case.dilemma.story, story) { result == at }
   }
 
-  if @recall_exactly(story) is some(exact) { return exact }
-
-  key = wording.key(story)
-  alike = try @cases.find_where(case => wording.key(case.dilemma.story) == key)
-  (spaced_key, quoted_key) = (wording.spaced_key(story), wording.quoted_key(story))
-  @cases.find_where(case => wording.spaced_key(case.dilemma.story) == spaced_key)
-    else @cases.find_where(case => wording.quoted_key(case.dilemma.story) == quoted_key)
-    else alike
+  wording.find(@cases, case => case.dilemma.story, :story, story)
 }
 
 // Finds the approved case that was told in these words, and in this very style.
 pub fn Book.recall_exactly(self, story: Str) -> Size? {
-  strict_key = wording.strict_key(story)
-  @cases.find_where(case => wording.strict_key(case.dilemma.story) == strict_key)
+  wording.find_strictly(@cases, case => case.dilemma.story, story)
 }
 
 // Returns the book's wording of a question, or the one that's given if the question is new.
@@ -437,12 +426,7 @@ pub fn find_question(questions: [Text], question: Str) -> Text? {
     none => every known in questions { not same_question(known, question) }
   }
 
-  (strict_key, spaced_key) = (wording.strict_key(question), wording.spaced_key(question))
-  (quoted_key, key) = (wording.quoted_question_key(question), wording.question_key(question))
-  questions.first_where(known => wording.strict_key(known) == strict_key)
-    else questions.first_where(known => wording.spaced_key(known) == spaced_key)
-    else questions.first_where(known => wording.quoted_question_key(known) == quoted_key)
-    else questions.first_where(known => wording.question_key(known) == key)
+  questions[try wording.find(questions, known => known, :question, question)]
 }
 
 // Returns the next question to ask, or the advice once there's no need to ask more.

@@ -99,3 +99,30 @@ test "only a whole (yes/no) at the end is left out of a question" {
   words = each("Is (yes/no) enough", "Is it yes/no", "Is it far (or near)", "Is it far (yes/nope)")
   expect as_question(words) == "{words}?"
 }
+
+// The pieces that the keys treat in different ways.
+const pieces: List<Text> = [
+  "a",
+  " ",
+  "(yes/no)",
+  "'",
+  "\"",
+  "«",
+  "\u{275d}",
+  "?",
+  "！",
+  "\u{200c}",
+  "\u{301}",
+]
+
+test "the keys that choose between doubles never join other words" {
+  (kind, likeness) = (each(Kind.all), each(Likeness.same_spacing, :same_quotes))
+  var texts: List<Text> = [""], words_by_key = Map<Text, Text>()
+  for _ in 0..4 {
+    texts = texts.flat_map(text => pieces.map(piece => text + piece))
+    for text in texts {
+      words = key_for(:same_words, kind, text)
+      expect words_by_key.get_or_insert(key_for(likeness, kind, text), words) == words
+    }
+  }
+}
