@@ -30,8 +30,46 @@ pub table OwnQuestion | words: Str {
   reword              | "Shall I reword it?"
 }
 
+// What kind of line some text is. Only `words` may go in the book, so that a stray yes or no
+// doesn't. A case's number is none if it's missing, or too large to be one.
+type Kind = blank | command(Command) | revision(how: Revision, number: Int?) | answer(Bool) | words
+
 // A line as it was typed, and its text, which is tidied and has lost any invisible marks.
-data Line { typed: Text, text: Text }
+data Line { typed: Text, text: Text, kind: Kind }
+
+fn kind_of(text: Str) -> Kind {
+  key = wording.key(text)
+  if Command.from_name(key) is some(command) { return :command(command) }
+
+  (word, rest) = key.cut(' ')
+  digits = rest else ""
+  if Revision.from_name(word) is some(how) and digits.bytes.all(c => c.is_digit()) {
+    return :revision(how, digits.parse_digits(10))
+  }
+
+  // Aane and daabi are yes and no in Twi.
+  match key {
+    "" => :blank
+    "y" | "yes" | "aane" => :answer(true)
+    "n" | "no" | "daabi" => :answer(false)
+    else => :words
+  }
+}
+
+expect kind_of(each("Y", "yes.", "Aane")) == :answer(true)
+expect kind_of(each("n", "NO!", "daabi")) == :answer(false)
+expect kind_of(each("", "?")) == :blank
+expect kind_of(each("maybe", "yes and no", "forget case 3")) == :words
+expect kind_of("Quit.") == :command(:quit)
+expect kind_of("Forget  011!") == :revision(:forget, 11)
+
+// The dilemma that a line tells, if any. An earlier version may have kept one with marks that new
+// text loses, or in words that would now be turned away, such as «no». That's told as it was typed.
+fn Line.story(self, book: Book) -> Text? {
+  is_plain = @kind is :words and @typed == @text
+  if not is_plain and book.recall_exactly(@typed) is not none { return @typed }
+  if @kind is :words { @text } else { none }
+}
 
 pub type Listener { input: io.Reader }
 
@@ -62,30 +100,22 @@ fn Listener.next_line(edit self, book: Book, can_turn: Bool) -> Line {
       continue
     }
 
-    match Command.from_name(wording.key(text)) {
-      some(:quit) => fail Leaving.quit
-      some(:skip) => fail Leaving.skip
-      some(:oops) if can_turn => fail Oops {}
-      some(:oops) => print("There is no answer that I can turn just now.")
-      some(:book) => {
+    kind = kind_of(text)
+    :command(command) = kind else return Line { typed: line.utf8_lossy(), text, kind }
+    match command {
+      :quit => fail Leaving.quit
+      :skip => fail Leaving.skip
+      :oops if can_turn => fail Oops {}
+      :oops => print("There is no answer that I can turn just now.")
+      :book => {
         pages.print_book(book)
         print("")
       }
-      some(:help) => print_help()
-      none => return Line { typed: line.utf8_lossy(), text }
+      :help => print_help()
     }
 
     print(go_on)
   }
-}
-
-// Reads the key of a line such as "forget 12". The number is none if it's missing, or too large to
-// be a case's.
-fn revision_in(key: Str) -> (Revision, Int?)? {
-  (word, rest) = key.cut(' ')
-  how = try Revision.from_name(word)
-  digits = rest else ""
-  if digits.bytes.all(c => c.is_digit()) { (how, digits.parse_digits(10)) } else { none }
 }
 
 pub fn Listener.request(edit self, book: Book, prompt: Str) -> Request {
@@ -101,38 +131,29 @@ pub fn Listener.request(edit self, book: Book, prompt: Str) -> Request {
 
   print(prompt)
   loop {
-    Line { typed, text } = @next_line(book, can_turn: false)
-    key = wording.key(text)
-    if revision_in(key) is some((how, number)) {
+    line = @next_line(book, can_turn: false)
+    if line.kind is :revision(how, number) {
       if number is some(given) and book.find(given) is some(at) { return :revise(how, at) }
       print("I need the number of a case that is in the book.")
       print(go_on)
-    } else if is_own_words(text) {
-      // Only new text loses its marks. An earlier version may have kept this with them.
-      is_kept = typed != text and book.recall_exactly(typed) is not none
-      return :dilemma(if is_kept { typed } else { text })
-    } else if book.recall_exactly(typed) is not none {
-      // It may also have kept words that would now be turned away, such as «no».
-      return :dilemma(typed)
-    } else if key.is_empty() {
-      print(go_on)
+    } else if line.story(book) is some(story) {
+      return :dilemma(story)
     } else {
-      print(needs_words)
+      print(if line.kind is :blank { go_on } else { needs_words })
     }
   }
 }
 
 // Returns the next line that has something in it and isn't a command.
-fn Listener.reply(edit self, book: Book, can_turn: Bool) -> Text {
+fn Listener.reply(edit self, book: Book, can_turn: Bool) -> Line {
   claim if fails Oops(_) { can_turn }
 
   loop {
-    text = @next_line(book, can_turn).text
-    key = wording.key(text)
-    if revision_in(key) is not none {
+    line = @next_line(book, can_turn)
+    if line.kind is :revision(_, _) {
       print("Finish what we are on first, or say skip.")
-    } else if not key.is_empty() {
-      return text
+    } else if line.kind is not :blank {
+      return line
     }
 
     print(go_on)
@@ -142,7 +163,7 @@ fn Listener.reply(edit self, book: Book, can_turn: Bool) -> Text {
 pub fn Listener.yes_or_no(edit self, book: Book, question: Str, can_turn: Bool) -> Bool {
   pages.print_unwrapped("{question} (yes/no)")
   loop {
-    if wording.answer_in(@reply(book, can_turn)) is some(answer) { return answer }
+    if @reply(book, can_turn).kind is :answer(answer) { return answer }
     print("Please say yes or no, whichever is nearer the truth.")
   }
 }
@@ -158,7 +179,7 @@ pub fn Listener.choice(edit self, book: Book, prompt: Str, count: Size) -> Size?
 
   loop {
     print(prompt)
-    key = wording.key(@reply(book, can_turn: false))
+    key = wording.key(@reply(book, can_turn: false).text)
     if key == "none" { return none }
     if key.parse_digits(10) is some(number) and 1 <= number <= count { return number - 1 }
     print("That is not on the list.")
@@ -170,8 +191,8 @@ pub fn Listener.words(edit self, book: Book, prompt: Str) -> Text {
 
   print(prompt)
   loop {
-    text = @reply(book, can_turn: false)
-    if is_own_words(text) { return text }
+    line = @reply(book, can_turn: false)
+    if line.kind is :words { return line.text }
     print(needs_words)
   }
 }
@@ -185,8 +206,8 @@ pub fn Listener.question(edit self, book: Book, prompt: Str, can_turn: Bool) -> 
   reserved = OwnQuestion.all.map(own => Text(own.words))
   print(prompt)
   loop {
-    question = wording.as_question(@reply(book, can_turn))
-    if not is_own_words(question) {
+    question = wording.as_question(@reply(book, can_turn).text)
+    if kind_of(question) is not :words {
       print(needs_words)
     } else if find_question(reserved, question) is not none {
       print("I need those words for myself. Put it another way.")
@@ -194,13 +215,4 @@ pub fn Listener.question(edit self, book: Book, prompt: Str, can_turn: Bool) -> 
       return question
     }
   }
-}
-
-// Anything else, such as a stray yes or no, is turned away, so that it doesn't end up in the book.
-fn is_own_words(text: Str) -> Bool {
-  key = wording.key(text)
-  not key.is_empty()
-    and Command.from_name(key) is none
-    and revision_in(key) is none
-    and wording.answer_in(text) is none
 }

@@ -45,15 +45,6 @@ pub fn unquoted(text: Str) -> Str {
   if inner is some(words) and not words.chars.any(c => c is '"' | '“' | '”') { words } else { text }
 }
 
-// Aane and daabi are yes and no in Twi.
-pub fn answer_in(text: Str) -> Bool? {
-  match key(text) {
-    "y" | "yes" | "aane" => true
-    "n" | "no" | "daabi" => false
-    else => none
-  }
-}
-
 expect tidy("  my\tgoat  ran ") == "my goat ran"
 expect tidy(each("a\u{1b}[Db", "a\u{0}", "a\u{9b}")) is none
 expect tidy([0xff]) is none
@@ -66,9 +57,6 @@ expect key(each("¿Está?", "ESTÁ…", "‘esta\u{301}’,", "¡está!", "'est�
 
 expect key("Is it > 5?") != key("Is it < 5?")
 expect key("Is it a part?") != key(each("Is it apart?", "Is it a pärt?", "Is it, a part?"))
-expect answer_in(each("Y", "yes.", "Aane")) == true
-expect answer_in(each("n", "NO!", "daabi")) == false
-expect answer_in(each("", "maybe", "yes and no")) is none
 expect as_question(each("Is it far", "Is it far?", "“Is it far?”")) == "Is it far?"
 expect unquoted(`"Go slowly."`) == "Go slowly."
 expect unquoted(`"Soon" is not "now"`) == `"Soon" is not "now"`
