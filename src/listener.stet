@@ -14,25 +14,31 @@ pub type Leaving = skip | quit
 // fails with this, and any other goes on listening.
 pub type Oops {}
 
+// The commands that work at every prompt.
 type Command = book | oops | skip | help | quit
 
 // What the user wants, between dilemmas. A case is given by its place in the book.
-pub type Request = dilemma(story: Text) | revise(how: Revision, at: Size)
+pub type Request = dilemma(story: Text) | about_case(command: CaseCommand, at: Size)
 
 // The commands that take a case's number.
-pub type Revision = rethink | forget | reword
+pub type CaseCommand = rethink | forget | reword
 
 // The yes-or-no questions that Anansi asks for himself. Every other one is about a case.
-pub table OwnQuestion | words: Str {
-  fits                | "Does that fit?"
-  keep                | "Shall I put it in the pot?"
-  forget              | "Shall I forget it?"
-  reword              | "Shall I reword it?"
+pub table Confirmation | words: Str {
+  fits                 | "Does that fit?"
+  keep                 | "Shall I put it in the pot?"
+  forget               | "Shall I forget it?"
+  reword               | "Shall I reword it?"
 }
 
 // What kind of line some text is. Only `words` may go in the book, so that a stray yes or no
 // doesn't. A case's number is none if it's missing, or too large to be one.
-type Kind = blank | command(Command) | revision(how: Revision, number: Int?) | answer(Bool) | words
+type Kind =
+  | blank
+  | command(Command)
+  | case_command(command: CaseCommand, number: Int?)
+  | answer(Bool)
+  | words
 
 // A line as it was typed, and its text, which is tidied and has lost any invisible marks.
 data Line { typed: Text, text: Text, kind: Kind }
@@ -43,8 +49,8 @@ fn kind_of(text: Str) -> Kind {
 
   (word, rest) = key.cut(' ')
   digits = rest else ""
-  if Revision.from_name(word) is some(how) and digits.bytes.all(c => c.is_digit()) {
-    return :revision(how, digits.parse_digits(10))
+  if CaseCommand.from_name(word) is some(command) and digits.bytes.all(c => c.is_digit()) {
+    return :case_command(command, digits.parse_digits(10))
   }
 
   // Aane and daabi are yes and no in Twi.
@@ -61,7 +67,7 @@ expect kind_of(each("n", "NO!", "daabi")) == :answer(false)
 expect kind_of(each("", "?")) == :blank
 expect kind_of(each("maybe", "yes and no", "forget case 3")) == :words
 expect kind_of("Quit.") == :command(:quit)
-expect kind_of("Forget  011!") == :revision(:forget, 11)
+expect kind_of("Forget  011!") == :case_command(:forget, 11)
 
 // The dilemma that a line tells, if any. An earlier version may have kept one with marks that new
 // text loses, or in words that would now be turned away, such as «no». That's told as it was typed.
@@ -119,7 +125,7 @@ fn Listener.next_line(edit self, book: Book, can_turn: Bool) -> Line {
 }
 
 pub fn Listener.request(edit self, book: Book, prompt: Str) -> Request {
-  claim if succeeds and result is :revise(_, at) { at < book.cases.size }
+  claim if succeeds and result is :about_case(_, at) { at < book.cases.size }
   claim never (fails Oops(_))
 
   // A dilemma that's told just as it was kept isn't taken for another.
@@ -132,8 +138,8 @@ pub fn Listener.request(edit self, book: Book, prompt: Str) -> Request {
   print(prompt)
   loop {
     line = @next_line(book, can_turn: false)
-    if line.kind is :revision(how, number) {
-      if number is some(given) and book.find(given) is some(at) { return :revise(how, at) }
+    if line.kind is :case_command(command, number) {
+      if number is some(given) and book.find(given) is some(at) { return :about_case(command, at) }
       print("I need the number of a case that is in the book.")
       print(go_on)
     } else if line.story(book) is some(story) {
@@ -150,7 +156,7 @@ fn Listener.reply(edit self, book: Book, can_turn: Bool) -> Line {
 
   loop {
     line = @next_line(book, can_turn)
-    if line.kind is :revision(_, _) {
+    if line.kind is :case_command(_, _) {
       print("Finish what we are on first, or say skip.")
     } else if line.kind is not :blank {
       return line
@@ -160,7 +166,8 @@ fn Listener.reply(edit self, book: Book, can_turn: Bool) -> Line {
   }
 }
 
-pub fn Listener.yes_or_no(edit self, book: Book, question: Str, can_turn: Bool) -> Bool {
+// Asks a yes-or-no question, and returns the answer.
+pub fn Listener.ask(edit self, book: Book, question: Str, can_turn: Bool) -> Bool {
   pages.print_unwrapped("{question} (yes/no)")
   loop {
     if @reply(book, can_turn).kind is :answer(answer) { return answer }
@@ -168,8 +175,8 @@ pub fn Listener.yes_or_no(edit self, book: Book, question: Str, can_turn: Bool) 
   }
 }
 
-pub fn Listener.confirm(edit self, book: Book, own: OwnQuestion, can_turn: Bool) -> Bool {
-  @yes_or_no(book, own.words, can_turn)
+pub fn Listener.confirm(edit self, book: Book, asked: Confirmation, can_turn: Bool) -> Bool {
+  @ask(book, asked.words, can_turn)
 }
 
 // Returns the place of an item in a list that's numbered from 1, or none if the user says "none".
@@ -200,10 +207,10 @@ pub fn Listener.words(edit self, book: Book, prompt: Str) -> Text {
 pub fn Listener.question(edit self, book: Book, prompt: Str, can_turn: Bool) -> Text {
   // It can't be taken for one that he asks for himself.
   claim if succeeds {
-    every own: OwnQuestion { not same_question(own.words, result) }
+    every his: Confirmation { not same_question(his.words, result) }
   }
 
-  reserved = OwnQuestion.all.map(own => Text(own.words))
+  reserved = Confirmation.all.map(his => Text(his.words))
   print(prompt)
   loop {
     question = wording.as_question(@reply(book, can_turn).text)

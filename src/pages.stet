@@ -21,7 +21,7 @@ pub fn print(text: Str, margin: Str = "") {
 // Prints the text on one line however long it is, so that it can be pasted back as one.
 pub fn print_unwrapped(text: Str) { Console.print(printf.replace_control_chars(text)) }
 
-pub fn yes_or_no(answer: Bool) -> Str {
+pub fn answer_word(answer: Bool) -> Str {
   if answer { "Yes" } else { "No" }
 }
 
@@ -57,5 +57,5 @@ fn margin_at(depth: Size) -> Text { "|   ".repeat(min(depth, deepest_margin)) }
 
 fn heading(exception: Exception, depth: Size) -> Text {
   level = if depth > deepest_margin { " (level {depth})" } else { "" }
-  "Except{level}: {exception.question} {yes_or_no(exception.answer)}."
+  "Except{level}: {exception.question} {answer_word(exception.answer)}."
 }

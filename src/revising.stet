@@ -127,7 +127,7 @@ pub fn Book.forget(edit self, at: Size) {
 }
 
 // If the pages don't show the question, finds the lowest-numbered case that has answered it.
-pub fn Book.first_to_hide(self, question: Str) -> Size? {
+pub fn Book.first_case_with_hidden(self, question: Str) -> Size? {
   claim (result is not none) == is_hidden(self, question)
   claim if result is some(at) {
     @cases[at].dilemma.answers.has(question) and every case in @cases {

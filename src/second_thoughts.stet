@@ -35,8 +35,8 @@ fn Visit.forget(edit self, at: Size) {
   claim never (fails Oops(_))
 
   // Only a yes changes the book. Then it loses that one case, and is saved.
-  claim before Book.forget(_, _) { last Listener.yes_or_no returned true }
-  claim if Listener.yes_or_no returned true {
+  claim before Book.forget(_, _) { last Listener.ask returned true }
+  claim if Listener.ask returned true {
     loses_only(old @book, @book, at)
   } else {
     identical(@book, old @book)
@@ -70,7 +70,7 @@ fn Visit.name_hidden(self, questions: [Text]) {
   }
 
   for question in questions {
-    at = @book.first_to_hide(question) else continue
+    at = @book.first_case_with_hidden(question) else continue
     number = @book.cases[at].number
     print("Case {number} still has an answer to this question, which the pages do not show:")
     print(question, inset)
@@ -197,7 +197,7 @@ fn print_answers(questions: [Text], dilemma: Dilemma) {
 
 fn print_listed(place: Size, question: Str, dilemma: Dilemma) {
   answer = dilemma.answers.get(question) else panic("only answered questions are listed")
-  print("{place + 1}. {question} {pages.yes_or_no(answer)}.", inset)
+  print("{place + 1}. {question} {answer_word(answer)}.", inset)
 }
 
 // Returns a proverb that the user wants in place of one that no other case has. It may be the same
@@ -205,7 +205,7 @@ fn print_listed(place: Size, question: Str, dilemma: Dilemma) {
 fn Visit.hear_replacement(edit self) -> Proverb {
   claim never (fails Oops(_))
   claim if succeeds { last Visit.hear_proverb returned heard and heard == result }
-  claim if succeeds { last Listener.yes_or_no returned true }
+  claim if succeeds { last Listener.ask returned true }
 
   loop {
     proverb = @hear_proverb(other_than: none)
@@ -264,7 +264,7 @@ fn Visit.hear_wording(edit self, was: Str) -> Text {
   claim never (fails Oops(_))
   claim if succeeds { may_reword(@book.cases, was, result) }
   claim if succeeds { last Listener.question returned heard and heard == result }
-  claim if succeeds { last Listener.yes_or_no returned true }
+  claim if succeeds { last Listener.ask returned true }
 
   loop {
     now = @listener.question(@book, "How should it read?", can_turn: false)

@@ -8,7 +8,7 @@ import ./book {
   more_answers_change_nothing, next_step, rewords_only, same_question, strictly_same,
 }
 import ./listener { Leaving, Listener, Oops }
-import ./pages { print }
+import ./pages { answer_word, print }
 import ./shelf { Shelf, load }
 import ./wording
 
@@ -120,7 +120,7 @@ pub fn run(take book: Book, take shelf: Shelf) {
 fn Visit.saying_count(self) -> Text { @book.rules.size.with_noun("saying", "sayings") }
 
 fn Visit.hear_request(edit self) {
-  claim never uses Listener.yes_or_no except [Visit.ask_about, Listener.confirm]
+  claim never uses Listener.ask except [Visit.ask_about, Listener.confirm]
   claim never uses Listener.confirm except [
     Visit.offer,
     Visit.read_back,
@@ -151,23 +151,23 @@ fn Visit.hear_request(edit self) {
   // An approval is only taken back, or a question reworded, in the way that the user asked, and for
   // the case that they named.
   claim before Visit.rethink(_, at) {
-    last Listener.request returned request and request == :revise(:rethink, at)
+    last Listener.request returned request and request == :about_case(:rethink, at)
   }
 
   claim before Visit.forget(_, at) {
-    last Listener.request returned request and request == :revise(:forget, at)
+    last Listener.request returned request and request == :about_case(:forget, at)
   }
 
   claim before Visit.reword(_, at) {
-    last Listener.request returned request and request == :revise(:reword, at)
+    last Listener.request returned request and request == :about_case(:reword, at)
   }
 
   print("")
   match @listener.request(@book, "What is troubling you? Tell me in one line.") {
     :dilemma(story) => @hear_dilemma(story)
-    :revise(:rethink, at) => @rethink(at) catch Leaving(:skip) { print(stays_as_it_was) }
-    :revise(:forget, at) => @forget(at) catch Leaving(:skip) { print(stays_as_it_was) }
-    :revise(:reword, at) => @reword(at) catch Leaving(:skip) { print(stays_as_it_was) }
+    :about_case(:rethink, at) => @rethink(at) catch Leaving(:skip) { print(stays_as_it_was) }
+    :about_case(:forget, at) => @forget(at) catch Leaving(:skip) { print(stays_as_it_was) }
+    :about_case(:reword, at) => @reword(at) catch Leaving(:skip) { print(stays_as_it_was) }
   }
 }
 
@@ -237,7 +237,7 @@ fn Visit.consult(edit self, number: Size, start: Dilemma) -> Verdict {
 
   claim if succeeds {
     every question, _ in result.case.dilemma.answers {
-      start.answers.has(question) or Listener.yes_or_no(question: question) called
+      start.answers.has(question) or Listener.ask(question: question) called
     }
   }
 
@@ -281,9 +281,9 @@ fn Visit.ask_about_own(edit self, edit dilemma: Dilemma, question: Str, can_turn
   proved require is_unasked(@book, dilemma, question)
 
   // The question is asked once, and the answer is recorded as it was given.
-  claim Listener.yes_or_no.calls.size <= 1
+  claim Listener.ask.calls.size <= 1
   claim if succeeds {
-    any Listener.yes_or_no(_, _, asked) returned answer {
+    any Listener.ask(_, _, asked) returned answer {
       asked == question and dilemma.answers.get(question) == answer
     }
   }
@@ -309,7 +309,7 @@ fn Visit.offer(edit self, case: Case, can_turn: Bool) -> Bool {
   // The proverb that's offered is the one that the user's answers lead to.
   proved require leads_to(@book.rules, case.dilemma.answers, case.rule)
   claim before print_proverb(proverb) { proverb == (old @book).rules[case.rule].proverb }
-  claim if succeeds { last Listener.yes_or_no returned answer and answer == result }
+  claim if succeeds { last Listener.ask returned answer and answer == result }
 
   print("Then hear what the elders say:")
   print_proverb(@book.rules[case.rule].proverb)
@@ -536,13 +536,13 @@ fn turn_and_save(edit book: Book, edit shelf: Shelf, case: Size, question: Str) 
 // Returns whether the user wants the lesson kept.
 fn Visit.read_back(edit self, lesson: Lesson, can_turn: Bool) -> Bool {
   proved require is_real_difference(@book.cases, lesson)
-  claim if succeeds { last Listener.yes_or_no returned answer and answer == result }
+  claim if succeeds { last Listener.ask returned answer and answer == result }
 
   answer = lesson.dilemma.answers.get(lesson.question) else panic("a difference has its answers")
   print("Here is what I have heard:")
   print_proverb(lesson.proverb)
   print(lesson.question, inset)
-  (yours, mine) = (pages.yes_or_no(answer), spoken(not answer))
+  (yours, mine) = (answer_word(answer), answer_word(not answer).lower_ascii())
   print("{yours} for your case, and {mine} for the one that I had in mind.", inset)
   print("")
   @listener.confirm(@book, :keep, can_turn)
@@ -572,9 +572,9 @@ fn Visit.ask_about_approved(
   }
 
   // The question is asked once, and the answer is recorded as it was given.
-  claim Listener.yes_or_no.calls.size <= 1
+  claim Listener.ask.calls.size <= 1
   claim if succeeds {
-    any Listener.yes_or_no(_, _, asked) returned answer {
+    any Listener.ask(_, _, asked) returned answer {
       asked == question and @book.cases[case].dilemma.answers.get(question) == answer
     }
   }
@@ -604,7 +604,8 @@ fn Visit.explain_refusal(self, lesson: Lesson, case: Size) {
   proved require lesson.parent < @book.rules.size
 
   answer = lesson.dilemma.answers.get(lesson.question) else panic("both cases have an answer")
-  print("Ah, but the answer is {spoken(answer)} both for your case and for this one:")
+  word = answer_word(answer).lower_ascii()
+  print("Ah, but the answer is {word} both for your case and for this one:")
   print(@book.cases[case].dilemma.story, inset)
   if @is_in_mind(case, lesson) {
     print("So that is no difference at all. Look for another, or say skip.")
@@ -619,13 +620,11 @@ fn Visit.explain_refusal(self, lesson: Lesson, case: Size) {
 fn Visit.ask_about(edit self, dilemma: Dilemma, question: Str, can_turn: Bool) -> Bool {
   proved require is_unasked(@book, dilemma, question)
 
-  @listener.yes_or_no(@book, question, can_turn)
+  @listener.ask(@book, question, can_turn)
 }
 
-fn print_turned(answer: Bool) { print("Then the answer is {spoken(answer)}.") }
-
-fn spoken(answer: Bool) -> Str {
-  if answer { "yes" } else { "no" }
+fn print_turned(answer: Bool) {
+  print("Then the answer is {answer_word(answer).lower_ascii()}.")
 }
 
 fn print_proverb(proverb: Proverb) {
