@@ -3,7 +3,7 @@
 // Rule 0 fits any dilemma. Every other rule is an exception to an earlier one. A rule's exceptions
 // are tried from the oldest to the newest, and the first that fits takes over. Since an exception
 // always comes after its parent, one pass down the list follows the whole path.
-part revising, rewording
+part book/finding, book/retracting, book/rewording
 
 import json { Json }
 import ./wording
@@ -389,44 +389,6 @@ fn repeated_story(cases: [Case]) -> Text? {
 // Saving can't lock a family out: every book passes the check that it's given when it's read.
 pub proof fn every_book_can_be_restored(book: Book) {
   claim not (Book.restore(book.rules, book.cases, book.next_number) fails _)
-}
-
-// Finds the approved case that was told in these words. If an earlier version kept them in two
-// styles, each is found by its own.
-pub fn Book.recall(self, story: Str) -> Size? {
-  claim match result {
-    some(at) => at < @cases.size and same_words(@cases[at].dilemma.story, story)
-    none => is_new_story(@cases, story)
-  }
-
-  claim every at, case in @cases {
-    if strictly_same(case.dilemma.story, story) { result == at }
-  }
-
-  wording.find(@cases, case => case.dilemma.story, :story, story)
-}
-
-// Finds the approved case that was told in these words, and in this very style.
-pub fn Book.recall_exactly(self, story: Str) -> Size? {
-  wording.find_strictly(@cases, case => case.dilemma.story, story)
-}
-
-// Returns the book's wording of a question, or the one that's given if the question is new.
-pub fn Book.wording_of(self, question: Str) -> Text {
-  claim same_question(result, question) and fits_wording(@cases, result)
-  claim is_known_question(@cases, result) or result == question
-
-  find_question(questions_in(@cases).keys(), question) else question
-}
-
-// Finds the question among these. If it's there in two styles, the nearer one is found.
-pub fn find_question(questions: [Text], question: Str) -> Text? {
-  claim match result {
-    some(found) => questions.has(found) and same_question(found, question)
-    none => every known in questions { not same_question(known, question) }
-  }
-
-  questions[try wording.find(questions, known => known, :question, question)]
 }
 
 // Returns the next question to ask, or the advice once there's no need to ask more.

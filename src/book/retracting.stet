@@ -1,4 +1,5 @@
-// Takes an approval back. These are the only changes that can move or remove a case or a rule.
+// Takes an approval back, for `forget` and `rethink`. These are the only changes that can move or
+// remove a case or a rule.
 part of book
 
 // What becomes of a case's saying if the case leaves it.
@@ -68,40 +69,6 @@ pub spec fn becomes(was: Book, now: Book, at: Size, dilemma: Dilemma, proverb: P
     and now.rules[now.cases[at].rule].proverb == proverb
 }
 
-// Finds the case that has this number.
-pub fn Book.find(self, number: Int) -> Size? {
-  claim match result {
-    some(at) => at < @cases.size and @cases[at].number == number
-    none => every case in @cases { case.number != number }
-  }
-
-  @cases.find_where(case => case.number == number)
-}
-
-// The case that Anansi has in mind for the rule, if the one with this number doesn't count.
-pub fn Book.in_mind_without(self, rule: Size, number: Size) -> Size? {
-  proved require rule < @rules.size
-  claim (result is not none) == has_other_case(@cases, rule, number)
-  claim if result is some(at) {
-    at < @cases.size and @cases[at].rule == rule and @cases[at].number != number
-  }
-
-  // It stays the same if it can, and is otherwise the lowest-numbered one left.
-  claim if @cases[@rules[rule].in_mind].number != number {
-    result == @rules[rule].in_mind
-  } else {
-    every case in @cases {
-      if result is some(at) and case.rule == rule and case.number != number {
-        @cases[at].number <= case.number
-      }
-    }
-  }
-
-  in_mind = @rules[rule].in_mind
-  if @cases[in_mind].number != number { return in_mind }
-  @cases.find_where(case => case.rule == rule and case.number != number)
-}
-
 pub fn Book.parting_for(self, at: Size) -> Parting {
   proved require at < @cases.size
   claim (result is :saying_stays) == has_other_case(@cases, @cases[at].rule, @cases[at].number)
@@ -124,19 +91,6 @@ pub fn Book.forget(edit self, at: Size) {
   remove_case(edit @rules, edit @cases, at)
   hand_over(edit @rules, edit @cases, rule, heir.map(next => closed_up(next, at)))
   proof questions_are_known(@rules, @cases)
-}
-
-// If the pages don't show the question, finds the lowest-numbered case that has answered it.
-pub fn Book.first_case_with_hidden(self, question: Str) -> Size? {
-  claim (result is not none) == is_hidden(self, question)
-  claim if result is some(at) {
-    @cases[at].dilemma.answers.has(question) and every case in @cases {
-      if case.dilemma.answers.has(question) { @cases[at].number <= case.number }
-    }
-  }
-
-  if @rules.any(rule => rule.exception?.question == question) { return none }
-  @cases.find_where(case => case.dilemma.answers.has(question))
 }
 
 // Gives the case new answers, and the advice that they lead to.
@@ -318,22 +272,4 @@ proof fn removal_changes_no_advice(
   if count > 0 {
     removal_changes_no_advice(was, now, gone, answers, count - 1)
   }
-}
-
-// The questions that the case has answered: those that its advice rests on, in the order that
-// they're asked, and then the rest, oldest first.
-pub fn Book.questions_for(self, at: Size) -> List<Text> {
-  proved require at < @cases.size
-  claim every question: Text {
-    result.has(question) == @cases[at].dilemma.answers.has(question)
-  }
-
-  answers = @cases[at].dilemma.answers
-  var listed = Map<Text, Bool>()
-  while next_step(@rules, listed) is :ask(question) {
-    listed[question] = answers.get(question) else panic("a case's answers lead to its advice")
-  }
-
-  for question, answer in answers { listed[question] = answer }
-  listed.keys()
 }
