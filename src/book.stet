@@ -3,7 +3,7 @@
 // Rule 0 fits any dilemma. Every other rule is an exception to an earlier one. A rule's exceptions
 // are tried from the oldest to the newest, and the first that fits takes over. Since an exception
 // always comes after its parent, one pass down the list follows the whole path.
-part book/finding, book/retracting, book/rewording
+part book/finding, book/keeping, book/retracting, book/rewording
 
 import json { Json }
 import ./wording
@@ -81,7 +81,7 @@ pub type Book {
   // its answers, or gives it another proverb. An answer can only be turned if the case's advice
   // doesn't rest on it.
   claim every method except [forget, reapprove, reteach, replace_proverb, reword] {
-    keeps_advice(old self, self)
+    keeps_cases_but_for_spare_answers(old self, self)
   }
 
   // No number is used again: a case either had its number before, or has one that's new.
@@ -167,6 +167,11 @@ pub spec fn is_known_question(cases: [Case], question: Str) -> Bool {
   any case in cases { case.dilemma.answers.has(question) }
 }
 
+// Whether the dilemma has only been asked the book's questions, in the book's wording.
+pub spec fn follows_wording(book: Book, dilemma: Dilemma) -> Bool {
+  every question, _ in dilemma.answers { is_known_question(book.cases, question) }
+}
+
 // Whether the book keeps the question, though no exception uses it and so no page shows it.
 pub spec fn is_hidden(book: Book, question: Str) -> Bool {
   is_known_question(book.cases, question)
@@ -208,47 +213,6 @@ pub spec fn rule_for(rules: [Rule], answers: Answers) -> Int? {
 
 pub spec fn leads_to(rules: [Rule], answers: Answers, rule: Int) -> Bool {
   rule_for(rules, answers) == rule
-}
-
-pub spec fn keeps_answers(was: Answers, now: Answers) -> Bool {
-  every question, answer in was { now.get(question) == answer }
-}
-
-pub spec fn keeps_approvals(was: Book, now: Book) -> Bool {
-  was.cases.size <= now.cases.size and every at, case in was.cases {
-    kept = now.cases[at]
-    kept.number == case.number
-      and kept.dilemma.story == case.dilemma.story
-      and keeps_answers(case.dilemma.answers, kept.dilemma.answers)
-      and now.rules[kept.rule].proverb == was.rules[case.rule].proverb
-  }
-}
-
-spec fn keeps_other_answers(was: Answers, now: Answers, question: Str) -> Bool {
-  every asked, answer in was { asked == question or now.get(asked) == answer }
-}
-
-// Whether the case's other answers are enough to lead to its advice.
-pub spec fn is_spare(rules: [Rule], case: Case, question: Str) -> Bool {
-  opaque
-  every answers: Answers {
-    if keeps_other_answers(case.dilemma.answers, answers, question) {
-      leads_to(rules, answers, case.rule)
-    }
-  }
-}
-
-pub spec fn keeps_advice(was: Book, now: Book) -> Bool {
-  was.cases.size <= now.cases.size and every at, case in was.cases {
-    kept = now.cases[at]
-    kept.number == case.number
-      and kept.dilemma.story == case.dilemma.story
-      and now.rules[kept.rule].proverb == was.rules[case.rule].proverb
-      and every question, answer in case.dilemma.answers {
-        kept.dilemma.answers.get(question) is some(given)
-          and (given == answer or is_spare(was.rules, case, question))
-      }
-  }
 }
 
 // Starts a book whose one proverb fits any dilemma, such as the one in `story`.
@@ -426,7 +390,7 @@ pub proof fn every_rule_has_a_case(book: Book, rule: Size) {
 pub fn Book.approve(edit self, case: Case) {
   proved require leads_to(@rules, case.dilemma.answers, case.rule)
   proved require case.number == @next_number and is_new_story(@cases, case.dilemma.story)
-  proved require every question, _ in case.dilemma.answers { is_known_question(@cases, question) }
+  proved require follows_wording(self, case.dilemma)
   claim @cases == old @cases + [case] and @rules == old @rules
 
   @cases.push(case)
@@ -544,7 +508,7 @@ pub fn Book.teach(edit self, lesson: Lesson) {
 
   // The case in mind has answered the lesson's question, so the new case brings no new wording.
   prove @cases[@rules[parent].in_mind].dilemma.answers.has(question)
-  prove every asked, _ in dilemma.answers { is_known_question(@cases, asked) }
+  prove follows_wording(self, dilemma)
 
   rule = @rules.size
   exception = Exception { parent, question, answer }

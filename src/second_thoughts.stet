@@ -6,18 +6,6 @@ const stays_as_it_was = "Then it stays as it was."
 const cannot_do_without = "That is my only case for a saying that I cannot do without. "
   + "Approve another case for that saying first."
 
-// Whether every case but this one still has its number, its proverb and the answers that it had.
-spec fn keeps_others(was: Book, now: Book, rethought: Size) -> Bool {
-  now.cases.size == was.cases.size and every at, case in was.cases {
-    kept = now.cases[at]
-    at == rethought
-      or (kept.number == case.number
-        and kept.dilemma.story == case.dilemma.story
-        and keeps_answers(case.dilemma.answers, kept.dilemma.answers)
-        and now.rules[kept.rule].proverb == was.rules[case.rule].proverb)
-  }
-}
-
 fn Visit.show_case(self, at: Size) {
   proved require at < @book.cases.size
 
@@ -81,7 +69,7 @@ fn Visit.name_hidden(self, questions: [Text]) {
 fn Visit.rethink(edit self, at: Size) {
   proved require at < @book.cases.size
   claim never (fails Oops(_))
-  claim keeps_others(old @book, @book, at)
+  claim keeps_cases_but_one(old @book, @book, at)
 
   // If the user leaves, the case is just as it was. If not, it's saved.
   claim if fails Leaving(_) {

@@ -2,10 +2,11 @@
 part second_thoughts
 
 import ./book {
-  Book, Case, Dilemma, Lesson, Proverb, is_known_question, is_new_story, is_real_difference,
-  is_spare, changes_one_answer, fits_wording, keeps_answers, keeps_approvals, leads_to, loses_only,
-  becomes, is_hidden, is_rethought, every_rule_has_a_case, has_other_case, may_leave, may_reword,
-  more_answers_change_nothing, next_step, rewords_only, same_question, strictly_same,
+  Book, Case, Dilemma, Lesson, Proverb, becomes, changes_one_answer, every_rule_has_a_case,
+  fits_wording, follows_wording, has_other_case, is_hidden, is_known_question, is_new_story,
+  is_real_difference, is_rethought, is_spare, keeps_answers, keeps_cases, keeps_cases_but_one,
+  leads_to, loses_only, may_leave, may_reword, more_answers_change_nothing, next_step, rewords_only,
+  same_question, strictly_same,
 }
 import ./listener { Leaving, Listener, Oops }
 import ./pages { answer_word, print }
@@ -21,7 +22,7 @@ type Visit { book: Book, shelf: Shelf, listener: Listener }
   // However the conversation goes, and wherever it's left, approved cases keep their advice,
   // unless the user asks to take one back. A rewording changes what their answers are kept under.
   claim every method except [hear_request, rethink, forget, reword] {
-    keeps_approvals(old @book, @book)
+    keeps_cases(old @book, @book)
   }
 
 // A dilemma with the advice that it got, and whether the user said that it fits.
@@ -30,12 +31,7 @@ data Verdict { case: Case, fits: Bool }
 // Which case an answer in a lesson was about.
 type Subject = own | approved(case: Size)
 
-// Whether the dilemma has only been asked the book's questions, in the book's wording.
-spec fn follows_wording(book: Book, dilemma: Dilemma) -> Bool {
-  every question, _ in dilemma.answers { is_known_question(book.cases, question) }
-}
-
-// The same of a lesson, except that its own question may be a new one.
+// Whether the lesson's dilemma follows the book's wording, except that its question may be new.
 spec fn lesson_follows_wording(book: Book, lesson: Lesson) -> Bool {
   fits_wording(book.cases, lesson.question) and every question, _ in lesson.dilemma.answers {
     question == lesson.question or is_known_question(book.cases, question)
@@ -396,7 +392,7 @@ fn Visit.hear_lesson(edit self, case: Case) -> Lesson {
   in_mind = @book.in_mind_without(case.rule, case.number) else panic("the rule has another case")
   var dilemma = case.dilemma
   loop {
-    invariant keeps_approvals(old @book, @book) and only_adds_answers(old @book, @book, case.number)
+    invariant keeps_cases(old @book, @book) and only_adds_answers(old @book, @book, case.number)
 
     proverb = @hear_proverb(other_than: offered)
     print("When I gave my advice, this is the case that I had in mind:")
@@ -460,7 +456,7 @@ fn Visit.try_lesson(edit self, edit lesson: Lesson) -> Bool {
   var last_answered: Subject? = none
   loop {
     invariant lesson_follows_wording(@book, lesson)
-    invariant keeps_approvals(old @book, @book)
+    invariant keeps_cases(old @book, @book)
     invariant only_adds_answers(old @book, @book, lesson.number)
     invariant keeps_answers(first_answers, lesson.dilemma.answers)
     invariant if last_answered is some(subject) {

@@ -32,13 +32,6 @@ spec fn without(gone: Size, at: Size) -> Int {
   if at > gone { at - 1 } else { at }
 }
 
-// Whether the case has kept its number, its story, its answers and its proverb.
-spec fn is_untouched(was: Book, case: Case, now: Book, kept: Case) -> Bool {
-  kept.number == case.number
-    and identical(kept.dilemma, case.dilemma)
-    and now.rules[kept.rule].proverb == was.rules[case.rule].proverb
-}
-
 // Whether the book has lost this case, and has every other one as it was.
 pub spec fn loses_only(was: Book, now: Book, gone: Size) -> Bool {
   now.cases.size == was.cases.size - 1 and every at, case in was.cases {
@@ -58,7 +51,7 @@ pub spec fn is_rethought(book: Book, at: Size, dilemma: Dilemma, rule: Size) -> 
     and dilemma.story == book.cases[at].dilemma.story
     and leads_to(book.rules, dilemma.answers, rule)
     and (rule == book.cases[at].rule or may_leave(book, at))
-    and every question, _ in dilemma.answers { is_known_question(book.cases, question) }
+    and follows_wording(book, dilemma)
 }
 
 // Whether the case has kept its number, and now has this dilemma and this proverb.
