@@ -1,5 +1,5 @@
 // The conversation with Anansi.
-part second_thoughts
+part visit/forget, visit/printing, visit/rethink, visit/reword
 
 import ./book {
   Book, Case, Dilemma, Lesson, Proverb, becomes, changes_one_answer, every_rule_has_a_case,
@@ -12,11 +12,6 @@ import ./listener { Leaving, Listener, Oops }
 import ./pages { answer_word, print }
 import ./shelf { Shelf, load }
 import ./wording
-
-const inset = "    "
-
-const kept_with_advice =
-  "Good. I have kept your case, and nothing that I learn will change its advice."
 
 type Visit { book: Book, shelf: Shelf, listener: Listener }
   // However the conversation goes, and wherever it's left, approved cases keep their advice,
@@ -112,8 +107,6 @@ pub fn run(take book: Book, take shelf: Shelf) {
     }
   }
 }
-
-fn Visit.saying_count(self) -> Text { @book.rules.size.with_noun("saying", "sayings") }
 
 fn Visit.hear_request(edit self) {
   claim never uses Listener.ask except [Visit.ask_about, Listener.confirm]
@@ -349,11 +342,6 @@ fn Visit.learn_from(edit self, case: Case) {
   @book.teach(lesson)
   @shelf.save(@book)
   @give_thanks()
-}
-
-fn Visit.give_thanks(self) {
-  print("Medaase, I thank you. Into the pot it goes.")
-  print("I have kept your case, and the book now has {@saying_count()}.")
 }
 
 // Returns a lesson that the user wants kept, for a case whose advice they have turned down.
@@ -617,15 +605,4 @@ fn Visit.ask_about(edit self, dilemma: Dilemma, question: Str, can_turn: Bool) -
   proved require is_unasked(@book, dilemma, question)
 
   @listener.ask(@book, question, can_turn)
-}
-
-fn print_turned(answer: Bool) {
-  print("Then the answer is {answer_word(answer).lower_ascii()}.")
-}
-
-fn print_proverb(proverb: Proverb) {
-  print("")
-  print("\"{proverb.saying}\"", inset)
-  print(proverb.explanation, inset)
-  print("")
 }
