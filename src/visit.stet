@@ -1,5 +1,5 @@
 // The conversation with Anansi.
-part visit/forget, visit/printing, visit/rethink, visit/reword
+part visit/advice, visit/asking, visit/forget, visit/printing, visit/rethink, visit/reword
 
 import ./book {
   Book, Case, Dilemma, Lesson, Proverb, becomes, changes_one_answer, every_rule_has_a_case,
@@ -20,9 +20,6 @@ type Visit { book: Book, shelf: Shelf, listener: Listener }
     keeps_cases(old @book, @book)
   }
 
-// A dilemma with the advice that it got, and whether the user said that it fits.
-data Verdict { case: Case, fits: Bool }
-
 // Which case an answer in a lesson was about.
 type Subject = own | approved(case: Size)
 
@@ -30,18 +27,6 @@ type Subject = own | approved(case: Size)
 spec fn lesson_follows_wording(book: Book, lesson: Lesson) -> Bool {
   fits_wording(book.cases, lesson.question) and every question, _ in lesson.dilemma.answers {
     question == lesson.question or is_known_question(book.cases, question)
-  }
-}
-
-// Whether the dilemma has no answer to the question, in any style. The exception is a question that
-// an earlier version kept in two styles, whose rules may need an answer to each.
-spec fn is_unasked(book: Book, dilemma: Dilemma, question: Str) -> Bool {
-  every asked, _ in dilemma.answers {
-    if same_question(asked, question) {
-      is_known_question(book.cases, asked)
-        and is_known_question(book.cases, question)
-        and not strictly_same(asked, question)
-    }
   }
 }
 
@@ -76,13 +61,6 @@ spec fn only_adds_answers(was: Book, now: Book, number: Size) -> Bool {
 
 spec fn is_saved(book: Book) -> Bool {
   last Shelf.save(_, saved) returned _ and identical(saved, book)
-}
-
-// Whether the user's last answer about any case was to this question, about this dilemma.
-spec fn is_last_answer(dilemma: Dilemma, question: Str) -> Bool {
-  last Dilemma.record(answered, asked, _) returned _
-    and answered.story == dilemma.story
-    and asked == question
 }
 
 // Hears one dilemma after another, until the user goes.
@@ -158,161 +136,6 @@ fn Visit.hear_request(edit self) {
     :about_case(:forget, at) => @forget(at) catch Leaving(:skip) { print(stays_as_it_was) }
     :about_case(:reword, at) => @reword(at) catch Leaving(:skip) { print(stays_as_it_was) }
   }
-}
-
-fn Visit.hear_dilemma(edit self, story: Str) {
-  // The case that the user's answers made is approved only on a yes, and learned from only on a no.
-  claim before Book.approve(_, case) {
-    last Visit.consult returned verdict and identical(case, verdict.case) and verdict.fits
-  }
-
-  claim before Visit.learn_from(_, case) {
-    last Visit.consult returned verdict and identical(case, verdict.case) and not verdict.fits
-  }
-
-  if @book.recall(story) is some(known) {
-    print("I remember that one, and my advice stands:")
-    print_proverb(@book.rules[@book.cases[known].rule].proverb)
-    print("If this time is different, tell it to me in other words.")
-    return print("If my advice was wrong, say rethink {@book.cases[known].number}.")
-  }
-
-  Verdict { case, fits } = @consult(@book.next_number, Dilemma { story })
-  if fits {
-    @approve(case)
-    print(kept_with_advice)
-  } else {
-    @learn_from(case)
-  }
-}
-
-// Asks about the dilemma until its answers lead to a rule, and offers that rule's advice. It starts
-// with answers only if it's being rethought.
-fn Visit.consult(edit self, number: Size, start: Dilemma) -> Verdict {
-  proved require follows_wording(@book, start)
-  claim if succeeds {
-    result.case.number == number and keeps_answers(start.answers, result.case.dilemma.answers)
-  }
-
-  claim if succeeds {
-    leads_to(@book.rules, result.case.dilemma.answers, result.case.rule)
-  }
-
-  claim if succeeds {
-    result.case.dilemma.story == start.story and follows_wording(@book, result.case.dilemma)
-  }
-
-  claim if succeeds {
-    last Visit.offer(_, offered, _) returned fits
-      and identical(offered, result.case)
-      and fits == result.fits
-  }
-
-  // No question is put again once it's answered.
-  claim before Visit.ask_about(_, _, question, _) {
-    every Visit.ask_about(_, _, earlier, _) returned _ { not strictly_same(earlier, question) }
-  }
-
-  // Only the last answer is ever turned.
-  claim before Dilemma.turn(turned, question) { is_last_answer(turned, question) }
-
-  // Each answer is recorded as it was given, and then turned once for each `oops`.
-  claim if succeeds {
-    every Visit.ask_about(_, _, question, _) returned answer {
-      is_turned = Dilemma.turn(_, question).calls.size % 2 == 1
-      result.case.dilemma.answers.get(question) == (answer != is_turned)
-    }
-  }
-
-  claim if succeeds {
-    every question, _ in result.case.dilemma.answers {
-      start.answers.has(question) or Listener.ask(question: question) called
-    }
-  }
-
-  var dilemma = start, last_answered: Text? = none
-  loop {
-    invariant follows_wording(@book, dilemma) and keeps_answers(start.answers, dilemma.answers)
-    invariant if last_answered is some(question) {
-      dilemma.answers.has(question)
-        and not start.answers.has(question)
-        and is_last_answer(dilemma, question)
-    }
-
-    invariant every Visit.ask_about(_, _, question, _) returned answer {
-      is_turned = Dilemma.turn(_, question).calls.size % 2 == 1
-      dilemma.answers.get(question) == (answer != is_turned)
-    }
-
-    invariant every question: Text {
-      dilemma.answers.has(question) or Dilemma.turn(_, question).calls.size == 0
-    }
-
-    can_turn = last_answered is not none
-    {
-      match next_step(@book.rules, dilemma.answers) {
-        :ask(question) => {
-          @ask_about_own(edit dilemma, question, can_turn)
-          last_answered = question
-        }
-        :advise(rule) => {
-          case = Case { number, dilemma, rule }
-          return Verdict { fits: @offer(case, can_turn), case }
-        }
-      }
-    } catch Oops(_) {
-      print_turned(dilemma.turn(last_answered else panic("there's an answer to turn")))
-    }
-  }
-}
-
-fn Visit.ask_about_own(edit self, edit dilemma: Dilemma, question: Str, can_turn: Bool) {
-  proved require is_unasked(@book, dilemma, question)
-
-  // The question is asked once, and the answer is recorded as it was given.
-  claim Listener.ask.calls.size <= 1
-  claim if succeeds {
-    any Listener.ask(_, _, asked) returned answer {
-      asked == question and dilemma.answers.get(question) == answer
-    }
-  }
-
-  claim every other: Text {
-    other == question or dilemma.answers.get(other) == (old dilemma).answers.get(other)
-  }
-
-  claim if succeeds {
-    dilemma.answers.has(question) and is_last_answer(dilemma, question)
-  }
-
-  claim if fails {
-    identical(dilemma, old dilemma) and Dilemma.record never called
-  }
-
-  answer = @ask_about(dilemma, question, can_turn)
-  dilemma.record(question, answer)
-}
-
-// Returns whether the user approves.
-fn Visit.offer(edit self, case: Case, can_turn: Bool) -> Bool {
-  // The proverb that's offered is the one that the user's answers lead to.
-  proved require leads_to(@book.rules, case.dilemma.answers, case.rule)
-  claim before print_proverb(proverb) { proverb == (old @book).rules[case.rule].proverb }
-  claim if succeeds { last Listener.ask returned answer and answer == result }
-
-  print("Then hear what the elders say:")
-  print_proverb(@book.rules[case.rule].proverb)
-  @listener.confirm(@book, :fits, can_turn)
-}
-
-fn Visit.approve(edit self, case: Case) {
-  proved require leads_to(@book.rules, case.dilemma.answers, case.rule)
-  proved require case.number == @book.next_number and is_new_story(@book.cases, case.dilemma.story)
-  proved require follows_wording(@book, case.dilemma)
-  claim if succeeds { is_saved(@book) and @book.cases.last() == case }
-
-  @book.approve(case)
-  @shelf.save(@book)
 }
 
 // Learns a better proverb for a case whose advice the user has turned down.
@@ -532,52 +355,6 @@ fn Visit.read_back(edit self, lesson: Lesson, can_turn: Bool) -> Bool {
   @listener.confirm(@book, :keep, can_turn)
 }
 
-fn Visit.ask_about_approved(
-  edit self,
-  case: Size,
-  question: Str,
-  is_in_mind: Bool,
-  can_turn: Bool,
-) {
-  proved require case < @book.cases.size and not @book.cases[case].dilemma.answers.has(question)
-  proved require fits_wording(@book.cases, question)
-  claim if succeeds {
-    is_saved(@book) and is_spare(@book.rules, @book.cases[case], question)
-  }
-
-  claim changes_one_answer(old @book, @book, case, question)
-  claim if succeeds { is_last_answer(@book.cases[case].dilemma, question) }
-  claim if fails Oops(_) { identical(@book, old @book) and Dilemma.record never called }
-  claim if succeeds {
-    every other: Text {
-      is_known_question(@book.cases, other)
-        == (other == question or is_known_question(old @book.cases, other))
-    }
-  }
-
-  // The question is asked once, and the answer is recorded as it was given.
-  claim Listener.ask.calls.size <= 1
-  claim if succeeds {
-    any Listener.ask(_, _, asked) returned answer {
-      asked == question and @book.cases[case].dilemma.answers.get(question) == answer
-    }
-  }
-
-  dilemma = copy @book.cases[case].dilemma
-  if is_in_mind {
-    print("Now, the case that I had in mind:")
-  } else {
-    print("You approved my old saying for this case too, so I must be sure of it:")
-  }
-
-  print(dilemma.story, inset)
-  answer = @ask_about(dilemma, question, can_turn)
-  @book.add_answer(case, question, answer)
-
-  // Even if the lesson is refused or dropped, a later visit mustn't ask this again.
-  @shelf.save(@book)
-}
-
 fn Visit.is_in_mind(self, case: Size, lesson: Lesson) -> Bool {
   proved require lesson.parent < @book.rules.size
 
@@ -598,11 +375,4 @@ fn Visit.explain_refusal(self, lesson: Lesson, case: Size) {
     print("Look for a narrower difference, or say skip.")
     print("If that advice was wrong, say skip, and then rethink {@book.cases[case].number}.")
   }
-}
-
-// Every question about a dilemma, new or approved, is asked here.
-fn Visit.ask_about(edit self, dilemma: Dilemma, question: Str, can_turn: Bool) -> Bool {
-  proved require is_unasked(@book, dilemma, question)
-
-  @listener.ask(@book, question, can_turn)
 }
