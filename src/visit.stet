@@ -1,4 +1,5 @@
-// The conversation with Anansi.
+// A visit to Anansi: its loop, and the rules that hold throughout. Each kind of conversation has a
+// file in visit/.
 part visit/advice
 part visit/asking
 part visit/forget
@@ -44,30 +45,13 @@ spec fn is_saved(book: Book) -> Bool {
   last Shelf.save(_, saved) returned _ and identical(saved, book)
 }
 
-// Hears one dilemma after another, until the user goes.
+// Hears one request after another, until the user goes. Its claims are the rules of the whole
+// conversation, and cover every file in visit/.
 pub fn run(take book: Book, take shelf: Shelf) {
+  // The visit works from the book that it was given.
   claim never uses load
 
-  var visit = Visit { book, shelf, listener: Listener() }
-  print(
-    "Akwaaba! I am Anansi. Once I had all the world's wisdom in one pot, and I dropped it. "
-      + "Now I am gathering it again, and so far I have {visit.saying_count()}."
-  )
-  print("")
-  listener.print_help()
-  loop {
-    visit.hear_request() catch e {
-      match e {
-        Leaving(:skip) => print("We'll let that one go.")
-        Leaving(:quit) => return print("Nante yie. Walk well.")
-        Oops(_) => panic("whoever has an answer to turn catches this")
-        else => fail e
-      }
-    }
-  }
-}
-
-fn Visit.hear_request(edit self) {
+  // A yes or a no is only asked for in the functions that claim what becomes of it.
   claim never uses Listener.ask except [Visit.ask_about, Listener.confirm]
   claim never uses Listener.confirm except [
     Visit.offer,
@@ -93,9 +77,6 @@ fn Visit.hear_request(edit self) {
   // named.
   claim never uses Dilemma.turn except [Visit.consult, Visit.try_lesson, Visit.hear_corrections]
 
-  // `oops` is only passed up to a function that has an answer to turn.
-  claim never (fails Oops(_))
-
   // An approval is only taken back, or a question reworded, in the way that the user asked, and for
   // the case that they named.
   claim before Visit.rethink(_, at) {
@@ -109,6 +90,29 @@ fn Visit.hear_request(edit self) {
   claim before Visit.reword(_, at) {
     last Listener.request returned request and request == :about_case(:reword, at)
   }
+
+  var visit = Visit { book, shelf, listener: Listener() }
+  print(
+    "Akwaaba! I am Anansi. Once I had all the world's wisdom in one pot, and I dropped it. "
+      + "Now I am gathering it again, and so far I have {visit.saying_count()}."
+  )
+  print("")
+  listener.print_help()
+  loop {
+    visit.hear_request() catch e {
+      match e {
+        Leaving(:skip) => print("We'll let that one go.")
+        Leaving(:quit) => return print("Nante yie. Walk well.")
+        Oops(_) => panic("whoever has an answer to turn catches this")
+        else => fail e
+      }
+    }
+  }
+}
+
+fn Visit.hear_request(edit self) {
+  // `oops` is only passed up to a function that has an answer to turn.
+  claim never (fails Oops(_))
 
   print("")
   match @listener.request(@book, "What is troubling you? Tell me in one line.") {
