@@ -5,55 +5,62 @@ import server/scenarios {
   HostProcess, becomes_true, power_loss, read_file, run_command, start_command,
 }
 import ./main
-import ./memory { Approval, Memory, Question, Truth, tales }
+import ./memory { Approval, Memory, Question, Truth, fact_count, his_question_count, tales }
 
-// A dilemma is like one of the tales, with a few more answers of yes. With no `differences` to
-// offer, the family approves the advice.
-data Trouble {
-  like: Tale,
-  also: HisQuestion?,
-  facts: [Bool; 3],
-  differences: Differences,
-  misspells: Bool,          // Whether it gets the saying wrong, and so turns down a read-back.
-  slips: Bool,              // Whether it gives each answer wrongly, and then says `oops`.
-  patience: Patience?,      // How many of a lesson's questions the family will answer.
-  departure: Departure,     // How it leaves a lesson that isn't learned.
-  left_before: Departure?,  // How it leaves beforehand, if it does.
-  retells: Size?,           // Which approved dilemma it tells again first, counting back.
-  forgets: Size?,           // Which it asks him to forget first.
-  rewords: Reword?,         // Which question it rewords first.
-  rethinks: Rethink?,       // What it rethinks, in place of telling a new dilemma.
-}
+// One turn with Anansi: a few errands, and then a matter that he gives advice on. With no
+// `differences` to offer, the family approves that advice.
+data Sitting { errands: Errands, matter: Matter, differences: Differences, manner: Manner }
 
-// Which approved case, counting back, and the answers that the family now sees were wrong.
-data Rethink { how_far_back: Size, turns: Differences }
+// Here and below, an approved case is picked by counting back from the newest.
+type Errand =
+  | leave(Departure)
+  | retell(how_far_back: Size)
+  | forget(how_far_back: Size)
+  | reword(Reword)
 
-// Which approved case, counting back, which question on its list, and which one's words are tried
-// first.
+// Which case, which question on its list, and which one's words are tried first.
 data Reword { how_far_back: Size, place: Size, taken: Size }
+
+type Matter = tell(Trouble) | rethink(how_far_back: Size, turns: Turns)
+
+// A new dilemma is like one of the tales, with a few more answers of yes.
+data Trouble { like: Tale, also: HisQuestion?, facts: [Bool; fact_count] }
+
+// How the family goes about a sitting.
+data Manner {
+  misspells: Bool = false,       // Whether it gets its words wrong, and so turns down a read-back.
+  slips: Bool = false,           // Whether it gives each answer wrongly, and then says `oops`.
+  patience: Patience? = none,    // How many more of a lesson's questions it will answer.
+  departure: Departure = :skip,  // How it leaves what it doesn't finish.
+}
 
 type Patience = Int where 0 <= it <= 3
 type Departure = skip | quit | end_of_input | kill | power_cut
 
-type Tale = Int where 0 <= it < 10
-type HisQuestion = Int where 0 <= it < 9
-type Fact = Int where 0 <= it < 3
-type Difference = fact(Fact) | his(HisQuestion)
-type Differences = List<Difference> where it.size <= 3
-type Troubles = List<Trouble> where it.size <= 12
+// One of the model's questions. As two cases, the few facts are generated as often as his own.
+type Topic = fact(Fact) | his(HisQuestion)
 
-fn Difference.question(self) -> Question {
+type Tale = Int where 0 <= it < tales.size
+type HisQuestion = Int where 0 <= it < his_question_count
+type Fact = Int where 0 <= it < fact_count
+
+type Differences = List<Topic> where it.size <= 3  // What the family offers in a lesson, in order.
+type Turns = List<Topic> where it.size <= 3        // The answers that it now sees were wrong.
+type Errands = List<Errand> where it.size <= 4
+type Sittings = List<Sitting> where it.size <= 12
+
+fn Topic.question(self) -> Question {
   match self {
     :his(at) => Question.all[at]
-    :fact(at) => Question.all[9 + at]
+    :fact(at) => Question.all[his_question_count + at]
   }
 }
 
 fn Trouble.truth(self) -> Truth {
   var truth = copy tales[@like].truth
-  if @also is some(at) { truth.push(Difference.his(at).question()) }
-  for at in 0..3 {
-    if @facts[at] { truth.push(Difference.fact(at).question()) }
+  if @also is some(at) { truth.push(Topic.his(at).question()) }
+  for at in 0..fact_count {
+    if @facts[at] { truth.push(Topic.fact(at).question()) }
   }
 
   truth
@@ -87,8 +94,7 @@ type Family {
   anansi: HostProcess,
   heard: Text = "",
   lines_typed: Size = 0,
-  patience: Int? = none,
-  slips: Bool = false,
+  manner: Manner = Manner {},
   memory: Memory = Memory(),
   asked: Set<(Text, Question)>,  // Each is a story and a question that it answered, oldest first.
   events: List<Event> = [],
@@ -174,8 +180,8 @@ fn Family.answer_about(edit self, story: Str, truth: Truth) {
   @asked.add((story, question))
 
   if truth.has(question) { @events.push(:said_yes(question)) }
-  @say(if truth.has(question) != @slips { "yes" } else { "no" })
-  if @slips { @say("oops") }
+  @say(if truth.has(question) != @manner.slips { "yes" } else { "no" })
+  if @manner.slips { @say("oops") }
 }
 
 // Answers his questions, and returns the saying that's offered.
@@ -189,24 +195,24 @@ fn Family.is_at_read_back(self) -> Bool {
 }
 
 // Returns whether Anansi accepted the difference.
-fn Family.offer(edit self, case: Approval, trouble: Trouble, question: Question) -> Bool {
+fn Family.offer(edit self, case: Approval, question: Question) -> Bool {
   @say(@somehow(@memory.words_of(question)) + ["", " (yes/no)", "(YES/No)?"][@lines_typed % 3])
   while @heard.ends_with("(yes/no)\n") {
-    if @patience == 0 {
+    if @manner.patience == 0 {
       @events.push(
         if @is_at_read_back() {
           :left_at_read_back
         } else if @quoted() is none {
           :left_at_own_case
         } else {
-          :left_at_approved_case(trouble.departure)
+          :left_at_approved_case(@manner.departure)
         }
       )
       fail Dropped {}
     }
 
     if @is_at_read_back() { return true }
-    @patience = @patience.map(left => left - 1)
+    @manner.patience = @manner.patience.map(left => left - 1)
     if @quoted() is not none {
       other = @named_case()
       expect @memory.others(case).has(other)
@@ -243,22 +249,22 @@ fn Family.check_read_back(self, saying: Str, question: Question, truth: Truth) {
 }
 
 // Goes on from a dilemma's story, or from "none" in a rethink, until the case is kept.
-fn Family.bring(edit self, number: Size, story: Str, truth: Truth, trouble: Trouble) {
+fn Family.bring(edit self, number: Size, story: Str, truth: Truth, differences: Differences) {
   offered = @consult(story, truth)
   expect offered == @memory.advice(truth)
   case = Approval { number, story, truth, saying: offered }
-  if trouble.differences.is_empty() {
+  if differences.is_empty() {
     @say("yes")
     return @memory.approve(case)
   }
 
   saying = "Saying at line {@lines_typed}"
-  typed = if trouble.misspells { saying.replace("Saying", "Sayign") } else { copy saying }
+  typed = if @manner.misspells { saying.replace("Saying", "Sayign") } else { copy saying }
   if @memory.others(case).is_empty() {
-    if trouble.misspells { @turn_down(typed) }
+    if @manner.misspells { @turn_down(typed) }
     @turn_down(saying)
     expect @quoted() == "\"{saying}\"" and @heard.contains("this one will take its place")
-    if @patience == 0 { fail Dropped {} }
+    if @manner.patience == 0 { fail Dropped {} }
 
     @say("yes")
     @events.push(:replaced_saying)
@@ -266,15 +272,15 @@ fn Family.bring(edit self, number: Size, story: Str, truth: Truth, trouble: Trou
   }
 
   @begin_lesson(case, typed)
-  for difference in trouble.differences {
+  for difference in differences {
     question = difference.question()
-    is_accepted = @offer(case, trouble, question)
+    is_accepted = @offer(case, question)
     expect is_accepted == @memory.separates(case, question)
 
     is_his_question = difference is :his(_)
     if is_accepted {
       @check_read_back(typed, question, truth)
-      if trouble.misspells {
+      if @manner.misspells {
         @begin_lesson(case, saying)
         @say(@somehow(@memory.words_of(question)))
         @check_read_back(saying, question, truth)
@@ -373,7 +379,7 @@ fn Family.read_list(edit self, case: Approval) -> List<Question> {
   listed
 }
 
-fn Family.rethink(edit self, case: Approval, turns: Differences, trouble: Trouble) {
+fn Family.rethink(edit self, case: Approval, turns: Turns, differences: Differences) {
   _ = @call_up("rethink", case)
   listed = @read_list(case)
   var truth = copy case.truth
@@ -395,16 +401,16 @@ fn Family.rethink(edit self, case: Approval, turns: Differences, trouble: Troubl
   @say("none")
   was_only = @memory.others(case).is_empty()
   moves = @memory.advice(truth) != case.saying
-  @bring(case.number, case.story, truth, trouble) catch Dropped(_) {
-    @leave(trouble.departure)
+  @bring(case.number, case.story, truth, differences) catch Dropped(_) {
+    @leave(@manner.departure)
     @asked.retain(((about, question)) => about != case.story or listed.has(question))
-    return @events.push(:left_rethink(trouble.departure))
+    return @events.push(:left_rethink(@manner.departure))
   }
 
-  @events.push(:rethought(not trouble.differences.is_empty(), was_only and moves))
+  @events.push(:rethought(not differences.is_empty(), was_only and moves))
 }
 
-fn Family.reword(edit self, plan: Reword, trouble: Trouble) {
+fn Family.reword(edit self, plan: Reword) {
   case = @case_back(plan.how_far_back)
   @say(@somehow("reword {case.number}"))
   expect @named_case() == case
@@ -420,16 +426,16 @@ fn Family.reword(edit self, plan: Reword, trouble: Trouble) {
   }
 
   (was, now) = (@memory.words_of(question), "Is riddle {@lines_typed} so")
-  if trouble.misspells {
+  if @manner.misspells {
     @say("Is ridlde so")
     @say("no")
   }
 
   @say(now)
   expect @question_heard() == question and @heard.contains("Now: {now}?\n")
-  if @patience == 0 {
-    @leave(trouble.departure)
-    @events.push(:left_rewording(trouble.departure))
+  if @manner.patience == 0 {
+    @leave(@manner.departure)
+    @events.push(:left_rewording(@manner.departure))
   } else {
     @say("yes")
     @memory.reword(question, now)
@@ -456,83 +462,110 @@ fn Family.leave(edit self, how: Departure) {
   @anansi = start_visit()
 }
 
-fn live_through(troubles: [Trouble]) -> List<Event> {
-  var family = Family { anansi: start_visit(), asked: asked_of_tales() }
-  for trouble in troubles {
-    if trouble.left_before is some(how) { family.leave(how) }
-    if trouble.retells is some(how_far_back) { family.retell(family.case_back(how_far_back)) }
+fn Family.tell(edit self, trouble: Trouble, differences: Differences) {
+  // A story that's dropped is told again next time, and may then have other answers.
+  number = @memory.next_number
+  story = "Case {number}, as it happened."
+  @say(story)
+  @bring(number, story, trouble.truth(), differences) catch Dropped(_) {
+    @leave(@manner.departure)
+    @asked.retain(((about, _)) => about != story)
+  }
+}
 
-    family.patience = trouble.patience
-    family.slips = trouble.slips
-    if trouble.forgets is some(how_far_back) { family.forget(family.case_back(how_far_back)) }
-    if trouble.rewords is some(plan) { family.reword(plan, trouble) }
-    if trouble.rethinks is some(Rethink { how_far_back, turns }) {
-      family.rethink(family.case_back(how_far_back), turns, trouble)
-      continue
-    }
-
-    // A story that's dropped is told again next time, and may then have other answers.
-    number = family.memory.next_number
-    story = "Case {number}, as it happened."
-    family.say(story)
-    family.bring(number, story, trouble.truth(), trouble) catch Dropped(_) {
-      family.leave(trouble.departure)
-      family.asked.retain(((about, _)) => about != story)
+fn Family.sit(edit self, sitting: Sitting) {
+  @manner = sitting.manner
+  for errand in sitting.errands {
+    match errand {
+      :leave(how) => @leave(how)
+      :retell(how_far_back) => @retell(@case_back(how_far_back))
+      :forget(how_far_back) => @forget(@case_back(how_far_back))
+      :reword(plan) => @reword(plan)
     }
   }
 
-  // The book has just the cases that were approved.
-  sayings = family.memory.saying_count().with_noun("saying", "sayings")
-  cases = family.memory.approved.size.with_noun("case", "cases")
+  match sitting.matter {
+    :tell(trouble) => @tell(trouble, sitting.differences)
+    :rethink(how_far_back, turns) => @rethink(@case_back(how_far_back), turns, sitting.differences)
+  }
+}
+
+// The book must have just the cases that were approved, each with its advice and its answers.
+fn Family.check_book(edit self) {
+  sayings = @memory.saying_count().with_noun("saying", "sayings")
+  cases = @memory.approved.size.with_noun("case", "cases")
   expect run_command("--book").stdout.contains(": {sayings}, {cases}\n")
 
   // Each is told in new words, so that Anansi has to work out the advice and can't recall it.
-  events = copy family.events
-  for case in copy family.memory.approved {
-    family.say("Again: {case.story}")
-    expect family.consult("Again: {case.story}", case.truth) == case.saying
-    family.say("skip")
+  for case in copy @memory.approved {
+    @say("Again: {case.story}")
+    expect @consult("Again: {case.story}", case.truth) == case.saying
+    @say("skip")
 
-    _ = family.call_up("rethink", case)
-    _ = family.read_list(case)
-    family.say("skip")
+    _ = @call_up("rethink", case)
+    _ = @read_list(case)
+    @say("skip")
   }
+}
 
+// Returns what came up in the sittings.
+fn live_through(sittings: [Sitting]) -> List<Event> {
+  var family = Family { anansi: start_visit(), asked: asked_of_tales() }
+  for sitting in sittings { family.sit(sitting) }
+
+  events = copy family.events
+  family.check_book()
   events
 }
 
-test "Anansi keeps his three promises to any family" (troubles: Troubles) with scenarios {
+test "Anansi keeps his three promises to any family" (sittings: Sittings) with scenarios {
   set_time_limit(120s)
-  scenarios.run(main.main, autostart: false, () => { _ = live_through(troubles) })
+  scenarios.run(main.main, autostart: false, () => { _ = live_through(sittings) })
 }
 
-fn some_trouble(edit rng: random.Rng) -> Trouble {
+fn some_topic(edit rng: random.Rng, is_his: Bool) -> Topic {
+  if is_his { :his(rng.below(his_question_count)) } else { :fact(rng.below(fact_count)) }
+}
+
+fn some_departure(edit rng: random.Rng) -> Departure {
+  rng.choice(Departure.all) else panic("there are departures")
+}
+
+// A sitting with a new dilemma, which may begin with leaving or with retelling an old one.
+fn some_sitting(edit rng: random.Rng) -> Sitting {
   // The extra yes is often offered, since it's the likeliest of his questions to be accepted.
-  extra: HisQuestion = rng.below(9)
-  var differences = List<Difference>()
+  extra: HisQuestion = rng.below(his_question_count)
+  var differences = List<Topic>()
   for _ in 0..rng.below(4) {
     differences.push(match rng.below(4) {
       0 => :his(extra)
-      1 => :his(rng.below(9))
-      else => :fact(rng.below(3))
+      1 => some_topic(edit rng, is_his: true)
+      else => some_topic(edit rng, is_his: false)
     })
   }
 
-  Trouble {
-    like: rng.below(10),
+  trouble = Trouble {
+    like: rng.below(tales.size),
     also: if rng.chance(0.7) { extra } else { none },
     facts: [rng.chance(0.5), rng.chance(0.5), rng.chance(0.5)],
-    differences,
+  }
+
+  manner = Manner {
     misspells: rng.chance(0.3),
     slips: rng.chance(0.3),
     patience: if rng.chance(0.4) { rng.below(4) } else { none },
-    departure: rng.choice(Departure.all) else panic("there are departures"),
-    left_before: if rng.chance(0.2) { rng.choice(Departure.all) } else { none },
-    retells: if rng.chance(0.3) { rng.below(100) } else { none },
-    forgets: none,
-    rewords: none,
-    rethinks: none,
+    departure: some_departure(edit rng),
   }
+
+  var errands = List<Errand>()
+  if rng.chance(0.2) { errands.push(:leave(some_departure(edit rng))) }
+  if rng.chance(0.3) { errands.push(:retell(rng.below(100))) }
+  Sitting { errands, matter: :tell(trouble), differences, manner }
+}
+
+fn lesson_with_slips(trouble: Trouble, difference: Topic) -> Sitting {
+  manner = Manner { slips: true }
+  Sitting { errands: [], matter: :tell(trouble), differences: [difference], manner }
 }
 
 // A generated family is short-lived, and may miss some turns of the conversation. This one doesn't.
@@ -540,32 +573,17 @@ test "he keeps them to a long-lived family, which meets every turn of events" wi
   set_time_limit(120s)
 
   // Chance seldom makes a difference of a no, to one of his questions or theirs, so these do.
-  first = Trouble {
-    like: 0,
-    also: 1,
-    facts: [true, true, false],
-    differences: [:fact(0)],
-    misspells: false,
-    slips: true,
-    patience: none,
-    departure: :skip,
-    left_before: none,
-    retells: none,
-    forgets: none,
-    rewords: none,
-    rethinks: none,
-  }
-
-  var troubles: List<Trouble> = [
-    copy first,
-    Trouble { ..first, also: none, differences: [:his(1)] },
-    Trouble { ..first, facts: [true, false, false], differences: [:fact(1)] },
+  first = Trouble { like: 0, also: 1, facts: [true, true, false] }
+  var sittings: List<Sitting> = [
+    lesson_with_slips(first, :fact(0)),
+    lesson_with_slips(Trouble { ..first, also: none }, :his(1)),
+    lesson_with_slips(Trouble { ..first, facts: [true, false, false] }, :fact(1)),
   ]
   var rng = random.new(1)
-  for _ in 0..200 { troubles.push(some_trouble(edit rng)) }
+  for _ in 0..200 { sittings.push(some_sitting(edit rng)) }
 
   scenarios.run(main.main, autostart: false, () => {
-    events = live_through(troubles)
+    events = live_through(sittings)
     for question in Question.all { expect events.has(:said_yes(question)) }
     for is_his in [true, false] {
       expect events.has(:learned(is_his, true)) and events.has(:learned(is_his, false))
@@ -579,27 +597,26 @@ test "he keeps them to a long-lived family, which meets every turn of events" wi
   })
 }
 
-fn some_second_thought(edit rng: random.Rng) -> Trouble {
-  var trouble = some_trouble(edit rng), turns = List<Difference>()
+// A sitting that may also forget a case, and often rethinks one in place of the new dilemma.
+fn some_second_thought(edit rng: random.Rng) -> Sitting {
+  var sitting = some_sitting(edit rng), turns = List<Topic>()
   for _ in 0..rng.below(4) {
-    turns.push(if rng.chance(0.6) { :his(rng.below(9)) } else { :fact(rng.below(3)) })
+    is_his = rng.chance(0.6)
+    turns.push(some_topic(edit rng, is_his))
   }
 
-  if rng.chance(0.15) { trouble.forgets = rng.below(100) }
-  if rng.chance(0.6) {
-    trouble.rethinks = Rethink { how_far_back: rng.below(100), turns }
-  }
-
-  trouble
+  if rng.chance(0.15) { sitting.errands.push(:forget(rng.below(100))) }
+  if rng.chance(0.6) { sitting.matter = :rethink(rng.below(100), turns) }
+  sitting
 }
 
 test "he keeps them to a long-lived family that often changes its mind" with scenarios {
   set_time_limit(120s)
-  var rng = random.new(1), troubles = List<Trouble>()
-  for _ in 0..300 { troubles.push(some_second_thought(edit rng)) }
+  var rng = random.new(1), sittings = List<Sitting>()
+  for _ in 0..300 { sittings.push(some_second_thought(edit rng)) }
 
   scenarios.run(main.main, autostart: false, () => {
-    events = live_through(troubles)
+    events = live_through(sittings)
     for saying_went in [true, false] {
       expect events.has(:forgot(saying_went))
       for is_lesson in [true, false] { expect events.has(:rethought(is_lesson, saying_went)) }
@@ -613,14 +630,16 @@ test "he keeps them to a long-lived family that often changes its mind" with sce
 
 test "he keeps them to a long-lived family that often rewords its questions" with scenarios {
   set_time_limit(120s)
-  var rng = random.new(1), troubles = List<Trouble>()
+  var rng = random.new(1), sittings = List<Sitting>()
   for _ in 0..200 {
-    rewords = Reword { how_far_back: rng.below(100), place: rng.below(100), taken: rng.below(100) }
-    troubles.push(Trouble { ..some_second_thought(edit rng), rewords })
+    plan = Reword { how_far_back: rng.below(100), place: rng.below(100), taken: rng.below(100) }
+    var sitting = some_second_thought(edit rng)
+    sitting.errands.push(:reword(plan))
+    sittings.push(sitting)
   }
 
   scenarios.run(main.main, autostart: false, () => {
-    events = live_through(troubles)
+    events = live_through(sittings)
     expect events.has(:refused_wording)
     for question in Question.all { expect events.has(:reworded(question)) }
     for how in Departure.all { expect events.has(:left_rewording(how)) }

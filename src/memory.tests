@@ -18,6 +18,9 @@ pub table Question | words: Str {
   market           | "Is it market day"
 }
 
+pub const his_question_count = 9
+pub const fact_count = 3
+
 // The questions whose answer is yes.
 pub type Truth = List<Question>
 
