@@ -77,6 +77,8 @@ type QuoteKind = single | double | ornament
 
 // These are Unicode's quotes, and the accents, primes and ornaments that people type for one.
 fn quote_kind(c: Char) -> QuoteKind? {
+  if c is 'a'..='z' { return none }  // This only saves time.
+
   match c {
     '\'' | '‘' | '’' | '‚' | '‛' | '‹' | '›' | '＇' | 'ʼ' | 'ʻ' | '´' | '`' | '′' => :single
     '"' | '«' | '»' | '\u{201c}'..='\u{201f}' | '\u{2e42}' | '\u{ff02}' => :double
