@@ -89,12 +89,11 @@ None.
 - When a saying goes, so does the exception that led to it. If a saying can't lose its only case, he
   refuses to forget that case, or to turn an answer that its advice rests on.
 - Once a case is forgotten, he names its hidden questions, oldest answer first, each with the
-  lowest-numbered case that has answered it. A rethink names none.
+  lowest-numbered case that has answered it.
 - A new wording may differ from the old by just a capital, or not at all. After a no to the
   read-back, he asks again how it should read.
 - A new wording is turned away if it's the same words as another question that any case has
-  answered, even one that no exception uses. He shows that question, and asks again. Two questions
-  are never merged.
+  answered, even one that no exception uses. He shows that question, and asks again.
 - An old wording isn't remembered. Offered as a difference, it's a new question, unless it's the
   same words as the new wording.
 
@@ -115,14 +114,11 @@ None.
   can only be reached by its number.
 - An old question is asked as it was kept until we reword it, even if it ends in a "(yes/no)" or is
   one of his prompts. It's known without its "(yes/no)".
-- A mark of direction that was kept is printed as U+FFFD, the replacement character. So that text is
-  other words if it's pasted from the screen. Rewording a question drops its mark.
 
 ### The file
 - The book is book.json in its folder. It's saved at each approval, each lesson, each case that's
   forgotten, each question that's reworded, and each answer about an approved case that's given or
-  turned in a lesson. A folder with no book has the first ten proverbs, even for `--book`.
-- Only one visit can use a book at a time, though `--book` can always read it.
+  turned in a lesson.
 - If another program changes book.json during a visit, as when a backup is restored, Anansi stops at
   his next save, leaves the file alone, and says that our last answer isn't kept. If the file is
   only removed, he saves his whole book again.
