@@ -116,9 +116,6 @@ None.
   one of his prompts. It's known without its "(yes/no)".
 
 ### The file
-- The book is book.json in its folder. It's saved at each approval, each lesson, each case that's
-  forgotten, each question that's reworded, and each answer about an approved case that's given or
-  turned in a lesson.
 - If another program changes book.json during a visit, as when a backup is restored, Anansi stops at
   his next save, leaves the file alone, and says that our last answer isn't kept. If the file is
   only removed, he saves his whole book again.
